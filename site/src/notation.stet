@@ -7,7 +7,7 @@
 import ./memo { Phrase, Place }
 import ./wrap { words_of }
 
-// The phrase book is read when the page is built, so a slip in it panics there.
+// A slip in the notation panics. The phrase book's tests read every entry.
 pub fn read_sentence(text: Str, topic: Str = "") -> List<Place> {
   expanded = text.replace("*", "[{topic}]").replace("(", "[|").replace(")", "]")
   var places = List<Place>(), rest: Str = expanded

@@ -1,0 +1,16 @@
+// What one machine has to deliver, and how near a memo comes to it.
+import ./memo { Memo }
+import ./wrap { Width, margin }
+
+pub const shortest_secret = 2
+pub const longest_secret = 8
+
+pub type Secret = Text
+  where shortest_secret <= it.size <= longest_secret and it.bytes.all(byte => byte is 'A'..='Z')
+
+pub data Order { width: Width, secret: Secret }
+
+// The whole margin has to be the secret, with no line to spare.
+pub fn Order.is_met_by(self, memo: Memo) -> Bool { margin(memo.words(), @width) == @secret.bytes }
+
+pub fn delivers(memo: Memo, orders: [Order]) -> Bool { orders.all(order => order.is_met_by(memo)) }
