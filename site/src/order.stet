@@ -13,4 +13,10 @@ pub data Order { width: Width, secret: Secret }
 // The whole margin has to be the secret, with no line to spare.
 pub fn Order.is_met_by(self, memo: Memo) -> Bool { margin(memo.words(), @width) == @secret.bytes }
 
+// For each letter of the secret, whether its line begins with it.
+pub fn Order.letters_in_place(self, memo: Memo) -> List<Bool> {
+  letters = margin(memo.words(), @width)
+  List.filled_by(@secret.size, line => letters.get(line) == @secret[line])
+}
+
 pub fn delivers(memo: Memo, orders: [Order]) -> Bool { orders.all(order => order.is_met_by(memo)) }

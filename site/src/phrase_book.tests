@@ -1,18 +1,8 @@
 import ./memo { Place }
-import ./notation { read_sentence }
 import ./wrap { initial }
 
 fn all_sentences() -> List<List<Place>> {
-  var sentences = List<List<Place>>()
-  for topic in topics {
-    for text in observations { sentences.push(read_sentence(text, topic: topic.names)) }
-  }
-
-  for section in later_sections {
-    for text in section { sentences.push(read_sentence(text)) }
-  }
-
-  sentences
+  topics.flat_map(topic => sections_on(topic).flat_map(section => section.sentences))
 }
 
 fn all_places() -> List<Place> {

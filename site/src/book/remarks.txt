@@ -34,4 +34,4 @@
 [noticed|asked|complained|giggled|remarked|used the door] [twice|openly|in writing|at length|enough].
 
 [I am|We are|Everyone is|Upstairs is|HR is] not [angry|cross|irate|upset|resentful|enraged],
-[just|only|merely|but rather|no, just] [let down|sad|unamused|disappointed|glum|hurt].
+[just|only|merely|but rather|simply] [let down|sad|unamused|disappointed|glum|hurt].
