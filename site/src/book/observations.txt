@@ -32,7 +32,7 @@ the * [is not|is hardly|was never|cannot be|is in no way]
 [cleaned|dusted|inspected|greeted|respected|looked after] the *
 [today|this year|in ages|of late|until now|since Easter].
 
-the * [will be|is to be|gets|is getting|shall be] (duly|gently|urgently|now|kindly)
+the * [will be|is to be|gets|is due to be|shall be] (duly|gently|urgently|now|kindly)
 [moved|audited|relabeled|upgraded|examined|inventoried]
 [soon|at noon|in due course|on Thursday|next quarter|eventually].
 

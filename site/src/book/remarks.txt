@@ -10,7 +10,7 @@
 [risen|doubled|gone up|climbed|increased|leapt] [again|yearly|a lot|no end|of late|unduly].
 
 [We|I|Auditors|Key people|Detectives|Upper ranks] [know|recall|noted|can guess|have logged|understand]
-(exactly|just|all too well|roughly|in detail) [who did it|the culprit|your names|each detail].
+(exactly|just|all too well|roughly|in detail) [who did it|the culprit|your names|every fact].
 
 [A committee|A group|An inquiry|One intern|Our task force|Legal] [is|has been|will be|keeps]
 [looking into|reviewing|examining|unpacking|going over|discussing] [it|this|the case|each angle|options].

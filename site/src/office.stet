@@ -1,0 +1,15 @@
+// The people who get the faxes, and the machines that they have.
+import ./order { Order, Secret }
+import ./wrap { Width }
+
+pub table Colleague | first_name: Str | department: Str | machine: Str   | width: Width {
+  otis              | "Otis"          | "Legal"         | "Slimline 28"  | 28
+  priya             | "Priya"         | "Accounts"      | "Faxmate 32"   | 32
+  dale              | "Dale"          | "Warehouse"     | "Rugged 38"    | 38
+  marge             | "Marge"         | "Reception"     | "Executive 44" | 44
+}
+
+// The reply is what the colleague faxes back once the secret has arrived.
+pub data Delivery { to: Colleague, secret: Secret, reply: Text }
+
+pub fn Delivery.order(self) -> Order { Order { width: @to.width, secret: @secret } }
