@@ -1,22 +1,15 @@
 import random
-import ./notation { read_sentence }
 import ./order { Secret, delivers }
+import ./samples { first_wording, mug_notice }
 import ./wrap { Width, margin }
 
-fn first_wording(text: Str) -> Memo {
-  places = read_sentence(text)
-  Memo.worded(places, places.map(_ => 0)) else panic("each place has a first phrase")
-}
-
-const notice = "[Please|Kindly] (always|now) [wash|rinse out] your [mug|own coffee cup] after use."
-
 test "the nearest solution changes as little as it can" {
-  found = nearest_solution(first_wording(notice), [Order { width: 20, secret: "KM" }])
+  found = nearest_solution(mug_notice(), [Order { width: 20, secret: "KM" }])
   expect found is some(memo) and memo.words().join(" ") == "Kindly now wash your mug after use."
 }
 
 test "there's no solution if a letter is missing, or if a line would be left over" {
-  expect nearest_solution(first_wording(notice), [Order { width: 20, secret: "PZ" }]) is none
+  expect nearest_solution(mug_notice(), [Order { width: 20, secret: "PZ" }]) is none
   long = first_wording("Please wash your mug after use, and dry it [well|twice].")
   expect nearest_solution(long, [Order { width: 20, secret: "PA" }]) is none
   expect nearest_solution(long, [Order { width: 20, secret: "PAI" }]) is not none
