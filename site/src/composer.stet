@@ -51,7 +51,9 @@ fn Composer.open(edit self) -> Outline {
   decoys = @rng.sample(wrong, decoy_openers)
   place = Place { phrases: (right + decoys).sorted_by(opener => opener.text()) }
   pick = place.phrases.find(decoys[0]) else panic("the decoys are among the phrases")
-  Outline { places: [place], picks: [pick], search: Search(@orders).through(place, pick) }
+  var search = Search(@orders)
+  search.advance(place, pick)
+  Outline { places: [place], picks: [pick], search }
 }
 
 // Goes on with a sentence from the first of these sections, and returns a draft and its solution.
@@ -76,7 +78,7 @@ fn Composer.add_sentence(edit self, outline: Outline, sentence: [Place]) -> Outl
   var search = copy outline.search, picks = copy outline.picks
   for place in sentence {
     pick = @rng.below(place.phrases.size)
-    search = search.through(place, pick)
+    search.advance(place, pick)
     if search.is_stuck() { return none }
     picks.push(pick)
   }

@@ -25,5 +25,13 @@
 .word { transition: translate 0.35s ease-in-out; animation: appear 0.35s; }
 .word text { fill: var(--ink); font: 700 16.66px var(--font-type); }
 
+.marker { fill: transparent; }
+.caret { fill: none; stroke: #2b55b8; stroke-width: 1.5; stroke-linejoin: round; }
+
+.open { cursor: pointer; }
+.open .underline { stroke: #a9b6d6; }
+.open:hover .marker { fill: rgb(255 214 51 / 0.25); }
+.open.selected .marker { fill: rgb(255 214 51 / 0.55); }
+
 @keyframes feed { from { translate: 0 -340px; } }
 @keyframes appear { from { opacity: 0; } }

@@ -2,7 +2,7 @@
 import ./machine { MachineBody, slot_y }
 import ./memo { Memo }
 import ./office { Delivery }
-import ./printout { PrintedWord, Printout, Row }
+import ./printout { Gap, PrintedWord, Printout, Row }
 import ./wrap { printed_lines }
 
 // Every character gets a cell of the same size, whatever the font.
@@ -13,14 +13,14 @@ const paper_left = 24
 const gutter = 40
 const right_margin = 16
 const heading_height = 58
-const curl_height = 52
+const curl_height = 58
 
 // The drawing's width. Machines that stand side by side share out the room by it.
 fn drawing_width(columns: Int) -> Int { 2 * paper_left + paper_width(columns) }
 
 fn paper_width(columns: Int) -> Int { gutter + columns * cell + right_margin }
 
-pub view Fax(delivery: Delivery, subject: Str, memo: Memo) {
+pub view Fax(delivery: Delivery, subject: Str, memo: Memo, selected: Int, on.select: Int) {
   live columns = delivery.to.width
   live printout = Printout(memo, delivery.order())
   live length = heading_height + @printout.rows.size * line_height
@@ -46,7 +46,21 @@ pub view Fax(delivery: Delivery, subject: Str, memo: Memo) {
             for line, row in @printout.rows key line {
               <Guide row={row} line={line} columns={@columns}/>
             }
-            for word in @printout.words { <Ink word={word}/> }
+            for word in @printout.words {
+              <Ink
+                word={word}
+                class.open={not memo.places[word.place].is_fixed()}
+                class.selected={word.place == selected}
+                on.click={on.select(word.place)}
+              />
+            }
+            for gap in @printout.gaps {
+              <Caret
+                gap={gap}
+                class.selected={gap.place == selected}
+                on.click={on.select(gap.place)}
+              />
+            }
           </g>
         </g>
       </g>
@@ -56,7 +70,7 @@ pub view Fax(delivery: Delivery, subject: Str, memo: Memo) {
 
 // The sheet is drawn upward from its curl, so one slide makes it longer or shorter.
 view Sheet(width: Int, length: Int) {
-  <g class="sheet" style.translate="0 {length}px">
+  <g class="sheet" style.translate="0 {length + 8}px">
     <rect class="shadow" x="5" y="-1000" width={width} height="1040" rx="14"/>
     <rect class="paper" y="-1000" width={width} height="1020"/>
     <rect fill="url(#bend)" y="-6" width={width} height="26"/>
@@ -102,7 +116,7 @@ view Heading(subject: Str, columns: Int) {
 // What's penciled round a line: the letter that it needs, and a dot for each column that's free.
 view Guide(row: Row, line: Int, columns: Int) {
   <g class="guide" class.right={row.is_right()} transform="translate(0 {line * line_height})">
-    <rect class="highlight" x="-3" width={cell + 4} height={line_height}/>
+    <rect class="highlight" x="-4" width={cell + 4} height={line_height}/>
     <circle class="ring" cx="-22" cy="13" r="10.5"/>
     <text class="wanted" x="-22" y="17.5">"{row.wanted else '×'}"</text>
     for column in row.length..columns {
@@ -112,8 +126,30 @@ view Guide(row: Row, line: Int, columns: Int) {
   </g>
 }
 
-view Ink(word: PrintedWord) {
-  <g class="word" style.translate="{word.column * cell}px {word.line * line_height}px">
-    <text y="18" textLength={word.text.size * cell}>{word.text}</text>
+view Ink(word: PrintedWord, ...g) {
+  live width = word.text.size * cell
+
+  <g
+    class="word"
+    role="presentation"
+    style.translate="{word.column * cell}px {word.line * line_height}px"
+    ...
+  >
+    <rect class="marker" x={-cell / 2} y="3" width={@width + cell} height="21"/>
+    <line class="underline" x2={@width} y1="23" y2="23"/>
+    <text y="18" textLength={@width}>{word.text}</text>
+  </g>
+}
+
+// A proofreader's mark shows where a phrase could go in.
+view Caret(gap: Gap, ...g) {
+  <g
+    class="word open"
+    role="presentation"
+    style.translate="{gap.column * cell}px {gap.line * line_height}px"
+    ...
+  >
+    <rect class="marker" x="-1" y="3" width={cell + 2} height="24"/>
+    <path class="caret" d="M1.5 25 l3.5 -7 l3.5 7"/>
   </g>
 }

@@ -6,6 +6,9 @@ pub data Phrase { words: List<Word> }
 
 pub fn Phrase.text(self) -> Text { @words.join(" ") }
 
+// The columns that the phrase takes up in the middle of a line, with the space before it.
+pub fn Phrase.columns(self) -> Int { @words.sum(word => word.size + 1) }
+
 // A place with only one phrase is fixed text.
 pub data Place { phrases: List<Phrase> } where phrases.size >= 1
 
@@ -26,6 +29,21 @@ pub fn Place.look_up(self, typed: Str) -> Size? {
   claim if result is some(pick) { pick < @phrases.size and @phrases[pick].is_typed_as(typed) }
 
   @phrases.find_where(phrase => phrase.is_typed_as(typed))
+}
+
+// The phrases that begin with what's been typed so far. One that's complete comes first.
+pub fn Place.completions(self, typed: Str) -> List<Int> {
+  claim every pick in result { 0 <= pick < @phrases.size }
+
+  start = typing_key(typed)
+  var picks = List<Int>()
+  if @look_up(typed) is some(pick) { picks.push(pick) }
+  if start.is_empty() { return picks }
+  for pick, phrase in @phrases {
+    if typing_key(phrase.text()).starts_with(start) and not picks.has(pick) { picks.push(pick) }
+  }
+
+  picks
 }
 
 // Whether the picks name one listed phrase for each place.
@@ -65,6 +83,16 @@ pub fn Memo.words(self) -> List<Word> {
   var words = List<Word>()
   for at in 0..@places.size { words.extend(@phrase(at).words) }
   words
+}
+
+// The next place that can be reworded, going round from the last to the first, or the other way.
+pub fn Memo.open_place_after(self, at: Int, step: Int) -> Int {
+  for distance in 1..@places.size {
+    next = (at + distance * step).floor_mod(@places.size)
+    if not @places[next].is_fixed() { return next }
+  }
+
+  at
 }
 
 // The places that are worded differently in another wording of the same memo.

@@ -29,3 +29,17 @@ test "typing forgives capitals, spaces and punctuation" {
 test "typing doesn't forgive part of a phrase, another place's phrase or other letters" {
   expect notice().places[3].look_up(each("coffee", "kindly", "", "mugs", "mugé")) is none
 }
+
+test "completions begin with what's typed, and a whole phrase beats a longer one" {
+  place = read_sentence("(has been|has|was)")[0]
+  expect place.completions("ha") == [1, 2]
+  expect place.completions("has") == [2, 1]
+  expect place.completions("been").is_empty()
+  expect place.completions("-") == [0]
+  expect notice().places[0].completions("-").is_empty()
+}
+
+test "moving between places skips fixed text and goes round the ends" {
+  expect notice().open_place_after(1, 1) == 3 and notice().open_place_after(3, -1) == 1
+  expect notice().open_place_after(3, 1) == 0 and notice().open_place_after(0, -1) == 3
+}

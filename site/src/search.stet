@@ -19,8 +19,8 @@ pub fn Search.new(orders: [Order]) -> Search {
   Search { orders, routes }
 }
 
-// The search one place further on. Any pick but `current` counts as a change.
-pub fn Search.through(self, place: Place, current: Int) -> Search {
+// Takes the search one place further on. Any pick but `current` counts as a change.
+pub fn Search.advance(edit self, place: Place, current: Int) {
   var routes = Map<List<Head>, Route>()
   for heads, route in @routes {
     for pick, phrase in place.phrases {
@@ -31,7 +31,7 @@ pub fn Search.through(self, place: Place, current: Int) -> Search {
     }
   }
 
-  Search { orders: @orders, routes }
+  @routes = routes
 }
 
 // True when every wording so far has put a wrong letter in a margin.
@@ -51,7 +51,7 @@ pub fn Search.best(self) -> Route? {
 
 pub fn nearest_solution(memo: Memo, orders: [Order]) -> Memo? {
   var search = Search(orders)
-  for at, place in memo.places { search = search.through(place, memo.picks[at]) }
+  for at, place in memo.places { search.advance(place, memo.picks[at]) }
   route = try search.best()
   Memo.worded(memo.places, route.picks)
 }

@@ -1,0 +1,45 @@
+.book {
+  position: relative;
+  padding: 8px 16px 8px 36px;
+  border-radius: 4px 10px 10px 4px;
+  color: var(--ink);
+  background: #fffdf6;
+  box-shadow: 2px 2px #e2dac4, 4px 4px #cdc3a8, 7px 7px #7b2c27, 8px 12px 18px rgb(0 0 0 / 0.3);
+}
+
+/* The spiral binding. */
+.book::before {
+  content: "";
+  position: absolute;
+  inset: 10px auto 10px -8px;
+  width: 28px;
+  background:
+    linear-gradient(transparent 8px, #e8e8e8 8px, #777 12px, transparent 12px) 0 0 / 21px 22px repeat-y,
+    radial-gradient(circle at 20px 10px, #33403f 4px, transparent 4.5px) 0 0 / 28px 22px repeat-y;
+}
+
+header { display: flex; align-items: center; margin-bottom: 4px; }
+h2 { flex: 1; margin: 0; color: #7b2c27; font: italic 700 19px Georgia, "Liberation Serif", serif; }
+input { width: 100%; font: 700 16px var(--font-type); }
+input::placeholder { font-weight: 400; font-size: 14px; }
+ul { min-height: 192px; margin: 6px 0 0; padding: 0; list-style: none; }
+
+li {
+  display: flex;
+  align-items: center;
+  gap: 8px;
+  height: 32px;
+  margin: 0;
+  padding: 0 8px;
+  border-bottom: 1px solid #d5deee;
+  cursor: pointer;
+}
+
+li[aria-selected="true"] { background: var(--marker); }
+li.proposed { outline: 2px solid #2b55b8; outline-offset: -2px; border-radius: 4px; }
+li.unmatched { opacity: 0.45; }
+
+.phrase { flex: 1; font: 700 15px var(--font-type); white-space: pre; }
+.phrase i { font-weight: 400; }
+.growth { color: #5c5648; font-size: 13px; font-variant-numeric: tabular-nums; }
+.refusal { min-height: 22px; margin: 4px 0 0; color: var(--red); font-size: 13px; overflow-wrap: anywhere; }

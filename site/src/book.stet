@@ -1,0 +1,79 @@
+// The phrase book, open at the selected place, with the field that phrases are typed in.
+import icons { Icon }
+import ./game
+import ./typing
+
+pub view Book() {
+  <section class="book" aria-label="Phrase book">
+    <header>
+      <h2>"Phrase book"</h2>
+      <button class="icon ghost" aria-label="Previous place" on.click={typing.move_by(-1)}>
+        <Icon name={icons.chevron_left}/>
+      </button>
+      <button class="icon ghost" aria-label="Next place" on.click={typing.move_by(1)}>
+        <Icon name={icons.chevron_right}/>
+      </button>
+    </header>
+    <PhraseField/>
+    <ul
+      id={typing.list.id}
+      role="listbox"
+      aria-label="Listed phrases"
+      on.pointerleave={typing.hover(none)}
+    >
+      for index, pick in typing.options key index { <Entry index={index} pick={pick}/> }
+    </ul>
+    <p class="refusal" role="alert">{typing.refusal}</p>
+  </section>
+}
+
+view PhraseField() {
+  <form on.submit={typing.enter()}>
+    <input
+      id="phrase"
+      role="combobox"
+      aria-label="Type a phrase"
+      aria-expanded="true"
+      aria-controls={typing.list.id}
+      aria-activedescendant={typing.list.active_id}
+      aria-invalid={not typing.refusal.is_empty()}
+      placeholder="Type a phrase, then Enter"
+      autocomplete="off"
+      autocapitalize="off"
+      spellcheck="false"
+      maxlength="30"
+      value={typing.typed}
+      on.input={typing.type_text(value)}
+      on.keydown={typing.press(event)}
+      on.blur={typing.clear()}
+    />
+  </form>
+}
+
+view Entry(index: Int, pick: Int) {
+  live phrase = typing.place.phrases[pick]
+  live is_current = game.attempt.memo.picks[typing.selected] == pick
+  live growth = @phrase.columns() - game.attempt.memo.phrase(typing.selected).columns()
+
+  <li
+    id={typing.list.option_id(index)}
+    role="option"
+    aria-selected={@is_current}
+    class.proposed={typing.proposed == pick}
+    class.unmatched={not typing.completions.has(pick)}
+    on.pointermove={if not event.touch { typing.hover(pick) }}
+    on.mousedown.prevent={}
+    on.click={typing.accept(pick)}
+  >
+    <span class="phrase">
+      if @phrase.words.is_empty() { <i>"leave out (type -)"</i> } else { {@phrase.text()} }
+    </span>
+    <span class="growth">
+      if @is_current { "in use" } else { {signed(@growth)} }
+    </span>
+  </li>
+}
+
+fn signed(number: Int) -> Text {
+  if number > 0 { "+{number}" } else if number < 0 { "−{-number}" } else { "±0" }
+}

@@ -1,0 +1,30 @@
+// Everything for playing a round: the memo and the phrase book on one side, the machines on the
+// other.
+import ./book { Book }
+import ./fax { Fax, PaperShading }
+import ./game
+import ./terminal { Terminal }
+import ./typing
+
+pub view Desk() {
+  <main class="desk">
+    <div class="writing">
+      <Terminal/>
+      <Book/>
+    </div>
+    <div class="sending">
+      <div class="machines">
+        <PaperShading/>
+        for delivery in game.round.deliveries key delivery.to {
+          <Fax
+            delivery={delivery}
+            subject={game.attempt.assignment.subject}
+            memo={typing.preview}
+            selected={typing.selected}
+            on.select={typing.select(value)}
+          />
+        }
+      </div>
+    </div>
+  </main>
+}

@@ -1,0 +1,88 @@
+import test_tabs { css, open_tab, role }
+import ./playing { margins, phrase_in_use, reword }
+
+with test_tabs
+
+// The first memo is printed 32 wide:
+//
+//     For the record, rumors about the
+//     AV equipment must desist. This
+//     is a family, not a circus.
+
+test "the first memo is printed, with the secret penciled beside it" {
+  tab = open_tab("/")
+  expect tab.texts(css(".guide .wanted")) == ["T", "E", "A"]
+  expect margins(tab) == ["FAI"]
+  expect tab.count(css(".guide.right")) == 0
+  expect tab.count(css(".free")) == 0 + 2 + 6
+}
+
+test "typing a listed phrase rewords the memo and moves the line breaks" {
+  tab = open_tab("/")
+  reword(tab, "For the record,", "team")
+  expect phrase_in_use(tab) == "Team,"
+  expect margins(tab) == ["TEF"]
+  expect tab.count(css(".guide.right")) == 2
+  expect tab.attribute(css("svg.fax"), "aria-label")
+    == "Priya's fax reads TEF: Team, rumors about the AV / equipment must desist. This is a / family, not a circus."
+}
+
+test "each word is drawn in its own columns" {
+  tab = open_tab("/")
+  reword(tab, "For the record,", "team")
+  expect tab.attribute(css(".word", text: "desist."), "style") == "translate: 150px 27px;"
+}
+
+test "a phrase that isn't listed here is refused, even if it's listed elsewhere" {
+  tab = open_tab("/")
+  phrase = each("Tea time", "legends", "-")
+  reword(tab, "For the record,", phrase)
+  expect tab.texts(css(".refusal")) == ["“{phrase}” isn't listed for this place."]
+  expect phrase_in_use(tab) == "For the record," and margins(tab) == ["FAI"]
+}
+
+test "a half-typed phrase is shown on the paper, and dropped by Escape or by moving on" {
+  tab = open_tab("/")
+  tab.type("Type a phrase", "te")
+  expect margins(tab) == ["TEF"] and phrase_in_use(tab) == "For the record,"
+  if each(true, false) { tab.press("escape") } else { tab.click(role(:button, "rumors")) }
+  expect margins(tab) == ["FAI"] and tab.value("Type a phrase") == ""
+}
+
+test "pointing at a phrase tries it, and clicking takes it" {
+  tab = open_tab("/")
+  tab.hover(css("li", text: "Team, −10"))
+  expect margins(tab) == ["TEF"]
+  tab.hover("Next place")
+  expect margins(tab) == ["FAI"]
+  tab.click(css(".phrase", text: "Team,"))
+  expect phrase_in_use(tab) == "Team,"
+}
+
+test "the book lists a place's phrases by length, with what each adds" {
+  tab = open_tab("/")
+  tab.click(role(:button, "desist."))
+  expect tab.texts(css(".phrase"))
+    == ["end.", "stop.", "halt.", "desist.", "let up.", "go no further."]
+  expect tab.texts(css(".growth")) == ["−3", "−2", "−2", "in use", "±0", "+7"]
+}
+
+test "the arrow keys move between places and phrases" {
+  tab = open_tab("/")
+  tab.press_in("Type a phrase", "right")
+  expect phrase_in_use(tab) == "rumors"
+  tab.press("down")
+  tab.press("enter")
+  expect phrase_in_use(tab) == "jokes"
+  tab.press("left")
+  tab.press("left")
+  expect phrase_in_use(tab) == "a circus."
+}
+
+test "a word on the paper opens its place, unless it's fixed" {
+  tab = open_tab("/")
+  tab.click(css(".word", text: "equipment"))
+  expect phrase_in_use(tab) == "AV equipment"
+  tab.click(css(".word:not(.open)"))
+  expect phrase_in_use(tab) == "AV equipment"
+}

@@ -1,0 +1,38 @@
+.terminal {
+  padding: 12px 12px 14px;
+  border-radius: 16px;
+  background: linear-gradient(#efe6cf, #d5c9ab);
+  box-shadow: inset 0 2px #fbf6e8, inset 0 -4px #b3a688, 0 8px 18px rgb(0 0 0 / 0.3);
+}
+
+.screen {
+  padding: 10px 14px 12px;
+  border-radius: 12px;
+  color: #b9c6ee;
+  background:
+    repeating-linear-gradient(rgb(0 0 0 / 0.12) 0 1px, transparent 1px 3px),
+    radial-gradient(#1a2f96, #0d1754);
+  box-shadow: inset 0 0 18px #050a2a, 0 0 0 3px #8f8468;
+  font: 700 15px / 30px var(--font-type);
+}
+
+header { display: flex; justify-content: space-between; font-size: 11px; line-height: 20px; }
+.text { min-height: 150px; margin: 2px 0 0; }
+
+.place {
+  position: relative;
+  display: inline;
+  min-height: 0;
+  padding: 0 2px;
+  border-radius: 2px;
+  color: white;
+  background: rgb(255 255 255 / 0.14);
+  font: inherit;
+  line-height: 22px;
+  cursor: pointer;
+}
+
+.place:hover { background: rgb(255 255 255 / 0.3); }
+.place:focus-visible { outline: 2px solid white; }
+.place.changed { color: #8cf5ff; text-decoration: underline; text-underline-offset: 3px; }
+.place[aria-current] { color: #0d1754; background: var(--marker); }

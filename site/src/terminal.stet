@@ -1,0 +1,35 @@
+// The word processor, which shows the memo with a button for each place that can be reworded.
+import ./game
+import ./typing
+
+pub view Terminal() {
+  <section class="terminal" aria-label="The memo">
+    <div class="screen">
+      <header><span>"DrudgeWriter 2.1"</span><span>"MEMO.DOC"</span></header>
+      <p class="text">
+        for at, place in game.attempt.memo.places key at {
+          if place.is_fixed() {
+            <span>{place.phrases[0].text()}</span>
+          } else {
+            <PlaceButton at={at}/>
+          }
+          " "
+        }
+      </p>
+    </div>
+  </section>
+}
+
+view PlaceButton(at: Int) {
+  live text = game.attempt.memo.phrase(at).text()
+
+  <button
+    class="plain place"
+    class.changed={game.attempt.memo.picks[at] != game.attempt.assignment.draft.picks[at]}
+    aria-label={if @text.is_empty() { "Optional phrase" } else { @text }}
+    aria-current={if at == typing.selected { "true" }}
+    on.click={typing.select(at)}
+  >
+    if @text.is_empty() { "+" } else { {@text} }
+  </button>
+}
