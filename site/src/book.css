@@ -41,5 +41,6 @@ li.unmatched { opacity: 0.45; }
 
 .phrase { flex: 1; font: 700 15px var(--font-type); white-space: pre; }
 .phrase i { font-weight: 400; }
+mark { padding: 1px 0; border-radius: 3px; color: #3a0b1c; background: #ff9ec0; }
 .growth { color: #5c5648; font-size: 13px; font-variant-numeric: tabular-nums; }
 .refusal { min-height: 22px; margin: 4px 0 0; color: var(--red); font-size: 13px; overflow-wrap: anywhere; }

@@ -1,7 +1,10 @@
 // The phrase book, open at the selected place, with the field that phrases are typed in.
 import icons { Icon }
+import ./clues { Clue }
 import ./game
+import ./memo { Phrase }
 import ./typing
+import ./wrap { initial }
 
 pub view Book() {
   <section class="book" aria-label="Phrase book">
@@ -14,15 +17,17 @@ pub view Book() {
         <Icon name={icons.chevron_right}/>
       </button>
     </header>
-    <PhraseField/>
-    <ul
-      id={typing.list.id}
-      role="listbox"
-      aria-label="Listed phrases"
-      on.pointerleave={typing.hover(none)}
-    >
-      for index, pick in typing.options key index { <Entry index={index} pick={pick}/> }
-    </ul>
+    <div role="presentation" on.keydown={typing.press(event)}>
+      <PhraseField/>
+      <ul
+        id={typing.list.id}
+        role="listbox"
+        aria-label="Listed phrases"
+        on.pointerleave={typing.hover(none)}
+      >
+        for index, pick in typing.options key index { <Entry index={index} pick={pick}/> }
+      </ul>
+    </div>
     <p class="refusal" role="alert">{typing.refusal}</p>
   </section>
 }
@@ -44,7 +49,6 @@ view PhraseField() {
       maxlength="30"
       value={typing.typed}
       on.input={typing.type_text(value)}
-      on.keydown={typing.press(event)}
       on.blur={typing.clear()}
     />
   </form>
@@ -66,12 +70,25 @@ view Entry(index: Int, pick: Int) {
     on.click={typing.accept(pick)}
   >
     <span class="phrase">
-      if @phrase.words.is_empty() { <i>"leave out (type -)"</i> } else { {@phrase.text()} }
+      if @phrase.words.is_empty() { <i>"leave out (type -)"</i> } else { <Words phrase={@phrase}/> }
     </span>
     <span class="growth">
       if @is_current { "in use" } else { {signed(@growth)} }
     </span>
   </li>
+}
+
+// A first letter that a margin needs next is picked out.
+view Words(phrase: Phrase) {
+  for i, word in phrase.words key i {
+    if i > 0 { " " }
+    if game.leads.has(Clue { place: typing.selected, letter: Char(initial(word)) }) {
+      <mark>{word[..1]}</mark>
+      {word[1..]}
+    } else {
+      {word}
+    }
+  }
 }
 
 fn signed(number: Int) -> Text {

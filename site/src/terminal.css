@@ -36,3 +36,19 @@ header { display: flex; justify-content: space-between; font-size: 11px; line-he
 .place:focus-visible { outline: 2px solid white; }
 .place.changed { color: #8cf5ff; text-decoration: underline; text-underline-offset: 3px; }
 .place[aria-current] { color: #0d1754; background: var(--marker); }
+
+.fixed { position: relative; }
+
+.tag::after {
+  content: attr(data-letters);
+  position: absolute;
+  top: -8px;
+  right: -5px;
+  min-width: 14px;
+  padding: 0 3px;
+  border-radius: 7px;
+  color: #3a0b1c;
+  background: #ff9ec0;
+  font: 700 10px / 14px var(--font-sans);
+  text-align: center;
+}

@@ -9,7 +9,7 @@ pub view Terminal() {
       <p class="text">
         for at, place in game.attempt.memo.places key at {
           if place.is_fixed() {
-            <span>{place.phrases[0].text()}</span>
+            <span class="fixed">{place.phrases[0].text()}<Tags at={at}/></span>
           } else {
             <PlaceButton at={at}/>
           }
@@ -31,5 +31,13 @@ view PlaceButton(at: Int) {
     on.click={typing.select(at)}
   >
     if @text.is_empty() { "+" } else { {@text} }
+    <Tags at={at}/>
   </button>
+}
+
+// The letters that the margins need next, if this place has a word that begins with one.
+view Tags(at: Int) {
+  live letters = game.leads.filter(clue => clue.place == at).map(clue => "{clue.letter}").join("")
+
+  if not @letters.is_empty() { <span class="tag" data-letters={@letters}></span> }
 }
