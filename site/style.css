@@ -5,6 +5,7 @@
 :root {
   --font-type: "Courier Prime", "Courier New", "Liberation Mono", Courier, monospace;
   --font-sans: "Helvetica Neue", Helvetica, Arial, "Liberation Sans", sans-serif;
+  --font-book: Georgia, "Liberation Serif", serif;
   --radius: 6px;
 
   --wall: #2d5b61;

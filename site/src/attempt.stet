@@ -2,11 +2,18 @@
 import ./assignment { Assignment }
 import ./memo { Memo }
 import ./order { delivers }
+import ./search { nearest_solution }
 
-pub type Attempt { pub readonly assignment: Assignment, pub readonly memo: Memo }
+pub type Attempt {
+  pub readonly assignment: Assignment,
+  pub readonly memo: Memo,
+  pub readonly has_had_hint: Bool = false,
+}
   // Whatever the player does, the memo is still a listed wording of the draft. So the assignment's
   // solution is always within reach.
   claim @memo.places == @assignment.draft.places
+
+pub data Hint { place: Int, pick: Int }
 
 pub fn Attempt.new(assignment: Assignment) -> Attempt {
   Attempt { assignment, memo: assignment.draft }
@@ -14,7 +21,20 @@ pub fn Attempt.new(assignment: Assignment) -> Attempt {
 
 pub fn Attempt.substitute(edit self, at: Int, pick: Int) { _ = @memo.substitute(at, pick) }
 
+// Goes to a whole wording, such as an earlier one. It's ignored unless every pick is listed.
+pub fn Attempt.reword(edit self, picks: [Int]) {
+  if Memo.worded(@memo.places, picks) is some(memo) { @memo = memo }
+}
+
 // A place that has been changed back doesn't count, so trying things out is free.
 pub fn Attempt.changes(self) -> Int { @memo.differences(@assignment.draft).size }
 
 pub fn Attempt.is_solved(self) -> Bool { delivers(@memo, @assignment.orders) }
+
+// The first change on the shortest way from here to a solution. A solved memo gets none.
+pub fn Attempt.take_hint(edit self) -> Hint? {
+  goal = nearest_solution(@memo, @assignment.orders) else panic("an assignment has a solution")
+  place = try @memo.differences(goal).first()
+  @has_had_hint = true
+  Hint { place, pick: goal.picks[place] }
+}

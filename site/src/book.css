@@ -19,7 +19,7 @@
 }
 
 header { display: flex; align-items: center; margin-bottom: 4px; }
-h2 { flex: 1; margin: 0; color: #7b2c27; font: italic 700 19px Georgia, "Liberation Serif", serif; }
+h2 { flex: 1; margin: 0; color: #7b2c27; font: italic 700 19px var(--font-book); }
 input { width: 100%; font: 700 16px var(--font-type); }
 input::placeholder { font-weight: 400; font-size: 14px; }
 ul { min-height: 192px; margin: 6px 0 0; padding: 0; list-style: none; }
@@ -42,5 +42,6 @@ li.unmatched { opacity: 0.45; }
 .phrase { flex: 1; font: 700 15px var(--font-type); white-space: pre; }
 .phrase i { font-weight: 400; }
 mark { padding: 1px 0; border-radius: 3px; color: #3a0b1c; background: #ff9ec0; }
+.hint { color: #2b55b8; font: italic 700 14px var(--font-book); white-space: nowrap; }
 .growth { color: #5c5648; font-size: 13px; font-variant-numeric: tabular-nums; }
 .refusal { min-height: 22px; margin: 4px 0 0; color: var(--red); font-size: 13px; overflow-wrap: anywhere; }

@@ -1,5 +1,6 @@
 // The phrase book, open at the selected place, with the field that phrases are typed in.
 import icons { Icon }
+import ./attempt { Hint }
 import ./clues { Clue }
 import ./game
 import ./memo { Phrase }
@@ -72,6 +73,9 @@ view Entry(index: Int, pick: Int) {
     <span class="phrase">
       if @phrase.words.is_empty() { <i>"leave out (type -)"</i> } else { <Words phrase={@phrase}/> }
     </span>
+    if game.hint == (Hint { place: typing.selected, pick }) {
+      <span class="hint">"← try this"</span>
+    }
     <span class="growth">
       if @is_current { "in use" } else { {signed(@growth)} }
     </span>

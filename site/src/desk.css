@@ -10,3 +10,4 @@
 
 .writing, .sending { display: flex; flex-direction: column; gap: 18px; }
 .machines { display: flex; justify-content: center; align-items: start; gap: 12px; }
+.briefing { display: flex; flex-wrap: wrap; justify-content: center; align-items: center; gap: 16px 28px; }

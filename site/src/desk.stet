@@ -1,6 +1,7 @@
 // Everything for playing a round: the memo and the phrase book on one side, the machines on the
 // other.
 import ./book { Book }
+import ./controls { Controls, Note }
 import ./fax { Fax, PaperShading }
 import ./game
 import ./terminal { Terminal }
@@ -13,6 +14,7 @@ pub view Desk() {
       <Book/>
     </div>
     <div class="sending">
+      <div class="briefing"><Note/><Controls/></div>
       <div class="machines">
         <PaperShading/>
         for delivery in game.round.deliveries key delivery.to {

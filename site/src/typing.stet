@@ -81,6 +81,9 @@ pub fn press(key: KeyEvent) {
   match key.key {
     "ArrowLeft" => move_by(-1)
     "ArrowRight" => move_by(1)
+    "z" if key.ctrl or key.meta => game.take_back()
     else => return
   }
+
+  key.prevent_default()
 }

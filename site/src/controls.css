@@ -1,0 +1,51 @@
+.note {
+  position: relative;
+  flex: 1 1 260px;
+  max-width: 440px;
+  padding: 14px 18px;
+  color: #3b3208;
+  background: linear-gradient(170deg, #fff2a0, #ffe168);
+  box-shadow: 0 8px 12px -4px rgb(0 0 0 / 0.45);
+  rotate: -1deg;
+}
+
+/* The pin. */
+.note::before {
+  content: "";
+  position: absolute;
+  top: -6px;
+  left: 50%;
+  width: 16px;
+  height: 16px;
+  border-radius: 50%;
+  background: radial-gradient(circle at 35% 30%, #ff9488, var(--red) 60%);
+  box-shadow: 1px 3px 3px rgb(0 0 0 / 0.4);
+}
+
+.note h2 { margin: 0 0 4px; font-size: 12px; font-weight: 700; letter-spacing: 1px; text-transform: uppercase; }
+.note p { margin: 0; font: italic 17px / 1.3 var(--font-book); }
+
+.controls {
+  display: grid;
+  gap: 10px 16px;
+  padding: 12px 14px 16px;
+  border-radius: 12px;
+  background: linear-gradient(#efe6cf, #d5c9ab);
+  box-shadow: inset 0 2px #fbf6e8, inset 0 -4px #b3a688, 0 8px 18px rgb(0 0 0 / 0.3);
+}
+
+.score {
+  display: flex;
+  justify-content: space-between;
+  gap: 16px;
+  margin: 0;
+  padding: 5px 12px;
+  border: 2px solid #57553f;
+  border-radius: 5px;
+  color: #1d2611;
+  background: #b4bf94;
+  font: 700 16px var(--font-type);
+}
+
+.buttons { display: flex; gap: 6px; }
+.buttons button { flex: auto; padding-inline: 10px; border-color: #a2967a; box-shadow: 0 2px #a2967a; white-space: nowrap; }

@@ -1,0 +1,36 @@
+// The note that sets the round, and the buttons beside it.
+import icons { Icon }
+import ./game
+import ./typing
+
+pub view Note() {
+  <aside class="note">
+    <h2>"{game.round.day}, {game.round.time}"</h2>
+    <p>{game.round.note}</p>
+  </aside>
+}
+
+pub view Controls() {
+  <section class="controls" aria-label="Controls">
+    <p class="score">
+      <span>"Changes " <b>"{game.attempt.changes()}"</b></span>
+      <span>"Par " <b>"{game.attempt.assignment.par()}"</b></span>
+    </p>
+    <div class="buttons">
+      <button disabled={not game.can_undo} on.click={game.take_back()}>
+        <Icon name={icons.undo_2}/>"Undo"
+      </button>
+      <button disabled={game.attempt.changes() == 0} on.click={game.start_over()}>
+        <Icon name={icons.rotate_ccw}/>"Start over"
+      </button>
+      <button disabled={game.attempt.is_solved()} on.click={show_hint()}>
+        <Icon name={icons.lightbulb}/>"Hint"
+      </button>
+    </div>
+  </section>
+}
+
+fn show_hint() {
+  game.ask_for_hint()
+  if game.hint is some(hint) { typing.select(hint.place) }
+}

@@ -1,0 +1,45 @@
+import test_tabs { BrowserTab, css, open_tab }
+import ./playing { margins, phrase_in_use, reword }
+
+with test_tabs
+
+fn score(tab: BrowserTab) -> List<Text> { tab.texts(css(".score span")) }
+
+test "changes count the places that differ from the draft, and not the moves" {
+  tab = open_tab("/")
+  expect score(tab) == ["Changes 0", "Par 2"]
+  reword(tab, "rumors", "jokes")
+  reword(tab, "jokes", "legends")
+  reword(tab, "desist.", "stop")
+  expect score(tab) == ["Changes 2", "Par 2"]
+  reword(tab, "legends", "rumors")
+  expect score(tab) == ["Changes 1", "Par 2"]
+}
+
+test "Undo takes back one change at a time, and Start over can be undone" {
+  tab = open_tab("/")
+  reword(tab, "rumors", "rumors")
+  expect tab.is_disabled("Undo") and tab.is_disabled("Start over")
+  reword(tab, "For the record,", "team")
+  reword(tab, "rumors", "jokes")
+  tab.click("Start over")
+  expect margins(tab) == ["FAI"]
+  tab.click("Undo")
+  expect score(tab)[0] == "Changes 2"
+  tab.press_in("Type a phrase", "ctrl+z")
+  expect phrase_in_use(tab) == "rumors" and margins(tab) == ["TEF"]
+  tab.click("Undo")
+  expect margins(tab) == ["FAI"] and tab.is_disabled("Undo")
+}
+
+test "a hint opens a place and marks a phrase, until the wording changes" {
+  tab = open_tab("/")
+  reword(tab, "For the record,", "team")
+  tab.click("Hint")
+  expect tab.texts(css("li:has(.hint) .phrase")) == ["an enterprise,"]
+  tab.click("Next place")
+  expect tab.count(css(".hint")) == 0
+  tab.click("Hint")
+  tab.click(css("li:has(.hint)"))
+  expect margins(tab) == ["TEA"] and tab.count(css(".hint")) == 0 and tab.is_disabled("Hint")
+}
