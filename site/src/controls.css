@@ -27,7 +27,8 @@
 
 .controls {
   display: grid;
-  gap: 10px 16px;
+  grid-template-columns: 1fr auto;
+  gap: 10px 12px;
   padding: 12px 14px 16px;
   border-radius: 12px;
   background: linear-gradient(#efe6cf, #d5c9ab);
@@ -49,3 +50,21 @@
 
 .buttons { display: flex; gap: 6px; }
 .buttons button { flex: auto; padding-inline: 10px; border-color: #a2967a; box-shadow: 0 2px #a2967a; white-space: nowrap; }
+
+.send {
+  grid-area: 1 / 2 / 3;
+  flex-direction: column;
+  height: auto;
+  padding-inline: 12px;
+  border-color: #7d9580;
+  background: #d3e0cb;
+  box-shadow: 0 3px #7d9580;
+  font-weight: 700;
+}
+
+.send.ready { border-color: #12512c; color: white; background: var(--green); animation: beckon 1.2s infinite; }
+
+@keyframes beckon {
+  from { box-shadow: 0 3px #12512c, 0 0 0 0 rgb(63 224 106 / 0.9); }
+  to { box-shadow: 0 3px #12512c, 0 0 0 14px transparent; }
+}

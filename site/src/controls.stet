@@ -27,6 +27,9 @@ pub view Controls() {
         <Icon name={icons.lightbulb}/>"Hint"
       </button>
     </div>
+    <button class="send" class.ready={game.attempt.is_solved()} on.click={game.send()}>
+      <Icon name={icons.send}/>"Send fax"
+    </button>
   </section>
 }
 

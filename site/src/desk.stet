@@ -4,6 +4,7 @@ import ./book { Book }
 import ./controls { Controls, Note }
 import ./fax { Fax, PaperShading }
 import ./game
+import ./replies { Replies }
 import ./terminal { Terminal }
 import ./typing
 
@@ -28,5 +29,6 @@ pub view Desk() {
         }
       </div>
     </div>
+    if game.sent is some(report) { <Replies report={report}/> }
   </main>
 }

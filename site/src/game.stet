@@ -2,6 +2,7 @@
 import extra/undo
 import ./attempt { Attempt, Hint }
 import ./clues { clues_for }
+import ./report { Report }
 import ./week { Round }
 
 pub var round: Round = week.round(1)
@@ -10,6 +11,9 @@ pub var attempt = Attempt(week.assignment_for(1, 1))
 // A hint shows until the wording changes.
 pub var hint: Hint? = none
 var history = undo.History<List<Int>>.new()
+
+// This is set while the replies to a fax are showing.
+pub var sent: Report? = none
 
 pub live leads = clues_for(@attempt.memo, @attempt.assignment.orders)
 pub live can_undo = @history.can_undo()
@@ -40,3 +44,7 @@ pub fn take_back() {
 }
 
 pub fn ask_for_hint() { @hint = @attempt.take_hint() }
+
+pub fn send() { @sent = Report.of(@attempt) }
+
+pub fn put_replies_away() { @sent = none }

@@ -11,3 +11,8 @@ pub fn reword(tab: BrowserTab, from: Str, to: Str) {
 pub fn margins(tab: BrowserTab) -> List<Text> { tab.texts(css(".reading")) }
 
 pub fn phrase_in_use(tab: BrowserTab) -> Text { tab.texts(css(".place[aria-current]")).join("") }
+
+pub fn solve_first_memo(tab: BrowserTab) {
+  reword(tab, "For the record,", "team")
+  reword(tab, "a family,", "an enterprise")
+}

@@ -68,7 +68,7 @@ pub fn enter() {
   if @proposed is some(pick) {
     accept(pick)
   } else if @typed.is_blank() {
-    move_by(1)
+    if game.attempt.is_solved() { game.send() } else { move_by(1) }
   } else {
     @refusal = "“{@typed.trim()}” isn't listed for this place."
   }

@@ -1,0 +1,56 @@
+// The dialog that shows what came back after a memo was sent.
+import widgets/dialog
+import ./game
+import ./office { Delivery }
+import ./printout { Printout }
+import ./report { Report, reply_to }
+
+pub view Replies(report: Report) {
+  <dialog.Dialog class="replies" aria-label="Replies" on.close={game.put_replies_away()}>
+    <header>
+      <h2>
+        if report.is_delivered { "Delivered" } else { "Not understood" }
+      </h2>
+      <p class="stamp">"Approved"<small>"R. Grimsby, suspecting nothing"</small></p>
+    </header>
+    for delivery in game.round.deliveries key delivery.to { <Reply delivery={delivery}/> }
+    if report.is_delivered { <Awards report={report}/> }
+    <footer>
+      <button autofocus on.click={game.put_replies_away()}>"Back to the memo"</button>
+    </footer>
+  </dialog.Dialog>
+}
+
+view Reply(delivery: Delivery) {
+  live printout = Printout(game.attempt.memo, delivery.order())
+
+  <article class="reply">
+    <h3>"From {delivery.to.first_name}, {delivery.to.department}"</h3>
+    <p class="letters" role="img" aria-label="The margin read {@printout.reading()}">
+      for i, row in @printout.rows key i {
+        if row.printed is some(letter) { <span class.right={row.is_right()}>"{letter}"</span> }
+      }
+    </p>
+    <p class="words">{reply_to(game.attempt, delivery)}</p>
+  </article>
+}
+
+view Awards(report: Report) {
+  live changes = game.attempt.changes().with_noun("change", "changes")
+
+  <ul class="awards">
+    <Award is_earned={true} label="Past the boss"/>
+    <Award is_earned={report.is_at_par} label="{@changes}, par {game.attempt.assignment.par()}"/>
+    <Award
+      is_earned={report.is_unaided}
+      label={if report.is_unaided { "No hints" } else { "With hints" }}
+    />
+  </ul>
+}
+
+view Award(is_earned: Bool, label: Str) {
+  <li class.earned={is_earned}>
+    <span class="star" role="img" aria-label={if is_earned { "Star" } else { "No star" }}></span>
+    {label}
+  </li>
+}

@@ -1,0 +1,44 @@
+// What comes of sending a memo.
+import ./attempt { Attempt }
+import ./office { Delivery }
+import ./printout { Printout }
+
+pub type Stars = Int where 0 <= it <= 3
+
+pub data Report { is_delivered: Bool, is_at_par: Bool, is_unaided: Bool }
+
+pub fn Report.of(attempt: Attempt) -> Report {
+  // Nothing is earned unless every machine's margin is its secret.
+  claim (result.stars() > 0)
+    == every order in attempt.assignment.orders { order.is_met_by(attempt.memo) }
+  claim if result.stars() == 3 {
+    not attempt.has_had_hint and attempt.changes() <= attempt.assignment.par()
+  }
+
+  Report {
+    is_delivered: attempt.is_solved(),
+    is_at_par: attempt.changes() <= attempt.assignment.par(),
+    is_unaided: not attempt.has_had_hint,
+  }
+}
+
+pub fn Report.stars(self) -> Stars {
+  if not @is_delivered { return 0 }
+  1 + (if @is_at_par { 1 } else { 0 }) + (if @is_unaided { 1 } else { 0 })
+}
+
+// A colleague only acts once everyone has understood.
+pub fn reply_to(attempt: Attempt, delivery: Delivery) -> Text {
+  reading = Printout(attempt.memo, delivery.order()).reading()
+  if attempt.is_solved() { return delivery.reply }
+  if reading == delivery.secret {
+    return "I got {reading}. Waiting until the other office gets theirs."
+  }
+
+  match delivery.to {
+    :otis => "“{reading}” has no meaning in law. Please resubmit."
+    :priya => "“{reading}”? Is that a cost code?"
+    :dale => "We don't stock any “{reading}”."
+    :marge => "Nobody called “{reading}” works here, dear."
+  }
+}
