@@ -1,5 +1,10 @@
 import ./desk { Desk }
+import ./game
+import ./masthead { Masthead }
 
 view Page() {
-  <div class="office light"><Desk/></div>
+  <div class="office light">
+    <Masthead></Masthead>
+    <Desk key={game.current.key}/>
+  </div>
 }

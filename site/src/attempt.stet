@@ -19,6 +19,12 @@ pub fn Attempt.new(assignment: Assignment) -> Attempt {
   Attempt { assignment, memo: assignment.draft }
 }
 
+// Picks that were saved may have been written by hand, so they're checked like any others.
+pub fn Attempt.resumed(assignment: Assignment, picks: [Int], has_had_hint: Bool) -> Attempt {
+  memo = Memo.worded(assignment.draft.places, picks) else assignment.draft
+  Attempt { assignment, memo, has_had_hint }
+}
+
 pub fn Attempt.substitute(edit self, at: Int, pick: Int) { _ = @memo.substitute(at, pick) }
 
 // Goes to a whole wording, such as an earlier one. It's ignored unless every pick is listed.

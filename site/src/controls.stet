@@ -5,8 +5,8 @@ import ./typing
 
 pub view Note() {
   <aside class="note">
-    <h2>"{game.round.day}, {game.round.time}"</h2>
-    <p>{game.round.note}</p>
+    <h2>"{game.current.round.day}, {game.current.round.time}"</h2>
+    <p>{game.current.round.note}</p>
   </aside>
 }
 

@@ -18,7 +18,7 @@ pub view Desk() {
       <div class="briefing"><Note/><Controls/></div>
       <div class="machines">
         <PaperShading/>
-        for delivery in game.round.deliveries key delivery.to {
+        for delivery in game.current.round.deliveries key delivery.to {
           <Fax
             delivery={delivery}
             subject={game.attempt.assignment.subject}

@@ -1,12 +1,20 @@
-// The round that's being played, and the player's work on it.
+// The job that's being played, and the player's work on it.
+import storage
 import extra/undo
 import ./attempt { Attempt, Hint }
 import ./clues { clues_for }
-import ./report { Report }
-import ./week { Round }
+import ./job { Job, workday }
+import ./progress { Progress, Record }
+import ./report { Report, Stars }
+import ./week { RoundNumber, WeekNumber }
 
-pub var round: Round = week.round(1)
-pub var attempt = Attempt(week.assignment_for(1, 1))
+live saved = storage.slot("progress", Progress {})
+pub live career = @saved.value
+
+// These start from what's saved, and don't follow it, so each tab stays on its own memo.
+pub var week_number: WeekNumber = @career.week
+pub var current: Job = workday(@career.week, @career.round)
+pub var attempt: Attempt = @career.resume(@current)
 
 // A hint shows until the wording changes.
 pub var hint: Hint? = none
@@ -17,6 +25,19 @@ pub var sent: Report? = none
 
 pub live leads = clues_for(@attempt.memo, @attempt.assignment.orders)
 pub live can_undo = @history.can_undo()
+
+pub fn open_round(week: WeekNumber, number: RoundNumber) {
+  @week_number = week
+  @saved.change(it => (it.week, it.round) = (week, number))
+  open(workday(week, number))
+}
+
+fn open(next: Job) {
+  @current = next
+  @attempt = @career.resume(next)
+  (@hint, @sent) = (none, none)
+  @history.clear()
+}
 
 pub fn substitute(at: Int, pick: Int) {
   before = copy @attempt.memo.picks
@@ -34,6 +55,7 @@ fn note_change(before: [Int]) {
   if @attempt.memo.picks == before { return }
   @history.record(before)
   @hint = none
+  save()
 }
 
 pub fn take_back() {
@@ -41,10 +63,24 @@ pub fn take_back() {
   if not @history.undo(edit picks) { return }
   @attempt.reword(picks)
   @hint = none
+  save()
 }
 
-pub fn ask_for_hint() { @hint = @attempt.take_hint() }
+pub fn ask_for_hint() {
+  @hint = @attempt.take_hint()
+  save()
+}
 
-pub fn send() { @sent = Report.of(@attempt) }
+pub fn send() {
+  outcome = Report.of(@attempt)
+  @sent = outcome
+  save(stars: outcome.stars())
+}
 
 pub fn put_replies_away() { @sent = none }
+
+fn save(stars: Stars = 0) {
+  name = copy @current.key
+  record = Record { picks: @attempt.memo.picks, has_had_hint: @attempt.has_had_hint, stars }
+  @saved.change(it => it.keep(name, record))
+}

@@ -16,3 +16,14 @@ pub fn solve_first_memo(tab: BrowserTab) {
   reword(tab, "For the record,", "team")
   reword(tab, "a family,", "an enterprise")
 }
+
+pub fn solve_by_hints(tab: BrowserTab) {
+  while not tab.is_disabled("Hint") {
+    tab.click("Hint")
+    tab.click(css("li:has(.hint)"))
+  }
+}
+
+pub fn stars(tab: BrowserTab) -> List<Int> {
+  tab.texts(css(".stars")).map(text => text.split_text("★").list().size - 1)
+}

@@ -1,6 +1,7 @@
 // The dialog that shows what came back after a memo was sent.
 import widgets/dialog
 import ./game
+import ./masthead { go_to_round }
 import ./office { Delivery }
 import ./printout { Printout }
 import ./report { Report, reply_to }
@@ -13,12 +14,25 @@ pub view Replies(report: Report) {
       </h2>
       <p class="stamp">"Approved"<small>"R. Grimsby, suspecting nothing"</small></p>
     </header>
-    for delivery in game.round.deliveries key delivery.to { <Reply delivery={delivery}/> }
+    for delivery in game.current.round.deliveries key delivery.to { <Reply delivery={delivery}/> }
     if report.is_delivered { <Awards report={report}/> }
     <footer>
-      <button autofocus on.click={game.put_replies_away()}>"Back to the memo"</button>
+      <button autofocus={not report.is_delivered} on.click={game.put_replies_away()}>
+        "Back to the memo"
+      </button>
+      if report.is_delivered { <Onward/> }
     </footer>
   </dialog.Dialog>
+}
+
+view Onward() {
+  number = game.current.number else return
+
+  if game.career.next_round(game.week_number, number) is some(next) {
+    <button class="primary" autofocus on.click={go_to_round(game.week_number, next)}>
+      "Next memo"
+    </button>
+  }
 }
 
 view Reply(delivery: Delivery) {

@@ -1,0 +1,43 @@
+.masthead {
+  display: flex;
+  flex-wrap: wrap;
+  align-items: center;
+  justify-content: space-between;
+  gap: 8px 16px;
+  padding: 8px 24px;
+  color: #f3ecd9;
+  background: #1b2f33;
+  border-bottom: 4px solid #9aa5a3;
+  box-shadow: 0 4px 10px rgb(0 0 0 / 0.3);
+}
+
+h1 { margin: 0; color: inherit; font: 700 20px var(--font-type); letter-spacing: -1px; white-space: nowrap; }
+h1 span { padding: 2px; color: var(--ink); background: #b6f09c; }
+
+nav { display: flex; align-items: center; gap: 8px; min-width: 0; }
+select { width: auto; flex: none; color: inherit; background-color: #2a4449; border-color: #5d7a7e; }
+option { color: var(--ink); background: white; }
+
+.time-card { display: flex; border-radius: 4px; background: #ecd9a6; overflow: hidden; }
+
+.round {
+  display: grid;
+  justify-items: center;
+  gap: 0;
+  min-width: 0;
+  padding: 4px 6px 2px;
+  border-radius: 0;
+  color: #3b3208;
+  cursor: pointer;
+}
+
+.round:nth-child(odd):not(:first-child) { border-left: 1px solid #b39b5c; }
+.round:hover { background: #f7e9c1; }
+.round:focus-visible { outline: 2px solid #2b55b8; outline-offset: -2px; }
+.round[aria-current] { color: white; background: var(--red); }
+.day { font-size: 11px; font-weight: 700; line-height: 14px; white-space: nowrap; }
+.stars { font-size: 12px; line-height: 16px; white-space: nowrap; }
+.stars b { color: #96600a; }
+.round[aria-current] b { color: var(--marker); }
+
+.extras { display: flex; gap: 2px; }

@@ -1,0 +1,104 @@
+import test_tabs { css, open_tab }
+import ./playing { margins, phrase_in_use, reword, solve_by_hints, solve_first_memo, stars }
+
+with test_tabs
+
+test "a delivery stamps the time card, and leads to the next memo" {
+  tab = open_tab("/")
+  solve_first_memo(tab)
+  expect stars(tab)[0] == 0
+  tab.click("Send fax")
+  tab.click("Next memo")
+  expect stars(tab) == [3, 0, 0, 0, 0, 0, 0, 0, 0, 0]
+
+  // The draft runs to a sixth line, which is crossed out.
+  expect tab.texts(css(".guide .wanted")) == ["L", "U", "N", "C", "H", "×"]
+  expect tab.is_disabled("Undo") and tab.is_focused("Type a phrase")
+}
+
+test "a worse replay keeps the best stars" {
+  tab = open_tab("/")
+  solve_first_memo(tab)
+  tab.click("Send fax")
+  tab.click("Back to the memo")
+  tab.click("Start over")
+  tab.click("Send fax")
+  expect tab.is_visible("Not understood") and stars(tab)[0] == 3
+}
+
+test "the round, its wording and its hint all outlast a reload" {
+  tab = open_tab("/")
+  tab.click("Monday, 12:25")
+  solve_by_hints(tab)
+  tab.reload()
+  expect margins(tab) == ["LUNCH"]
+  tab.click("Send fax")
+  expect tab.is_visible("With hints")
+}
+
+test "leaving a long memo from its last place, with a phrase half typed, starts the next one cleanly" {
+  tab = open_tab("/")
+  reword(tab, "For the record,", "team")
+  tab.click("Friday, 4:55")
+  tab.click("Previous place")
+  tab.type("Type a phrase", "o")
+  tab.click("Monday, 9:10")
+  expect phrase_in_use(tab) == "Team," and margins(tab) == ["TEF"]
+  expect tab.value("Type a phrase") == ""
+}
+
+test "one wording goes to two machines, and both have to be right" {
+  tab = open_tab("/")
+  tab.click("Wednesday, 9:30")
+  expect tab.texts(css(".heading.width")) == ["44 wide", "32 wide"]
+  solve_by_hints(tab)
+  expect margins(tab) == ["TEA", "TIDY"]
+
+  // "I am" just fits on Priya's first line, so her second begins with "not".
+  reword(tab, "HR is", "i am")
+  expect margins(tab) == ["TEA", "TNDY"]
+  tab.click("Send fax")
+  expect tab.texts(css(".words"))
+    == ["I got TEA. Waiting until the other office gets theirs.", "“TNDY”? Is that a cost code?"]
+  expect stars(tab)[4] == 0
+}
+
+test "another week has other memos, and its own stars" {
+  tab = open_tab("/")
+  solve_first_memo(tab)
+  tab.click("Send fax")
+  tab.click("Back to the memo")
+  first = tab.texts(css(".place"))
+  tab.type("Week", "Week 2")
+  expect tab.texts(css(".place")) != first and stars(tab)[0] == 0
+  tab.type("Week", "Week 1")
+  expect tab.texts(css(".place")) == first and stars(tab)[0] == 3
+}
+
+test "two tabs play their own memos, and keep each other's stars" {
+  (first, second) = (open_tab("/"), open_tab("/"))
+  second.click("Monday, 12:25")
+  solve_first_memo(first)
+  solve_by_hints(second)
+  first.click("Send fax")
+  second.click("Send fax")
+  expect margins(first) == ["TEA"] and margins(second) == ["LUNCH"]
+  first.reload()
+  expect stars(first)[..2] == [3, 2]
+}
+
+test "saved text that can't be read gives a fresh start" {
+  tab = open_tab("/")
+  tab.store(:local, "progress", each("nonsense", `{"week": 99, "round": 0}`))
+  tab.reload()
+  expect margins(tab) == ["FAI"]
+}
+
+test "the game can still be played when nothing can be saved" {
+  tab = open_tab("/")
+  tab.set_storage_full(true)
+  solve_first_memo(tab)
+  tab.click("Send fax")
+  tab.click("Next memo")
+  expect tab.texts(css(".letters.wanted")) == ["LUNCH"]
+}

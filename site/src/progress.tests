@@ -1,0 +1,25 @@
+import ./job { workday }
+
+fn with_delivered(numbers: [RoundNumber]) -> Progress {
+  var progress = Progress {}
+  for number in numbers { progress.keep(workday_key(1, number), Record { stars: 2 }) }
+  progress
+}
+
+test "the next round skips those that are delivered, and goes round to Monday" {
+  expect with_delivered([1, 2, 4]).next_round(1, 1) == 3
+  expect with_delivered([1, 9, 10]).next_round(1, 9) == 2
+  expect with_delivered([1, 2, 3, 4, 5, 6, 7, 8, 9, 10]).next_round(1, 4) is none
+}
+
+test "each week has its own stars" {
+  expect with_delivered([1, 10]).stars_in(1) == 4 and with_delivered([1, 10]).stars_in(2) == 0
+}
+
+test "a saved wording that doesn't fit the memo is dropped" {
+  first = workday(1, 1)
+  var progress = Progress {}
+  too_large = first.assignment.draft.picks.map(_ => 99)
+  progress.keep(first.key, Record { picks: if each(true, false) { too_large } else { [0] } })
+  expect progress.resume(first).memo == first.assignment.draft
+}
