@@ -24,6 +24,7 @@
 
 .note h2 { margin: 0 0 4px; font-size: 12px; font-weight: 700; letter-spacing: 1px; text-transform: uppercase; }
 .note p { margin: 0; font: italic 17px / 1.3 var(--font-book); }
+.note button { color: #1d3f94; font-weight: 700; }
 
 .controls {
   display: grid;

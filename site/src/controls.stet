@@ -1,12 +1,16 @@
 // The note that sets the round, and the buttons beside it.
 import icons { Icon }
 import ./game
+import ./own_secret
 import ./typing
 
 pub view Note() {
   <aside class="note">
     <h2>"{game.current.round.day}, {game.current.round.time}"</h2>
     <p>{game.current.round.note}</p>
+    if game.current.number is none {
+      <button class="link" on.click={own_secret.copy_link()}>"Copy a link to this memo"</button>
+    }
   </aside>
 }
 

@@ -32,7 +32,7 @@ pub fn open_round(week: WeekNumber, number: RoundNumber) {
   open(workday(week, number))
 }
 
-fn open(next: Job) {
+pub fn open(next: Job) {
   @current = next
   @attempt = @career.resume(next)
   (@hint, @sent) = (none, none)

@@ -41,3 +41,5 @@ option { color: var(--ink); background: white; }
 .round[aria-current] b { color: var(--marker); }
 
 .extras { display: flex; gap: 2px; }
+.extras :global(button) { color: inherit; white-space: nowrap; }
+.extras :global(button:hover) { background: #2a4449; }

@@ -1,4 +1,5 @@
 // The bar along the top, with a time card for choosing a round.
+import router
 import ./game
 import ./job { workday_key }
 import ./typing
@@ -36,6 +37,7 @@ view RoundButton(number: RoundNumber) {
 }
 
 pub fn go_to_round(week_number: WeekNumber, number: RoundNumber) {
+  if router.query("secret") is not none { router.replace("?") }
   game.open_round(week_number, number)
   typing.select(0)
 }

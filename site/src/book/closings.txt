@@ -1,6 +1,6 @@
 # The last words.
 
-[Thanks|Thank you|Regards|Cheers|Yours|Gratefully|Kind regards].
+[Thanks|Thank you|Regards|Cheers|XOXO|Gratefully|Kind regards].
 
 [Carry on|Onward|As you were|Dismissed|Enough said|No replies|Up and at it].
 

@@ -7,7 +7,7 @@
 [Send|Direct|Hand|Route|Give|Convey] [all|any|your|each of your|urgent]
 [queries|ideas|complaints|notes|excuses|observations] to [me|us|Linda|Karen|Reception|head office].
 
-[Fill in|Complete|Use|Get|Obtain|Ask for] [form 12|a yellow slip|a request|our new docket|an IOU]
+[Fill in|Complete|Use|Get|Xerox|Ask for] [form 12|a yellow slip|a request|our new docket|an IOU]
 [first|in advance|up front|each time|henceforth|no later than noon].
 
 [Staff|You|Employees|Users|All hands|Colleagues] [must|are to|need to|ought to|had better|will kindly]

@@ -1,0 +1,70 @@
+// Overtime is a job for one or two secrets of the player's own.
+import ./composer { compose }
+import ./job { Job }
+import ./office { Colleague, Delivery }
+import ./order { Secret }
+import ./week { Round }
+
+pub table Problem    | message: Str {
+  not_words          | "Type one or two words, each of 2 to 8 letters from A to Z."
+  different_initials | "Both machines print the same first word, so the two secrets must begin with the same letter."
+  too_hard           | "The phrase book couldn't hide that. Try commoner letters, a shorter word, or two words of similar length."
+}
+
+const highest_par = 6
+
+pub fn read_secrets(typed: Str) -> List<Secret> {
+  capitals = typed.upper_ascii().replace(",", " ")
+  words = capitals.words().list()
+  secrets = words.filter_map(word => Secret.of(word))
+  if secrets.size != words.size or not (1 <= secrets.size <= 2) { fail Problem.not_words }
+  if secrets.any(secret => secret[0] != secrets[0][0]) { fail Problem.different_initials }
+  secrets
+}
+
+// The same secrets and seed always give the same job, so a link to one can be shared.
+pub fn overtime(secrets: [Secret], seed: u32) -> Job {
+  par = min(secrets[0].size + secrets.size - 1, highest_par)
+  for deliveries in routings(secrets) {
+    assignment = compose(deliveries.map(delivery => delivery.order()), par, seed) else continue
+    note = "After hours, a message is waiting to go out: {secrets.join(" and ")}."
+    round = Round { day: "Overtime", time: "6:30", note, deliveries, par }
+    return Job { key: "{secrets.join(" ")} {seed}", number: none, round, assignment }
+  }
+
+  fail Problem.too_hard
+}
+
+// The ways to give each secret a machine of its own, with the likeliest first.
+fn routings(secrets: [Secret]) -> List<List<Delivery>> {
+  if secrets.size == 1 {
+    return [Colleague.priya, :dale, :otis].map(to => [delivery_to(to, secrets[0])])
+  }
+
+  var pairs = List<List<Delivery>>()
+  for first in Colleague.all {
+    for second in Colleague.all {
+      if first != second {
+        pairs.push([delivery_to(first, secrets[0]), delivery_to(second, secrets[1])])
+      }
+    }
+  }
+
+  // One text fills both sheets, so the two should hold about as much as each other.
+  pairs.sort_by(pair => (room(pair[0]) - room(pair[1])).abs())
+  pairs[..3]
+}
+
+// Roughly how many characters a memo has if it fills a line for each letter, and half of the last.
+fn room(delivery: Delivery) -> Int { (2 * delivery.secret.size - 1) * (delivery.to.width - 2) / 2 }
+
+fn delivery_to(to: Colleague, secret: Secret) -> Delivery {
+  reply = match to {
+    :otis => "{secret}. Noted, without prejudice."
+    :priya => "{secret}! That all adds up."
+    :dale => "{secret}. Copy that."
+    :marge => "{secret}, is it? Mum's the word, dear."
+  }
+
+  Delivery { to, secret, reply }
+}

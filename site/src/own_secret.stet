@@ -1,0 +1,88 @@
+// The form for hiding a secret of one's own, and the links that lead to such a memo.
+import browser
+import icons { Icon }
+import router
+import widgets/dialog
+import widgets/toasts
+import ./game
+import ./overtime { Problem, read_secrets }
+import ./typing
+
+const seed_count = 1_000_000
+
+var is_open = false
+var typed = ""
+var problem: Problem? = none
+
+task follow_link {
+  @typed = router.query("secret") else return
+  seed = router.query("seed")?.to_int() else 0
+  start(u32.of(seed) else 0)
+}
+
+// If the secret can't be hidden, the form is left open to say why.
+fn start(seed: u32) {
+  job = overtime.overtime(read_secrets(@typed), seed) catch e {
+    (@is_open, @problem) = (true, e)
+    return
+  }
+
+  words = job.round.deliveries.map(delivery => delivery.secret).join(" ")
+  router.replace("?secret={words}&seed={seed}")
+  @is_open = false
+  game.open(job)
+  typing.select(0)
+}
+
+action submit() {
+  skip if running
+
+  // The search can take a moment, so the button gets a chance to say so first.
+  await sleep(50ms)
+  if @is_open { start(u32(Random.below(seed_count))) }
+}
+
+pub fn open_form() { (@is_open, @problem) = (true, none) }
+
+pub action copy_link() {
+  skip if running
+
+  if await Clipboard.write("{window.origin}{router.url}") {
+    toasts.show("Link copied. Whoever opens it gets this same memo to reword.", kind: :success)
+  } else {
+    toasts.show("This browser wouldn't copy it. The link is in the address bar.", kind: :error)
+  }
+}
+
+pub view OwnSecretForm() {
+  if not @is_open { return }
+  <dialog.Dialog aria-label="Hide your own secret" on.close={@is_open = false}>
+    <form on.submit={submit()}>
+      <h2>"Hide your own secret"</h2>
+      <p>"You get a new memo that can spell it, and a link for challenging a friend."</p>
+      <label>
+        "Secret"
+        <input
+          autofocus
+          autocomplete="off"
+          spellcheck="false"
+          maxlength="40"
+          placeholder="PIZZA PARTY"
+          value={edit @typed}
+          on.input={@problem = none}
+        />
+        <small>
+          "One word of 2 to 8 letters, or two with the same first letter for two machines."
+        </small>
+      </label>
+      if @problem is some(found) { <p class="alert danger" role="alert">{found.message}</p> }
+      <footer>
+        <button type="button" on.click={@is_open = false}>"Cancel"</button>
+        <button class="primary">
+          <Icon name={icons.file_text}/>
+          if submit.running { "Drafting…" } else { "Draft a memo" }
+        </button>
+      </footer>
+    </form>
+  </dialog.Dialog>
+}

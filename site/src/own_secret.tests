@@ -1,0 +1,65 @@
+import test_tabs { BrowserTab, css, open_tab, wait }
+import ./playing { margins, solve_by_hints, stars }
+
+with test_tabs
+
+fn ask_for(tab: BrowserTab, secret: Str) {
+  tab.click("Your own secret")
+  tab.type(css("dialog input"), secret)
+  tab.click("Draft a memo")
+}
+
+test "two secrets of one's own can be delivered, and leave the week as it was" {
+  tab = open_tab("/")
+  ask_for(tab, "pizza party")
+  wait(1s)
+  solve_by_hints(tab)
+  expect margins(tab) == ["PIZZA", "PARTY"]
+  tab.click("Send fax")
+  expect tab.is_visible("Delivered") and stars(tab).sum() == 0
+  tab.click("Back to the memo")
+  tab.click("Monday, 9:10")
+  tab.reload()
+  expect margins(tab) == ["FAI"]
+}
+
+test "a friend who opens the link gets the same draft" {
+  tab = open_tab("/")
+  ask_for(tab, "tea toast")
+  wait(1s)
+  draft = tab.texts(css(".place"))
+  solve_by_hints(tab)
+  tab.click("Copy a link to this memo")
+  link = tab.copied() else panic("nothing was copied")
+  expect link.starts_with("http") and link.ends_with(tab.address())
+  friend = open_tab(tab.address(), browser: "friend")
+  expect friend.texts(css(".place")) == draft
+  tab.reload()
+  expect margins(tab) == ["TEA", "TOAST"]
+}
+
+test "the form says what's wrong, until the secret is changed" {
+  tab = open_tab("/")
+  (secret, why) =
+    each(("", Problem.not_words), ("tea cake", :different_initials), ("xxxxxxxx", :too_hard))
+  ask_for(tab, secret)
+  wait(1s)
+  expect tab.texts(css("dialog .alert")) == [why.message]
+  tab.type(css("dialog input"), "tea")
+  expect tab.count(css("dialog .alert")) == 0
+  tab.click("Cancel")
+  expect margins(tab) == ["FAI"]
+}
+
+test "canceling while the memo is being drafted keeps the old one" {
+  tab = open_tab("/")
+  ask_for(tab, "help")
+  tab.press("escape")
+  wait(1s)
+  expect margins(tab) == ["FAI"]
+}
+
+test "a damaged link opens the form, or falls back to a plain seed" {
+  expect open_tab("/?secret=R2D2&seed=4").is_visible(Problem.not_words.message)
+  expect open_tab("/?secret=help&seed=-9").texts(css(".letters.wanted")) == ["HELP"]
+}
