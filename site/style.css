@@ -15,6 +15,9 @@
   --red: #b5352b;
   --green: #1f7a45;
   --marker: #ffe168;
+  --torn-edge:
+    conic-gradient(from -45deg at bottom, transparent, black 1deg 89deg, transparent 90deg)
+    50% / 12px 100%;
 }
 
 /* The wall is a cubicle's woven cloth, under a strip light. */
@@ -26,6 +29,8 @@ body {
     repeating-linear-gradient(90deg, rgb(255 255 255 / 0.035) 0 1px, transparent 1px 4px),
     var(--wall);
 }
+
+@keyframes print { from { clip-path: inset(0 0 100% 0); } to { clip-path: inset(0); } }
 
 @media (prefers-reduced-motion: reduce) {
   *, ::before, ::after { animation: none !important; transition: none !important; }

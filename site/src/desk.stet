@@ -3,6 +3,7 @@
 import ./book { Book }
 import ./controls { Controls, Note }
 import ./fax { Fax, PaperShading }
+import ./finale { Finale }
 import ./game
 import ./replies { Replies }
 import ./terminal { Terminal }
@@ -30,5 +31,6 @@ pub view Desk() {
       </div>
     </div>
     if game.sent is some(report) { <Replies report={report}/> }
+    if game.is_clocked_out { <Finale/> }
   </main>
 }

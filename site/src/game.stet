@@ -22,6 +22,7 @@ var history = undo.History<List<Int>>.new()
 
 // This is set while the replies to a fax are showing.
 pub var sent: Report? = none
+pub var is_clocked_out = false
 
 pub live leads = clues_for(@attempt.memo, @attempt.assignment.orders)
 pub live can_undo = @history.can_undo()
@@ -35,7 +36,8 @@ pub fn open_round(week: WeekNumber, number: RoundNumber) {
 pub fn open(next: Job) {
   @current = next
   @attempt = @career.resume(next)
-  (@hint, @sent) = (none, none)
+  @hint = none
+  put_replies_away()
   @history.clear()
 }
 
@@ -77,7 +79,9 @@ pub fn send() {
   save(stars: outcome.stars())
 }
 
-pub fn put_replies_away() { @sent = none }
+pub fn put_replies_away() { (@sent, @is_clocked_out) = (none, false) }
+
+pub fn clock_out() { (@sent, @is_clocked_out) = (none, true) }
 
 fn save(stars: Stars = 0) {
   name = copy @current.key

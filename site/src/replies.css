@@ -24,7 +24,7 @@ h2 { margin: 0; font: 700 26px / 1.1 var(--font-type); }
   margin: 0 0 12px;
   padding: 14px 18px 22px;
   background: var(--paper);
-  mask: conic-gradient(from -45deg at bottom, transparent, black 1deg 89deg, transparent 90deg) 50% / 12px 100%;
+  mask: var(--torn-edge);
   animation: print 0.9s 0.5s steps(9) both;
 }
 
@@ -53,4 +53,3 @@ h2 { margin: 0; font: 700 26px / 1.1 var(--font-type); }
 footer { display: flex; flex-wrap: wrap; justify-content: end; gap: 8px; margin-top: 16px; }
 
 @keyframes stamp { from { scale: 2.5; opacity: 0; } }
-@keyframes print { from { clip-path: inset(0 0 100% 0); } to { clip-path: inset(0); } }

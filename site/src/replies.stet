@@ -32,6 +32,8 @@ view Onward() {
     <button class="primary" autofocus on.click={go_to_round(game.week_number, next)}>
       "Next memo"
     </button>
+  } else {
+    <button class="primary" autofocus on.click={game.clock_out()}>"Clock out"</button>
   }
 }
 
