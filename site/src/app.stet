@@ -2,18 +2,25 @@ import icons { Icon }
 import widgets/toasts
 import ./desk { Desk }
 import ./game
+import ./help { Help }
 import ./masthead { Masthead }
 import ./own_secret { OwnSecretForm }
 
 view Page() {
+  var is_help_open = false
+
   <div class="office light">
     <Masthead>
       <button class="ghost" aria-label="Your own secret" on.click={own_secret.open_form()}>
         <Icon name={icons.key_round}/><span>"Your own secret"</span>
       </button>
+      <button class="ghost icon" aria-label="How to play" on.click={@is_help_open = true}>
+        <Icon name={icons.circle_help}/>
+      </button>
     </Masthead>
     <Desk key={game.current.key}/>
     <OwnSecretForm/>
+    if @is_help_open { <Help on.close={@is_help_open = false}/> }
     <toasts.ToastList/>
   </div>
 }

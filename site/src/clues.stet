@@ -1,6 +1,7 @@
 // Points out where the letters that the margins need next can be found. A clue is only a lead: it
 // doesn't say that the word can be brought to the margin.
 import ./memo { Memo, Place }
+import ./office { Delivery }
 import ./order { Order }
 import ./printout { Printout }
 import ./wrap { initial }
@@ -20,6 +21,16 @@ pub fn clues_for(memo: Memo, orders: [Order]) -> List<Clue> {
   }
 
   clues
+}
+
+// What to do next for one machine, in words.
+pub fn advice_for(memo: Memo, delivery: Delivery) -> Text {
+  rows = Printout(memo, delivery.order()).rows
+  name = delivery.to.first_name
+  line =
+    rows.find_where(row => not row.is_right()) else return "{name} will read {delivery.secret}."
+  letter = rows[line].wanted else return "{name}'s fax is too long. End it on line {line}."
+  "{name}'s line {line + 1} must begin with {letter}."
 }
 
 // Only the opener can begin the first line. For any other, these are the places that are on it or

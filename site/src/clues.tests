@@ -1,3 +1,4 @@
+import ./order { Secret }
 import ./samples { first_wording, mug_notice }
 
 fn leads(memo: Memo, orders: [Order]) -> List<Text> {
@@ -22,4 +23,16 @@ test "a place two lines away is no lead" {
 
 test "a margin that's right has no leads" {
   expect leads(mug_notice(), [Order { width: 20, secret: "PA" }]).is_empty()
+}
+
+test "the advice names the first line that's wrong, missing or left over" {
+  // At Otis's width the lines begin with "Please", "then" and "for".
+  memo = first_wording("Please wash your mug today, then dry it and put it away for good.")
+  (secret, advice): (Secret, Str) = each(
+    ("PTF", "Otis will read PTF."),
+    ("PAX", "Otis's line 2 must begin with A."),
+    ("PTFE", "Otis's line 4 must begin with E."),
+    ("PT", "Otis's fax is too long. End it on line 2."),
+  )
+  expect advice_for(memo, Delivery { to: :otis, secret, reply: "" }) == advice
 }

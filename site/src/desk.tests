@@ -96,3 +96,22 @@ test "pink tags follow the first letter that's still wrong" {
   expect tab.texts(css(".place:has([data-letters=A])"))
     == ["AV equipment", "must", "This is", "a family,", "a circus."]
 }
+
+test "the screen says what the margin needs next" {
+  tab = open_tab("/")
+  expect tab.texts(css(".screen footer p")) == ["Priya's line 1 must begin with T."]
+  reword(tab, "For the record,", "team")
+  expect tab.texts(css(".screen footer p")) == ["Priya's line 3 must begin with A."]
+}
+
+test "the help opens and closes" {
+  tab = open_tab("/")
+  tab.click("How to play")
+  expect tab.count(css("dialog li")) == 5
+  tab.click("Back to work")
+  expect tab.count(css("dialog")) == 0
+}
+
+test "a player can type at once, without clicking anything" {
+  expect open_tab("/").is_focused("Type a phrase")
+}

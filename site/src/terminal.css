@@ -1,4 +1,6 @@
 .terminal {
+  display: grid;
+  flex: 1;
   padding: 12px 12px 14px;
   border-radius: 16px;
   background: linear-gradient(#efe6cf, #d5c9ab);
@@ -6,6 +8,8 @@
 }
 
 .screen {
+  display: flex;
+  flex-direction: column;
   padding: 10px 14px 12px;
   border-radius: 12px;
   color: #b9c6ee;
@@ -13,11 +17,13 @@
     repeating-linear-gradient(rgb(0 0 0 / 0.12) 0 1px, transparent 1px 3px),
     radial-gradient(#1a2f96, #0d1754);
   box-shadow: inset 0 0 18px #050a2a, 0 0 0 3px #8f8468;
-  font: 700 15px / 30px var(--font-type);
+  font: 700 15px / 31px var(--font-type);
 }
 
 header { display: flex; justify-content: space-between; font-size: 11px; line-height: 20px; }
-.text { min-height: 150px; margin: 2px 0 0; }
+.text { flex: 1; margin: 6px 0 8px; }
+footer { padding-top: 6px; border-top: 3px double #5568c4; color: #ff9ec0; }
+footer p { margin: 0; font-size: 13px; line-height: 18px; }
 
 .place {
   position: relative;
@@ -28,7 +34,7 @@ header { display: flex; justify-content: space-between; font-size: 11px; line-he
   color: white;
   background: rgb(255 255 255 / 0.14);
   font: inherit;
-  line-height: 22px;
+  line-height: 20px;
   cursor: pointer;
 }
 
@@ -37,12 +43,12 @@ header { display: flex; justify-content: space-between; font-size: 11px; line-he
 .place.changed { color: #8cf5ff; text-decoration: underline; text-underline-offset: 3px; }
 .place[aria-current] { color: #0d1754; background: var(--marker); }
 
-.fixed { position: relative; }
+.fixed { position: relative; padding-block: 1px; }
 
 .tag::after {
   content: attr(data-letters);
   position: absolute;
-  top: -8px;
+  top: -10px;
   right: -5px;
   min-width: 14px;
   padding: 0 3px;

@@ -1,4 +1,5 @@
 // The word processor, which shows the memo with a button for each place that can be reworded.
+import ./clues { advice_for }
 import ./game
 import ./typing
 
@@ -16,6 +17,11 @@ pub view Terminal() {
           " "
         }
       </p>
+      <footer role="status">
+        for delivery in game.current.round.deliveries key delivery.to {
+          <p>{advice_for(game.attempt.memo, delivery)}</p>
+        }
+      </footer>
     </div>
   </section>
 }

@@ -40,10 +40,15 @@ pub fn select(at: Int) {
   if game.attempt.memo.places[at].is_fixed() { return }
   @selected = at
   clear()
+  focus_field()
+}
 
-  // On a phone, the focus would raise a keyboard over the paper.
+// On a phone, the focus would raise a keyboard over the paper.
+fn focus_field() {
   if not Window.matches_media("(pointer: coarse)") { Window.focus("phrase") }
 }
+
+task focus_at_start { focus_field() }
 
 pub fn move_by(step: Int) { select(game.attempt.memo.open_place_after(@selected, step)) }
 

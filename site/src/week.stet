@@ -30,7 +30,7 @@ const rounds: List<Round> = [
   Round {
     day: "Monday",
     time: "9:10",
-    note: "Mr. Grimsby reads every fax, but never down the side. Ask Priya to put the kettle on.",
+    note: "Mr. Grimsby reads every fax, but never down the side. Reword this memo so that its lines begin with T, E and A.",
     deliveries: [tell(:priya, "TEA", "Kettle's on. Best memo I have had in years.")],
     par: 2,
   },

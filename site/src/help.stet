@@ -1,0 +1,38 @@
+import widgets/dialog
+
+pub view Help(on.close) {
+  <dialog.Dialog aria-label="How to play" on.close={on.close()}>
+    <h2>"How to play"</h2>
+    <p>
+      "Reword the memo until the first letters of its lines spell the secret, with no line to spare."
+    </p>
+    <ol>
+      <li>"Choose a place on the blue screen, or an underlined word on the paper."</li>
+      <li>
+        "Type one of the phrases that the book lists for it, or click one. A " <b>"+"</b>
+        " is a place for an optional phrase."
+      </li>
+      <li>
+        "Watch the lines. Each takes as many whole words as fit, and the dots show the room that's left. "
+        "A longer phrase pushes words down, and a shorter one pulls them up."
+      </li>
+      <li>
+        "Pink tags mark nearby places that have a word with the letter you need next. Some are dead ends."
+      </li>
+      <li>"From Wednesday, one memo goes to two machines, and each must spell its own secret."</li>
+    </ol>
+    <p>
+      "You earn a star for delivering, one for using no hints, and one for par, which is the fewest "
+      "changed places that can do it. Trying things out is free."
+    </p>
+    <p class="muted">
+      "In the empty field, " <kbd>"←"</kbd> " " <kbd>"→"</kbd> " move between places, "
+      <kbd>"↑"</kbd> " "
+      <kbd>"↓"</kbd>
+      " try phrases, and "
+      <kbd>"Enter"</kbd>
+      " takes one or sends a finished memo."
+    </p>
+    <footer><button class="primary" autofocus on.click={on.close()}>"Back to work"</button></footer>
+  </dialog.Dialog>
+}
