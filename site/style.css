@@ -30,10 +30,14 @@ body {
     var(--wall);
 }
 
+dialog { background: var(--paper); }
+dialog h2 { font: 700 22px var(--font-type); }
+dialog li + li { margin-top: 6px; }
+
 @keyframes print { from { clip-path: inset(0 0 100% 0); } to { clip-path: inset(0); } }
 
 @media (prefers-reduced-motion: reduce) {
   *, ::before, ::after { animation: none !important; transition: none !important; }
 }
 
-.office { background: none; }
+.office { position: relative; isolation: isolate; display: flex; flex-direction: column; min-height: 100dvh; background: none; }

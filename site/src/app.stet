@@ -1,5 +1,6 @@
 import icons { Icon }
 import widgets/toasts
+import ./clutter { Clutter }
 import ./desk { Desk }
 import ./game
 import ./help { Help }
@@ -19,6 +20,7 @@ view Page() {
       </button>
     </Masthead>
     <Desk key={game.current.key}/>
+    <Clutter/>
     <OwnSecretForm/>
     if @is_help_open { <Help on.close={@is_help_open = false}/> }
     <toasts.ToastList/>

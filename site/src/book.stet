@@ -86,7 +86,9 @@ view Entry(index: Int, pick: Int) {
 view Words(phrase: Phrase) {
   for i, word in phrase.words key i {
     if i > 0 { " " }
-    if game.leads.has(Clue { place: typing.selected, letter: Char(initial(word)) }) {
+    can_begin_line = typing.selected > 0 or i == 0
+    if can_begin_line
+        and game.leads.has(Clue { place: typing.selected, letter: Char(initial(word)) }) {
       <mark>{word[..1]}</mark>
       {word[1..]}
     } else {

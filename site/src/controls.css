@@ -69,3 +69,7 @@
   from { box-shadow: 0 3px #12512c, 0 0 0 0 rgb(63 224 106 / 0.9); }
   to { box-shadow: 0 3px #12512c, 0 0 0 14px transparent; }
 }
+
+@media (max-width: 420px) {
+  .buttons :global(svg) { display: none; }
+}

@@ -1,13 +1,47 @@
 .desk {
   display: grid;
-  grid-template-columns: clamp(320px, 29vw, 440px) minmax(0, 1fr);
-  align-items: start;
+  flex: 1;
+  grid-template-columns: clamp(320px, 29vw, 460px) minmax(0, 1fr);
   gap: 28px;
+  width: 100%;
   max-width: 1680px;
   margin: 0 auto;
-  padding: 20px 24px 28px;
+  padding: 20px 24px 44px;
 }
 
-.writing, .sending { display: flex; flex-direction: column; gap: 18px; }
-.machines { display: flex; justify-content: center; align-items: start; gap: 12px; }
+/* The screen takes up the slack, so the book stays put when the memo gains a line. */
+.writing {
+  position: sticky;
+  top: 12px;
+  display: flex;
+  flex-direction: column;
+  align-self: start;
+  gap: 16px;
+  min-height: min(100dvh - 120px, 900px);
+}
+
+.sending { display: flex; flex-direction: column; gap: 20px; }
 .briefing { display: flex; flex-wrap: wrap; justify-content: center; align-items: center; gap: 16px 28px; }
+.machines { display: flex; justify-content: center; align-items: start; gap: 12px; }
+
+/* Two sheets go one above the other, and only fit if their machines are cut down to the slots. */
+@media (max-width: 1100px) {
+  .pair { display: block; container-type: inline-size; align-self: center; width: min(100%, 500px); }
+
+  .pair > :global(.fax) {
+    width: 100%;
+    margin-top: calc(-1 * var(--case-height));
+    clip-path: inset(var(--case-height) 0 0);
+  }
+}
+
+/* On a phone everything is in one column, and the book stays at the bottom of the window. */
+@media (max-width: 860px) {
+  .desk { display: flex; flex-direction: column; gap: 12px; padding: 16px 0 0; }
+  .writing, .sending, .briefing { display: contents; }
+  .briefing > :global(.note) { order: 1; flex: none; align-self: center; margin-inline: 14px; }
+  .machines { order: 2; }
+  .briefing > :global(.controls) { order: 3; margin-inline: 8px; }
+  .writing > :global(.terminal) { order: 4; margin-inline: 8px; }
+  .writing > :global(.book) { order: 5; position: sticky; bottom: 0; z-index: 1; }
+}

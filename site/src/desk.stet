@@ -17,7 +17,7 @@ pub view Desk() {
     </div>
     <div class="sending">
       <div class="briefing"><Note/><Controls/></div>
-      <div class="machines">
+      <div class="machines" class.pair={game.current.round.deliveries.size == 2}>
         <PaperShading/>
         for delivery in game.current.round.deliveries key delivery.to {
           <Fax

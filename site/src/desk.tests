@@ -90,9 +90,10 @@ test "a word on the paper opens its place, unless it's fixed" {
 test "pink tags follow the first letter that's still wrong" {
   tab = open_tab("/")
   expect tab.texts(css(".place:has([data-letters=T])")) == ["For the record,"]
-  expect tab.texts(css("mark")) == ["T", "T", "t"]
+  expect tab.texts(css("mark")) == ["T", "T"]
   reword(tab, "For the record,", "team")
   expect tab.count(css("[data-letters=T]")) == 0
+  expect tab.texts(css(".word.lead")).join(" ") == "AV equipment must This is a family, a circus."
   expect tab.texts(css(".place:has([data-letters=A])"))
     == ["AV equipment", "must", "This is", "a family,", "a circus."]
 }

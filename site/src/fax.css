@@ -30,6 +30,7 @@
 
 .open { cursor: pointer; }
 .open .underline { stroke: #a9b6d6; }
+.word.lead :is(.underline, .caret) { stroke: #f0679b; stroke-width: 2.5; }
 .open:hover .marker { fill: rgb(255 214 51 / 0.25); }
 .open.selected .marker { fill: rgb(255 214 51 / 0.55); }
 

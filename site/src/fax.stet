@@ -1,4 +1,5 @@
 // One machine, with the memo curling out of it.
+import ./clues { clues_for }
 import ./machine { MachineBody, slot_y }
 import ./memo { Memo }
 import ./office { Delivery }
@@ -25,13 +26,15 @@ pub view Fax(delivery: Delivery, subject: Str, memo: Memo, selected: Int, on.sel
   live printout = Printout(memo, delivery.order())
   live length = heading_height + @printout.rows.size * line_height
   live width = drawing_width(@columns)
+  live leads = clues_for(memo, [delivery.order()]).map(clue => clue.place)
   live description = printed_lines(memo.words(), @columns).join(" / ")
 
   <svg
     class="fax"
     viewBox="0 0 {@width} {slot_y + @length + curl_height}"
     style.flex-grow={@width}
-    style.max-width="{@width * 3 / 2}px"
+    style.max-width="{@width * 7 / 5}px"
+    style.--case-height="{(slot_y - 12) * 100 / @width}cqw"
     role="img"
     aria-label="{delivery.to.first_name}'s fax reads {@printout.reading()}: {@description}"
   >
@@ -41,7 +44,7 @@ pub view Fax(delivery: Delivery, subject: Str, memo: Memo, selected: Int, on.sel
       <g transform="translate({paper_left} 0)">
         <g class="feed">
           <Sheet width={paper_width(@columns)} length={@length}/>
-          <Heading subject={subject} columns={@columns}/>
+          <Heading title="To {delivery.to.first_name} re: {subject}" columns={@columns}/>
           <g transform="translate({gutter} {heading_height})">
             for line, row in @printout.rows key line {
               <Guide row={row} line={line} columns={@columns}/>
@@ -50,6 +53,7 @@ pub view Fax(delivery: Delivery, subject: Str, memo: Memo, selected: Int, on.sel
               <Ink
                 word={word}
                 class.open={not memo.places[word.place].is_fixed()}
+                class.lead={@leads.has(word.place)}
                 class.selected={word.place == selected}
                 on.click={on.select(word.place)}
               />
@@ -57,6 +61,7 @@ pub view Fax(delivery: Delivery, subject: Str, memo: Memo, selected: Int, on.sel
             for gap in @printout.gaps {
               <Caret
                 gap={gap}
+                class.lead={@leads.has(gap.place)}
                 class.selected={gap.place == selected}
                 on.click={on.select(gap.place)}
               />
@@ -98,8 +103,8 @@ pub view PaperShading() {
   </svg>
 }
 
-view Heading(subject: Str, columns: Int) {
-  <text class="heading" x={gutter} y="28">"Memo re: {subject}"</text>
+view Heading(title: Str, columns: Int) {
+  <text class="heading" x={gutter} y="28">{title}</text>
   <text class="heading width" x={gutter + columns * cell} y="28">"{columns} wide"</text>
   for column in 0..=columns {
     x = gutter + column * cell

@@ -17,7 +17,7 @@ pub view Help(on.close) {
         "A longer phrase pushes words down, and a shorter one pulls them up."
       </li>
       <li>
-        "Pink tags mark nearby places that have a word with the letter you need next. Some are dead ends."
+        "Pink marks the nearby places that have a word with the letter you need next. Some are dead ends."
       </li>
       <li>"From Wednesday, one memo goes to two machines, and each must spell its own secret."</li>
     </ol>

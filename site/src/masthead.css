@@ -15,8 +15,7 @@ h1 { margin: 0; color: inherit; font: 700 20px var(--font-type); letter-spacing:
 h1 span { padding: 2px; color: var(--ink); background: #b6f09c; }
 
 nav { display: flex; align-items: center; gap: 8px; min-width: 0; }
-select { width: auto; flex: none; color: inherit; background-color: #2a4449; border-color: #5d7a7e; }
-option { color: var(--ink); background: white; }
+select { width: auto; flex: none; color: #3b3208; background-color: #ecd9a6; border: 0; }
 
 .time-card { display: flex; border-radius: 4px; background: #ecd9a6; overflow: hidden; }
 
@@ -43,3 +42,21 @@ option { color: var(--ink); background: white; }
 .extras { display: flex; gap: 2px; }
 .extras :global(button) { color: inherit; white-space: nowrap; }
 .extras :global(button:hover) { background: #2a4449; }
+
+@media (max-width: 1240px) {
+  .extras :global(span) { display: none; }
+}
+
+@media (max-width: 1060px) {
+  .masthead { gap: 6px 4px; padding-inline: 8px; }
+  h1 { font-size: 17px; }
+  nav { order: 1; flex: 1 0 100%; gap: 4px; }
+  .time-card { flex: 1; }
+  .round { flex: 1; padding-inline: 0; }
+}
+
+@media (max-width: 620px) {
+  select { padding-inline: 6px; font-size: 13px; background-image: none; }
+  .day { width: min-content; font-size: 10px; line-height: 11px; white-space: normal; text-align: center; }
+  .stars { font-size: 8px; line-height: 12px; }
+}

@@ -17,7 +17,7 @@
     repeating-linear-gradient(rgb(0 0 0 / 0.12) 0 1px, transparent 1px 3px),
     radial-gradient(#1a2f96, #0d1754);
   box-shadow: inset 0 0 18px #050a2a, 0 0 0 3px #8f8468;
-  font: 700 15px / 31px var(--font-type);
+  font: 700 clamp(15px, 1.9vh, 19px) / 2.05 var(--font-type);
 }
 
 header { display: flex; justify-content: space-between; font-size: 11px; line-height: 20px; }
@@ -34,7 +34,7 @@ footer p { margin: 0; font-size: 13px; line-height: 18px; }
   color: white;
   background: rgb(255 255 255 / 0.14);
   font: inherit;
-  line-height: 20px;
+  line-height: 1.35;
   cursor: pointer;
 }
 

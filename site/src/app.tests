@@ -1,0 +1,30 @@
+import test_tabs { css, open_blank_tab, open_tab }
+import ./playing { margins, phrase_in_use }
+
+with test_tabs
+
+test "the widest round fits a phone, a tablet and a laptop" {
+  tab = open_tab("/")
+  tab.resize(each(360, 768, 1024, 1280), 740)
+  tab.click("Wednesday, 2:15")
+  expect not tab.overflows_horizontally(css("html"))
+}
+
+test "a finger can reword the memo on the paper, and no keyboard comes up" {
+  tab = open_blank_tab()
+  tab.add_touch_screen()
+  tab.resize(390, 800)
+  tab.visit("/")
+  tab.tap(css(".phrase", text: "Team,"))
+  tab.tap(css(".word", text: "family,"))
+  expect phrase_in_use(tab) == "a family," and not tab.is_focused("Type a phrase")
+  tab.tap(css(".phrase", text: "an enterprise,"))
+  expect margins(tab) == ["TEA"]
+}
+
+test "nothing that a player does at random breaks the page" {
+  set_time_limit(120s)
+  tab = open_tab("/")
+  tab.run_random_steps(150)
+  expect tab.count(css(".terminal")) == 1
+}
