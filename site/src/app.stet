@@ -6,6 +6,7 @@ import ./game
 import ./help { Help }
 import ./masthead { Masthead }
 import ./own_secret { OwnSecretForm }
+import ./sound
 
 view Page() {
   var is_help_open = false
@@ -14,6 +15,14 @@ view Page() {
     <Masthead>
       <button class="ghost" aria-label="Your own secret" on.click={own_secret.open_form()}>
         <Icon name={icons.key_round}/><span>"Your own secret"</span>
+      </button>
+      <button
+        class="ghost icon"
+        aria-label="Sound"
+        aria-pressed={sound.is_on}
+        on.click={sound.toggle()}
+      >
+        <Icon name={if sound.is_on { icons.volume_2 } else { icons.volume_x }}/>
       </button>
       <button class="ghost icon" aria-label="How to play" on.click={@is_help_open = true}>
         <Icon name={icons.circle_help}/>

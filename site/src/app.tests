@@ -1,5 +1,5 @@
 import test_tabs { css, open_blank_tab, open_tab }
-import ./playing { margins, phrase_in_use }
+import ./playing { margins, phrase_in_use, solve_first_memo }
 
 with test_tabs
 
@@ -27,4 +27,15 @@ test "nothing that a player does at random breaks the page" {
   tab = open_tab("/")
   tab.run_random_steps(150)
   expect tab.count(css(".terminal")) == 1
+}
+
+test "sound starts off, and stays on once it's turned on" {
+  tab = open_tab("/")
+  expect tab.attribute("Sound", "aria-pressed") == "false"
+  tab.click("Sound")
+  tab.reload()
+  expect tab.attribute("Sound", "aria-pressed") == "true"
+  solve_first_memo(tab)
+  tab.click("Send fax")
+  expect tab.is_visible("Delivered")
 }

@@ -6,6 +6,7 @@ import ./clues { clues_for }
 import ./job { Job, workday }
 import ./progress { Progress, Record }
 import ./report { Report, Stars }
+import ./sound
 import ./week { RoundNumber, WeekNumber }
 
 live saved = storage.slot("progress", Progress {})
@@ -56,6 +57,7 @@ pub fn start_over() {
 fn note_change(before: [Int]) {
   if @attempt.memo.picks == before { return }
   @history.record(before)
+  sound.play_printing()
   @hint = none
   save()
 }
@@ -76,6 +78,7 @@ pub fn ask_for_hint() {
 pub fn send() {
   outcome = Report.of(@attempt)
   @sent = outcome
+  sound.play_handshake()
   save(stars: outcome.stars())
 }
 

@@ -41,7 +41,7 @@ select { width: auto; flex: none; color: #3b3208; background-color: #ecd9a6; bor
 
 .extras { display: flex; gap: 2px; }
 .extras :global(button) { color: inherit; white-space: nowrap; }
-.extras :global(button:hover) { background: #2a4449; }
+.extras :global(button:hover), .extras :global([aria-pressed="true"]) { background: #2a4449; }
 
 @media (max-width: 1240px) {
   .extras :global(span) { display: none; }
