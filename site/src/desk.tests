@@ -116,3 +116,23 @@ test "the help opens and closes" {
 test "a player can type at once, without clicking anything" {
   expect open_tab("/").is_focused("Type a phrase")
 }
+
+test "Enter takes the phrase that the paper shows, when the pointer follows the arrow keys" {
+  tab = open_tab("/")
+  tab.press("down")
+  tab.hover(css(".phrase", text: "To be clear,"))
+  tab.press("enter")
+  expect phrase_in_use(tab) == "To be clear,"
+}
+
+test "an optional phrase can be typed in and left out again" {
+  tab = open_tab("/")
+  tab.click("Friday, 9:00")
+  tab.click(css(".fax:last-child .word:has(.caret)"))
+  tab.type("Type a phrase", "quite")
+  tab.press("enter")
+  expect phrase_in_use(tab) == "quite" and tab.count(css(".caret")) == 0
+  tab.type("Type a phrase", "-")
+  tab.press("enter")
+  expect phrase_in_use(tab) == "+" and tab.count(css(".caret")) == 2
+}

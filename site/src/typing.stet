@@ -62,7 +62,11 @@ pub fn type_text(text: Str) {
   @typed = text
 }
 
-pub fn hover(pick: Int?) { @hovered = pick }
+// The pointer takes over from the arrow keys, so that Enter always takes what the paper shows.
+pub fn hover(pick: Int?) {
+  @hovered = pick
+  if pick is not none { @list.close() }
+}
 
 pub fn accept(pick: Int) {
   game.substitute(@selected, pick)
@@ -80,9 +84,9 @@ pub fn enter() {
 }
 
 pub fn press(key: KeyEvent) {
-  @hovered = none
+  if key.key != "Enter" { @hovered = none }
   if key.key == "Escape" { return clear() }
-  if @list.press(key) or not @typed.is_empty() { return }
+  if @list.press(key) or not @typed.is_empty() or key.alt { return }
   match key.key {
     "ArrowLeft" => move_by(-1)
     "ArrowRight" => move_by(1)
