@@ -1,6 +1,7 @@
 // An assignment is a draft to reword, and it can't exist without a wording that solves it.
 import ./memo { Memo }
 import ./order { Order, delivers }
+import ./wrap { margin }
 
 pub type Assignment {
   pub readonly subject: Text,
@@ -10,7 +11,7 @@ pub type Assignment {
 }
   // The solution is a wording of the draft, and it works at every width.
   claim @solution.places == @draft.places
-  claim every order in @orders { order.is_met_by(@solution) }
+  claim every order in @orders { margin(@solution.words(), order.width) == order.secret.bytes }
   // There's something to do.
   claim not delivers(@draft, @orders)
 

@@ -80,6 +80,8 @@ pub fn Memo.substitute(edit self, at: Int, pick: Int) -> Bool {
 pub fn Memo.phrase(self, at: Int) -> read Phrase { @places[at].phrases[@picks[at]] }
 
 pub fn Memo.words(self) -> List<Word> {
+  claim result == range_list(0, @places.size).flat_map(at => @places[at].phrases[@picks[at]].words)
+
   var words = List<Word>()
   for at in 0..@places.size { words.extend(@phrase(at).words) }
   words

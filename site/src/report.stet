@@ -2,6 +2,7 @@
 import ./attempt { Attempt }
 import ./office { Delivery }
 import ./printout { Printout }
+import ./wrap { margin }
 
 pub type Stars = Int where 0 <= it <= 3
 
@@ -9,8 +10,10 @@ pub data Report { is_delivered: Bool, is_at_par: Bool, is_unaided: Bool }
 
 pub fn Report.of(attempt: Attempt) -> Report {
   // Nothing is earned unless every machine's margin is its secret.
-  claim (result.stars() > 0)
-    == every order in attempt.assignment.orders { order.is_met_by(attempt.memo) }
+  claim (result.stars() > 0) == every order in attempt.assignment.orders {
+    margin(attempt.memo.words(), order.width) == order.secret.bytes
+  }
+
   claim if result.stars() == 3 {
     not attempt.has_had_hint and attempt.changes() <= attempt.assignment.par()
   }

@@ -52,11 +52,17 @@ fn end_of_line(words: [Word], from: Size, width: Width) -> Size {
 }
 
 pub fn initial(word: Word) -> u8 {
+  claim result == word.bytes.upper_ascii()[0]
+
   if word[0] is 'a'..='z' { word[0] - 'a' + 'A' } else { word[0] }
 }
 
 // The first letter of each line, in capitals.
 pub fn margin(words: [Word], width: Width) -> List<u8> {
+  spec lines = wrap(words, width)
+  claim result.size == lines.size
+  claim every i in 0..lines.size { result[i] == initial(words[lines[i].from]) }
+
   wrap(words, width).map(line => initial(words[line.from]))
 }
 
