@@ -40,4 +40,11 @@ dialog li + li { margin-top: 6px; }
   *, ::before, ::after { animation: none !important; transition: none !important; }
 }
 
-.office { position: relative; isolation: isolate; display: flex; flex-direction: column; min-height: 100dvh; background: none; }
+.office {
+  position: relative;
+  isolation: isolate;
+  display: flex;
+  flex-direction: column;
+  min-height: 100dvh;
+  background: none;
+}

@@ -15,11 +15,7 @@ pub type Attempt {
 
 pub data Hint { place: Int, pick: Int }
 
-pub fn Attempt.new(assignment: Assignment) -> Attempt {
-  Attempt { assignment, memo: assignment.draft }
-}
-
-// Picks that were saved may have been written by hand, so they're checked like any others.
+// Saved picks may be missing or written by hand. Unless they're all listed, this gives the draft.
 pub fn Attempt.resumed(assignment: Assignment, picks: [Int], has_had_hint: Bool) -> Attempt {
   memo = Memo.worded(assignment.draft.places, picks) else assignment.draft
   Attempt { assignment, memo, has_had_hint }

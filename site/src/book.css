@@ -44,10 +44,23 @@ li.unmatched { opacity: 0.45; }
 mark { padding: 1px 0; border-radius: 3px; color: #3a0b1c; background: #ff9ec0; }
 .hint { color: #2b55b8; font: italic 700 14px var(--font-book); white-space: nowrap; }
 .growth { color: #5c5648; font-size: 13px; font-variant-numeric: tabular-nums; }
-.refusal { min-height: 22px; margin: 4px 0 0; color: var(--red); font-size: 13px; overflow-wrap: anywhere; }
+
+.refusal {
+  min-height: 22px;
+  margin: 4px 0 0;
+  color: var(--red);
+  font-size: 13px;
+  overflow-wrap: anywhere;
+}
 
 @media (max-width: 860px) {
-  .book { padding: 8px 10px 4px; border-top: 5px solid #7b2c27; border-radius: 0; box-shadow: 0 -4px 14px rgb(0 0 0 / 0.35); }
+  .book {
+    padding: 8px 10px 4px;
+    border-top: 5px solid #7b2c27;
+    border-radius: 0;
+    box-shadow: 0 -4px 14px rgb(0 0 0 / 0.35);
+  }
+
   .book::before { display: none; }
   header { position: absolute; right: 8px; }
   h2 { display: none; }

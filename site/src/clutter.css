@@ -19,7 +19,15 @@ text { fill: var(--ink); font: 700 10px var(--font-type); text-anchor: middle; }
 .red { fill: var(--red); }
 .handle { fill: none; stroke: #ddd4ba; stroke-width: 7; }
 .steam { fill: none; stroke: rgb(255 255 255 / 0.25); stroke-width: 4; stroke-linecap: round; }
-.frond { fill: none; stroke: #69ad62; stroke-width: 5; stroke-linecap: round; stroke-linejoin: round; }
+
+.frond {
+  fill: none;
+  stroke: #69ad62;
+  stroke-width: 5;
+  stroke-linecap: round;
+  stroke-linejoin: round;
+}
+
 .frond:nth-child(-n + 5) { stroke: #4d9255; }
 .stem { stroke-width: 2; }
 .pot { fill: #b4593a; }

@@ -22,7 +22,14 @@
   box-shadow: 1px 3px 3px rgb(0 0 0 / 0.4);
 }
 
-.note h2 { margin: 0 0 4px; font-size: 12px; font-weight: 700; letter-spacing: 1px; text-transform: uppercase; }
+.note h2 {
+  margin: 0 0 4px;
+  font-size: 12px;
+  font-weight: 700;
+  letter-spacing: 1px;
+  text-transform: uppercase;
+}
+
 .note p { margin: 0; font: italic 17px / 1.3 var(--font-book); }
 .note button { color: #1d3f94; font-weight: 700; }
 
@@ -50,7 +57,14 @@
 }
 
 .buttons { display: flex; gap: 6px; }
-.buttons button { flex: auto; padding-inline: 10px; border-color: #a2967a; box-shadow: 0 2px #a2967a; white-space: nowrap; }
+
+.buttons button {
+  flex: auto;
+  padding-inline: 10px;
+  border-color: #a2967a;
+  box-shadow: 0 2px #a2967a;
+  white-space: nowrap;
+}
 
 .send {
   grid-area: 1 / 2 / 3;
@@ -63,12 +77,15 @@
   font-weight: 700;
 }
 
-.send.ready { border-color: #12512c; color: white; background: var(--green); animation: beckon 1.2s infinite; }
-
-@keyframes beckon {
-  from { box-shadow: 0 3px #12512c, 0 0 0 0 rgb(63 224 106 / 0.9); }
-  to { box-shadow: 0 3px #12512c, 0 0 0 14px transparent; }
+.send.ready {
+  border-color: #12512c;
+  color: white;
+  background: var(--green);
+  box-shadow: 0 3px #12512c, 0 0 14px #3fe06a;
+  animation: beckon 1.2s infinite;
 }
+
+@keyframes beckon { 50% { scale: 1.06; } }
 
 @media (max-width: 420px) {
   .buttons :global(svg) { display: none; }

@@ -21,12 +21,25 @@
 }
 
 .sending { display: flex; flex-direction: column; gap: 20px; }
-.briefing { display: flex; flex-wrap: wrap; justify-content: center; align-items: center; gap: 16px 28px; }
+
+.briefing {
+  display: flex;
+  flex-wrap: wrap;
+  justify-content: center;
+  align-items: center;
+  gap: 16px 28px;
+}
+
 .machines { display: flex; justify-content: center; align-items: start; gap: 12px; }
 
 /* Two sheets go one above the other, and only fit if their machines are cut down to the slots. */
 @media (max-width: 1100px) {
-  .pair { display: block; container-type: inline-size; align-self: center; width: min(100%, 500px); }
+  .pair {
+    display: block;
+    container-type: inline-size;
+    align-self: center;
+    width: min(100%, 500px);
+  }
 
   .pair > :global(.fax) {
     width: 100%;

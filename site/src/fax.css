@@ -13,7 +13,15 @@
 .tick { stroke: #b0a891; }
 
 .highlight { fill: #f6d5cb; transition: fill 0.3s; }
-.ring { fill: transparent; stroke: var(--red); stroke-width: 1.5; transition: fill 0.3s; stroke-dasharray: 3 2; }
+
+.ring {
+  fill: transparent;
+  stroke: var(--red);
+  stroke-width: 1.5;
+  transition: fill 0.3s;
+  stroke-dasharray: 3 2;
+}
+
 .wanted { fill: var(--red); font: 700 13px var(--font-sans); text-anchor: middle; }
 .free { fill: #9b937c; }
 .edge { stroke: #c2baa2; stroke-dasharray: 5 4; }

@@ -9,7 +9,12 @@ article {
 }
 
 h3 { margin: 0 0 12px; color: #6a6454; font: 700 12px var(--font-type); text-transform: uppercase; }
-article p { margin: 0; font: 700 clamp(13px, 3.9vw, 19px) / 1.7 var(--font-type); white-space: nowrap; }
+
+article p {
+  margin: 0;
+  font: 700 clamp(13px, 3.9vw, 19px) / 1.7 var(--font-type);
+  white-space: nowrap;
+}
 
 /* The margin is only marked once there has been time to read the fax. */
 b { display: inline-block; font-weight: inherit; background: #b6f09c; animation: mark 0.4s both; }

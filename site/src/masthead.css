@@ -11,7 +11,14 @@
   box-shadow: 0 4px 10px rgb(0 0 0 / 0.3);
 }
 
-h1 { margin: 0; color: inherit; font: 700 20px var(--font-type); letter-spacing: -1px; white-space: nowrap; }
+h1 {
+  margin: 0;
+  color: inherit;
+  font: 700 20px var(--font-type);
+  letter-spacing: -1px;
+  white-space: nowrap;
+}
+
 h1 span { padding: 2px; color: var(--ink); background: #b6f09c; }
 
 nav { display: flex; align-items: center; gap: 8px; min-width: 0; }
@@ -57,6 +64,14 @@ select { width: auto; flex: none; color: #3b3208; background-color: #ecd9a6; bor
 
 @media (max-width: 620px) {
   select { padding-inline: 6px; font-size: 13px; background-image: none; }
-  .day { width: min-content; font-size: 10px; line-height: 11px; white-space: normal; text-align: center; }
+
+  .day {
+    width: min-content;
+    font-size: 10px;
+    line-height: 11px;
+    white-space: normal;
+    text-align: center;
+  }
+
   .stars { font-size: 8px; line-height: 12px; }
 }

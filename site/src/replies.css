@@ -1,6 +1,18 @@
-.replies { width: min(520px, 100vw - 24px); color: var(--ink); background: var(--plastic); overflow-x: hidden; }
+.replies {
+  width: min(520px, 100vw - 24px);
+  color: var(--ink);
+  background: var(--plastic);
+  overflow-x: hidden;
+}
 
-header { display: flex; justify-content: space-between; align-items: center; gap: 12px; margin-bottom: 18px; }
+header {
+  display: flex;
+  justify-content: space-between;
+  align-items: center;
+  gap: 12px;
+  margin-bottom: 18px;
+}
+
 h2 { margin: 0; font: 700 26px / 1.1 var(--font-type); }
 
 .stamp {
@@ -17,7 +29,13 @@ h2 { margin: 0; font: 700 26px / 1.1 var(--font-type); }
   animation: stamp 0.25s 0.2s ease-in both;
 }
 
-.stamp small { display: block; color: inherit; font-size: 10px; letter-spacing: 0; text-transform: none; }
+.stamp small {
+  display: block;
+  color: inherit;
+  font-size: 10px;
+  letter-spacing: 0;
+  text-transform: none;
+}
 
 /* Each reply is a slip that's been torn from the machine. */
 .reply {
@@ -43,7 +61,14 @@ h2 { margin: 0; font: 700 26px / 1.1 var(--font-type); }
 
 .letters .right { border: 2px solid var(--green); color: white; background: var(--green); }
 
-.awards { display: grid; grid-template-columns: repeat(3, 1fr); margin: 16px 0; padding: 0; list-style: none; }
+.awards {
+  display: grid;
+  grid-template-columns: repeat(3, 1fr);
+  margin: 16px 0;
+  padding: 0;
+  list-style: none;
+}
+
 .awards li { margin: 0; font-size: 14px; text-align: center; }
 .star { display: block; color: #8f8468; font-size: 42px; line-height: 1.1; }
 .star::before { content: "☆"; }
