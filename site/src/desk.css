@@ -41,10 +41,12 @@
     width: min(100%, 500px);
   }
 
+  /* In the drawing's units, the widest machine is 544 across, and a case is 92 high. */
   .pair > :global(.fax) {
-    width: 100%;
-    margin-top: calc(-1 * var(--case-height));
-    clip-path: inset(var(--case-height) 0 0);
+    --unit: calc(100cqw / 544);
+    width: calc(var(--drawing-width) * var(--unit));
+    margin: calc(-92 * var(--unit)) auto 0;
+    clip-path: inset(calc(92 * var(--unit)) 0 0);
   }
 }
 

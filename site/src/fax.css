@@ -1,4 +1,12 @@
-.fax { display: block; flex-basis: 0; min-width: 0; overflow: visible; user-select: none; }
+.fax {
+  display: block;
+  flex: var(--drawing-width) 1 0;
+  min-width: 0;
+  max-width: calc(var(--drawing-width) * 1.4px);
+  overflow: visible;
+  user-select: none;
+}
+
 .shading { position: absolute; width: 0; height: 0; }
 
 .feed { animation: feed 1.3s steps(22) both; }

@@ -32,9 +32,7 @@ pub view Fax(delivery: Delivery, subject: Str, memo: Memo, selected: Int, on.sel
   <svg
     class="fax"
     viewBox="0 0 {@width} {slot_y + @length + curl_height}"
-    style.flex-grow={@width}
-    style.max-width="{@width * 7 / 5}px"
-    style.--case-height="{(slot_y - 12) * 100 / @width}cqw"
+    style.--drawing-width={@width}
     role="img"
     aria-label="{delivery.to.first_name}'s fax reads {@printout.reading()}: {@description}"
   >
