@@ -1,0 +1,33 @@
+import test_tabs { css, open_tab }
+import ./playing { reword, solve_first_memo }
+
+with test_tabs
+
+test "the lamp is lit only while the margin is the secret" {
+  tab = open_tab("/")
+  expect tab.count(css(".machine.ready")) == 0
+  solve_first_memo(tab)
+  expect tab.count(css(".machine.ready")) == 1
+  expect tab.texts(css(".changed")) == ["Team,", "an enterprise,"]
+}
+
+test "the paper grows by a line when the memo does" {
+  tab = open_tab("/")
+  expect tab.attribute(css(".sheet[style]"), "style") == "translate: 0px 147px;"
+  reword(tab, "desist.", "go no further")
+  reword(tab, "not", "rather than")
+  expect tab.count(css(".guide")) == 4
+  expect tab.attribute(css(".sheet[style]"), "style") == "translate: 0px 174px;"
+}
+
+test "a caret follows the same word on each machine" {
+  tab = open_tab("/")
+  tab.click("Friday, 9:00")
+
+  // "relabeled eventually. It has become" is Marge's second line as far as the gap, and
+  // "eventually. It has become" is Otis's third.
+  expect tab.attribute(css(".fax:nth-last-child(2) .word:has(.caret)"), "style")
+    == "translate: 350px 27px;"
+  expect tab.attribute(css(".fax:last-child .word:has(.caret)"), "style")
+    == "translate: 250px 54px;"
+}
