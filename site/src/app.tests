@@ -39,3 +39,15 @@ test "sound starts off, and stays on once it's turned on" {
   tab.click("Send fax")
   expect tab.is_visible("Delivered")
 }
+
+test "on a phone, the next memo starts at the top of the page" {
+  tab = open_blank_tab()
+  tab.add_touch_screen()
+  tab.resize(390, 560)
+  tab.visit("/")
+  solve_first_memo(tab)
+  tab.click("Send fax")
+  expect tab.bounding_box(css(".masthead")).y < 0.0
+  tab.click("Next memo")
+  expect tab.bounding_box(css(".masthead")).y == 0.0
+}

@@ -6,7 +6,7 @@ import ./typing
 import ./week { RoundNumber, WeekNumber, round_count, weeks_in_year }
 
 pub view Masthead(children: view()) {
-  <header class="masthead">
+  <header id="masthead" class="masthead">
     <h1>"The " <span>"M"</span> "argin of the Fax"</h1>
     <nav aria-label="The week's memos">
       <select aria-label="Week" value={game.week_number} on.change={go_to_round(value, 1)}>
@@ -40,4 +40,5 @@ pub fn go_to_round(week_number: WeekNumber, number: RoundNumber) {
   if router.query("secret") is not none { router.replace("?") }
   game.open_round(week_number, number)
   typing.select(0)
+  Window.scroll_into_view("masthead")
 }

@@ -12,7 +12,9 @@ pub view Replies(report: Report) {
       <h2>
         if report.is_delivered { "Delivered" } else { "Not understood" }
       </h2>
-      <p class="stamp">"Approved"<small>"R. Grimsby, suspecting nothing"</small></p>
+      if report.is_delivered {
+        <p class="stamp">"Approved"<small>"R. Grimsby, suspecting nothing"</small></p>
+      }
     </header>
     for delivery in game.current.round.deliveries key delivery.to { <Reply delivery={delivery}/> }
     if report.is_delivered { <Awards report={report}/> }
