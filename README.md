@@ -37,6 +37,7 @@ Where the brief was silent:
 - A delivery earns one star, using no hints earns another, and par earns the third. Par is the
   fewest places that have to differ from the draft, so trying a phrase and changing back is free.
 - A hint counts against that memo for good, and a replay never loses a star.
+- A link, or a round of a week, always gives the same memo.
 - Wordings and stars are saved in the browser. If two tabs edit one memo, the later wording is kept.
 
 ## What's proved
@@ -76,10 +77,18 @@ It's all in site/src, with each file's tests and styles beside it.
 | game, typing, sound | The page's state |
 | The rest | The views |
 
-A memo is composed afresh from its seed. So a change to the phrase book or the composer can change
-the memos behind old links and saved wordings, and those that the page tests quote.
-
 The page uses Stet's look, dialogs, toasts, icons, extra/undo and the combobox's keys. It leaves out
 the combobox's own list, which either floats or starts with its first option active, and here that
 would print a phrase that nobody had chosen. It leaves out widgets/tabs for the time card, because
 the arrow keys would open each memo that they passed, and no round is selected during overtime.
+
+## Changing the phrase book or the composer
+
+A memo is composed afresh from its seed, so such a change can alter the memos behind old links and
+saved wordings. job.tests then fails. It has a fingerprint of the phrase book, of each memo of the
+year, and of 144 links.
+
+To keep old links and saves working, leave the present book and composer as they are for them, and
+give the new ones their own links and saved keys. Only replace the fingerprints if you mean to break
+them. `stet eval site/src/job.stet 'week_line(1)' 'link_line("TEA", 5)'` prints new lines for
+pinned/.

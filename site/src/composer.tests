@@ -35,3 +35,8 @@ test "an assignment is refused unless its solution works at every width" {
     is none
   expect Assignment.checked("", party, solution, solution) is none
 }
+
+// A small change to either gives another memo for a few links, which job.tests may not list.
+test "the limits on the work are those that links were made with" {
+  expect attempts_per_topic == 6 and sentences_per_attempt == 250
+}

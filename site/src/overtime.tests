@@ -25,3 +25,15 @@ test "everyday secrets are hidden, on machines of different widths" {
 test "a secret that can't be hidden is refused" {
   expect overtime(read_secrets(each("xxxxxxxx", "hi holidays")), 5) fails Problem.too_hard
 }
+
+// Few links get as far as the last of these, so job.tests may not notice a change to it.
+test "machines are tried in the order that links were made with" {
+  (typed, expected): (Str, Str) = each(
+    ("tea", "priya, dale, otis"),
+    ("tea toast", "marge otis, dale otis, marge priya"),
+    ("pizza party", "otis priya, priya otis, priya dale"),
+    ("secret so", "otis marge, otis dale, otis priya"),
+  )
+  tried = routings(read_secrets(typed)).map(routing => routing.map(one => one.to.name).join(" "))
+  expect tried.join(", ") == expected
+}

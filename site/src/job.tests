@@ -1,0 +1,95 @@
+// A link holds only its secrets and a seed, and a saved wording only a position in each place. So
+// the same job has to come out for good, and these tests pin it, by the fingerprints in pinned/.
+//
+// If one fails, the change has broken people's links or saved games. Don't just copy the new
+// fingerprint: README.md says what to do, under "Changing the phrase book or the composer".
+import codec
+import sha256
+import test_tabs { css, open_tab }
+import ./memo { Place }
+import ./overtime { read_secrets }
+import ./phrase_book { openers, sections_on, topics }
+import ./week { round_count, weeks_in_year }
+
+const pinned_year: Str = embed "pinned/year.txt"
+const pinned_links: Str = embed "pinned/links.txt"
+
+fn fingerprint(text: Str) -> Text { codec.hex(sha256.sha256(text)[..4]) }
+
+fn written_out(places: [Place]) -> Text {
+  places.map(place => place.phrases.map(phrase => phrase.text()).join("|")).join("\n")
+}
+
+// This covers all that a player is given. It leaves out the solution, since any at par will do.
+fn fingerprint_of(job: Job) -> Text {
+  made = job.assignment
+  orders = made.orders.map(order => "{order.secret} at {order.width}").join(", ")
+  picks = made.draft.picks.map(pick => "{pick}").join(" ")
+  fingerprint(
+    "{job.key}\n{made.subject}\n{orders}\n{made.par()}\n{picks}\n{written_out(made.draft.places)}"
+  )
+}
+
+fn week_line(week: WeekNumber) -> Text {
+  var line = "week {week}:"
+  for number in 1..=round_count { line.add(" {fingerprint_of(workday(week, number))}") }
+  line
+}
+
+fn link_line(secrets: Str, seed: u32) -> Text {
+  "{secrets}, {seed}, {fingerprint_of(overtime.overtime(read_secrets(secrets), seed))}"
+}
+
+test "each memo of the year is the one that saved wordings were made for" {
+  set_time_limit(120s)
+  lines = pinned_year.lines()
+  expect lines.size == weeks_in_year
+  for week in 1..=weeks_in_year { expect week_line(week) == lines[week - 1] }
+}
+
+test "a link still opens the memo that it was shared for" {
+  set_time_limit(120s)
+  lines = pinned_links.lines()
+  expect lines.size == 144
+  for line in lines {
+    [secrets, seed, _] = line.split_text(", ").list() else panic("can't read {line}")
+    expect link_line(secrets, u32(seed.to_int() else panic("can't read {line}"))) == line
+  }
+}
+
+// There are too many links to list, and an edit to any phrase can change one of them.
+test "the phrase book is the one that links were made with" {
+  var book = written_out([Place { phrases: openers }])
+  for topic in topics {
+    book.add("\ntopic {topic.subject}")
+    for section in sections_on(topic) {
+      book.add("\nsection")
+      for sentence in section.sentences { book.add("\nsentence\n{written_out(sentence)}") }
+    }
+  }
+
+  expect fingerprint(book) == "f7a2ce8f"
+}
+
+fn open_phrases(job: Job) -> List<Text> {
+  draft = job.assignment.draft
+  open = List.filled_by(draft.places.size, at => at).filter(at => not draft.places[at].is_fixed())
+  open.map(at => if draft.phrase(at).words.is_empty() { "+" } else { draft.phrase(at).text() })
+}
+
+// The tests above run as native code, and the page runs as JavaScript.
+test "the page composes the same memo for a link" with test_tabs {
+  (secrets, seed): (Str, u32) = each(("HELP", 0), ("TEA", 4_294_967_295), ("PIZZA PARTY", 999_999))
+  tab = open_tab("/?secret={secrets.replace(" ", "+")}&seed={seed}")
+  expect tab.texts(css(".place")) == open_phrases(overtime.overtime(read_secrets(secrets), seed))
+}
+
+test "the page composes the same memos for a week" with test_tabs {
+  tab = open_tab("/")
+  tab.type("Week", "Week 52")
+  for number in 1..=round_count {
+    job = workday(52, number)
+    tab.click("{job.round.day}, {job.round.time}")
+    expect tab.texts(css(".place")) == open_phrases(job)
+  }
+}
