@@ -1,6 +1,6 @@
 // A player's work on one assignment.
 import ./assignment { Assignment }
-import ./memo { Memo }
+import ./memo { Memo, are_listed }
 import ./order { delivers }
 import ./search { nearest_solution }
 
@@ -12,19 +12,44 @@ pub type Attempt {
   // Whatever the player does, the memo is still a listed wording of the draft. So the assignment's
   // solution is always within reach.
   claim @memo.places == @assignment.draft.places
+  claim every method { @assignment == old @assignment }
 
 pub data Hint { place: Int, pick: Int }
 
 // Saved picks may be missing or written by hand. Unless they're all listed, this gives the draft.
 pub fn Attempt.resumed(assignment: Assignment, picks: [Int], has_had_hint: Bool) -> Attempt {
+  claim result.assignment == assignment and result.has_had_hint == has_had_hint
+  claim result.memo.picks
+    == if are_listed(assignment.draft.places, picks) { picks } else { assignment.draft.picks }
+
   memo = Memo.worded(assignment.draft.places, picks) else assignment.draft
   Attempt { assignment, memo, has_had_hint }
 }
 
-pub fn Attempt.substitute(edit self, at: Int, pick: Int) { _ = @memo.substitute(at, pick) }
+// It's accepted exactly when that phrase is listed for that place, and changes nothing else.
+pub fn Attempt.substitute(edit self, at: Int, pick: Int) {
+  spec places = (old @assignment).draft.places
+  claim if 0 <= at < places.size and 0 <= pick < places[at].phrases.size {
+    @memo.picks == (old @memo.picks).with_item_at(at, pick)
+  } else {
+    identical(self, old self)
+  }
+
+  claim @has_had_hint == old @has_had_hint
+
+  _ = @memo.substitute(at, pick)
+}
 
 // Goes to a whole wording, such as an earlier one. It's ignored unless every pick is listed.
 pub fn Attempt.reword(edit self, picks: [Int]) {
+  claim if are_listed(@assignment.draft.places, picks) {
+    @memo.picks == picks
+  } else {
+    identical(self, old self)
+  }
+
+  claim @has_had_hint == old @has_had_hint
+
   if Memo.worded(@memo.places, picks) is some(memo) { @memo = memo }
 }
 

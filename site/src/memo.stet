@@ -14,14 +14,28 @@ pub data Place { phrases: List<Phrase> } where phrases.size >= 1
 
 pub fn Place.is_fixed(self) -> Bool { @phrases.size == 1 }
 
+// The letters and digits of a text, in order and in lower case. Whatever isn't ASCII stays as it
+// is, so "mugé" can't pass for "mug".
+spec fn spelling(text: [u8]) -> [u8] {
+  text
+    .map(byte => if byte is 'A'..='Z' { byte + 32 } else { byte })
+    .filter(byte => byte is 'a'..='z' | '0'..='9' or byte >= 128)
+}
+
 // What's compared when someone types a phrase. Capitals, punctuation and spaces don't matter.
 pub fn typing_key(text: Str) -> List<u8> {
+  claim result == spelling(text.bytes)
+
   text.lower_ascii().bytes.filter(byte => not is_ignored(byte))
 }
 
-fn is_ignored(byte: u8) -> Bool { byte is ' ' | ',' | '.' | ':' | '!' | '?' | '-' | '\'' }
+fn is_ignored(byte: u8) -> Bool { byte < 128 and not byte.is_letter() and not byte.is_digit() }
 
-pub fn Phrase.is_typed_as(self, typed: Str) -> Bool { typing_key(@text()) == typing_key(typed) }
+pub fn Phrase.is_typed_as(self, typed: Str) -> Bool {
+  claim result == (spelling(@text().bytes) == spelling(typed.bytes))
+
+  typing_key(@text()) == typing_key(typed)
+}
 
 // The position of the phrase that was typed, if it's listed for this place.
 pub fn Place.look_up(self, typed: Str) -> Size? {
@@ -34,6 +48,22 @@ pub fn Place.look_up(self, typed: Str) -> Size? {
 // The phrases that begin with what's been typed so far. One that's complete comes first.
 pub fn Place.completions(self, typed: Str) -> List<Int> {
   claim every pick in result { 0 <= pick < @phrases.size }
+
+  // Enter takes the first, so typing a whole phrase gives that phrase, and not a longer one.
+  claim if @look_up(typed) is some(pick) { result.first() == pick }
+
+  // Nothing else is offered, and none is missed. With no letters, only a whole phrase matches.
+  claim every pick in result {
+    spelling(typed.bytes).is_prefix_of(spelling(@phrases[pick].text().bytes))
+  }
+
+  claim if spelling(typed.bytes).is_empty() {
+    every pick in result { @phrases[pick].is_typed_as(typed) }
+  } else {
+    every pick, phrase in @phrases {
+      if spelling(typed.bytes).is_prefix_of(spelling(phrase.text().bytes)) { result.has(pick) }
+    }
+  }
 
   start = typing_key(typed)
   var picks = List<Int>()
@@ -48,6 +78,10 @@ pub fn Place.completions(self, typed: Str) -> List<Int> {
 
 // Whether the picks name one listed phrase for each place.
 pub fn are_listed(places: [Place], picks: [Int]) -> Bool {
+  claim result
+    == (picks.size == places.size
+      and every at, pick in picks { places[at].phrases.get(pick) is not none })
+
   picks.size == places.size
     and every at in 0..places.size { 0 <= picks[at] < places[at].phrases.size }
 }

@@ -26,8 +26,13 @@ test "typing forgives capitals, spaces and punctuation" {
   expect notice().places[1].look_up("") == 0
 }
 
+test "typing forgives every punctuation mark, and not just those that the book uses" {
+  expect notice().places[3].look_up(each("mug;", `"mug"`, "(mug)", "coffee/cup", "mug\t"))
+    is not none
+}
+
 test "typing doesn't forgive part of a phrase, another place's phrase or other letters" {
-  expect notice().places[3].look_up(each("coffee", "kindly", "", "mugs", "mugé")) is none
+  expect notice().places[3].look_up(each("coffee", "kindly", "", "mugs", "mug2", "mugé")) is none
 }
 
 test "completions begin with what's typed, and a whole phrase beats a longer one" {
