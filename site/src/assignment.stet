@@ -1,5 +1,5 @@
 // An assignment is a draft to reword, and it can't exist without a wording that solves it.
-import ./memo { Memo }
+import ./memo { Memo, distance }
 import ./order { Order, delivers }
 import ./wrap { margin }
 
@@ -35,4 +35,8 @@ pub fn Assignment.checked(
 }
 
 // The fewest places that have to change, since the composer gives the solution nearest the draft.
-pub fn Assignment.par(self) -> Int { @draft.differences(@solution).size }
+pub fn Assignment.par(self) -> Int {
+  claim result == distance(@draft.picks, @solution.picks)
+
+  @draft.differences(@solution).size
+}

@@ -1,6 +1,6 @@
 // A player's work on one assignment.
 import ./assignment { Assignment }
-import ./memo { Memo, are_listed }
+import ./memo { Memo, are_listed, distance }
 import ./order { delivers }
 import ./search { nearest_solution }
 
@@ -54,7 +54,11 @@ pub fn Attempt.reword(edit self, picks: [Int]) {
 }
 
 // A place that has been changed back doesn't count, so trying things out is free.
-pub fn Attempt.changes(self) -> Int { @memo.differences(@assignment.draft).size }
+pub fn Attempt.changes(self) -> Int {
+  claim result == distance(@assignment.draft.picks, @memo.picks)
+
+  @memo.differences(@assignment.draft).size
+}
 
 pub fn Attempt.is_solved(self) -> Bool { delivers(@memo, @assignment.orders) }
 

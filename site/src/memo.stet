@@ -131,7 +131,15 @@ pub fn Memo.open_place_after(self, at: Int, step: Int) -> Int {
   at
 }
 
+// The number of places in which two wordings of one memo have different picks.
+pub spec fn distance(from: [Int], to: [Int]) -> Int {
+  range_list(0, min(from.size, to.size)).count(at => from[at] != to[at])
+}
+
 // The places that are worded differently in another wording of the same memo.
 pub fn Memo.differences(self, other: Memo) -> List<Int> {
+  claim every at in result { 0 <= at < @picks.size and other.picks.get(at) != @picks[at] }
+  claim if other.places == @places { result.size == distance(@picks, other.picks) }
+
   List.filled_by(@picks.size, at => at).filter(at => other.picks.get(at) != @picks[at])
 }

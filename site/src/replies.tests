@@ -1,5 +1,5 @@
 import test_tabs { css, open_tab }
-import ./playing { margins, reword, solve_first_memo }
+import ./playing { margins, reword, solve_first_memo, stars }
 
 with test_tabs
 
@@ -29,6 +29,17 @@ test "a hint costs a star, even after starting over" {
   solve_first_memo(tab)
   tab.click("Send fax")
   expect tab.texts(css(".earned")) == ["Past the boss", "2 changes, par 2"]
+}
+
+test "each award is a star on the time card" {
+  (is_over_par, has_hint, earned) =
+    each((false, false, 3), (true, false, 2), (false, true, 2), (true, true, 1))
+  tab = open_tab("/")
+  if has_hint { tab.click("Hint") }
+  solve_first_memo(tab)
+  if is_over_par { reword(tab, "a circus.", "a zoo") }
+  tab.click("Send fax")
+  expect tab.count(css(".earned")) == earned and stars(tab)[0] == earned
 }
 
 test "a wrong margin puzzles the reader, and the player can go on" {

@@ -1,5 +1,6 @@
 // What comes of sending a memo.
 import ./attempt { Attempt }
+import ./memo { distance }
 import ./office { Delivery }
 import ./printout { Printout }
 import ./wrap { margin }
@@ -17,6 +18,17 @@ pub fn Report.of(attempt: Attempt) -> Report {
   claim if result.stars() == 3 {
     not attempt.has_had_hint and attempt.changes() <= attempt.assignment.par()
   }
+
+  // A delivery earns one star, par earns another, and so does using no hints.
+  spec draft = attempt.assignment.draft.picks
+  spec is_at_par =
+    distance(draft, attempt.memo.picks) <= distance(draft, attempt.assignment.solution.picks)
+  claim if result.stars() > 0 {
+    result.stars() == 1 + Int(is_at_par) + Int(not attempt.has_had_hint)
+  }
+
+  // The replies list each award from these.
+  claim result.is_at_par == is_at_par and result.is_unaided == not attempt.has_had_hint
 
   Report {
     is_delivered: attempt.is_solved(),
