@@ -1,12 +1,19 @@
 import icons { Icon }
 import widgets/toasts
+import ./attempt { Attempt }
 import ./clutter { Clutter }
 import ./desk { Desk }
 import ./game
 import ./help { Help }
 import ./masthead { Masthead }
 import ./own_secret { OwnSecretForm }
+import ./progress { Progress }
+import ./report { Report }
 import ./sound
+
+// Every hint and every star goes through the saved progress, which remembers the hints.
+claim never uses Attempt.take_hint except [Progress.give_hint]
+claim never uses Report.of except [Progress.send]
 
 view Page() {
   var is_help_open = false

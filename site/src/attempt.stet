@@ -13,6 +13,8 @@ pub type Attempt {
   // solution is always within reach.
   claim @memo.places == @assignment.draft.places
   claim every method { @assignment == old @assignment }
+  // Nothing takes a hint back.
+  claim every method { @has_had_hint or not old @has_had_hint }
 
 pub data Hint { place: Int, pick: Int }
 
@@ -64,6 +66,10 @@ pub fn Attempt.is_solved(self) -> Bool { delivers(@memo, @assignment.orders) }
 
 // The first change on the shortest way from here to a solution. A solved memo gets none.
 pub fn Attempt.take_hint(edit self) -> Hint? {
+  // A hint counts exactly when one is given, and it leaves the wording for the player to change.
+  claim @has_had_hint == (old @has_had_hint or result is not none)
+  claim @memo == old @memo
+
   goal = nearest_solution(@memo, @assignment.orders) else panic("an assignment has a solution")
   place = try @memo.differences(goal).first()
   @has_had_hint = true

@@ -4,12 +4,12 @@ import extra/undo
 import ./attempt { Attempt, Hint }
 import ./clues { clues_for }
 import ./job { Job, workday }
-import ./progress { Progress, Record }
-import ./report { Report, Stars }
+import ./progress { Progress }
+import ./report { Report }
 import ./sound
 import ./week { RoundNumber, WeekNumber }
 
-live saved = storage.slot("progress", Progress {})
+live saved = storage.slot("progress", Progress())
 pub live career = @saved.value
 
 // These start from what's saved, and don't follow it, so each tab stays on its own memo.
@@ -71,23 +71,21 @@ pub fn take_back() {
 }
 
 pub fn ask_for_hint() {
-  @hint = @attempt.take_hint()
-  save()
+  (name, latest) = (copy @current.key, copy @attempt)
+  (@attempt, @hint) = @saved.change(it => it.give_hint(name, latest))
 }
 
 pub fn send() {
-  outcome = Report.of(@attempt)
-  @sent = outcome
+  (name, latest) = (copy @current.key, copy @attempt)
+  @sent = @saved.change(it => it.send(name, latest))
   sound.play_handshake()
-  save(stars: outcome.stars())
 }
 
 pub fn put_replies_away() { (@sent, @is_clocked_out) = (none, false) }
 
 pub fn clock_out() { (@sent, @is_clocked_out) = (none, true) }
 
-fn save(stars: Stars = 0) {
-  name = copy @current.key
-  record = Record { picks: @attempt.memo.picks, has_had_hint: @attempt.has_had_hint, stars }
-  @saved.change(it => it.keep(name, record))
+fn save() {
+  (name, latest) = (copy @current.key, copy @attempt)
+  @saved.change(it => it.keep(name, latest))
 }

@@ -87,6 +87,35 @@ test "two tabs play their own memos, and keep each other's stars" {
   expect stars(first)[..2] == [3, 2]
 }
 
+test "a hint in one tab counts against the same memo in another" {
+  (first, second) = (open_tab("/"), open_tab("/"))
+  solve_first_memo(second)
+  first.click("Hint")
+  second.click("Send fax")
+  expect second.texts(css(".earned")) == ["Past the boss", "2 changes, par 2"]
+  expect stars(second)[0] == 2
+}
+
+test "a hint still counts after a visit to another memo, even when nothing can be saved" {
+  tab = open_tab("/")
+  tab.set_storage_full(each(false, true))
+  tab.click("Hint")
+  tab.click("Monday, 12:25")
+  tab.click("Monday, 9:10")
+  solve_first_memo(tab)
+  tab.click("Send fax")
+  expect tab.texts(css(".earned")) == ["Past the boss", "2 changes, par 2"]
+}
+
+test "a hint that's only looked at outlasts a reload" {
+  tab = open_tab("/")
+  tab.click("Hint")
+  tab.reload()
+  solve_first_memo(tab)
+  tab.click("Send fax")
+  expect stars(tab)[0] == 2
+}
+
 test "saved text that can't be read gives a fresh start" {
   tab = open_tab("/")
   tab.store(:local, "progress", each("nonsense", `{"week": 99, "round": 0}`))

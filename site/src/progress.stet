@@ -1,38 +1,111 @@
 // What the browser remembers between visits.
 import json { Json }
-import ./attempt { Attempt }
+import ./attempt { Attempt, Hint }
 import ./job { Job, workday_key }
-import ./report { Stars }
+import ./memo { are_listed }
+import ./report { Report, Stars }
 import ./week { RoundNumber, WeekNumber, round_count }
 
 pub data Record { picks: List<Int> = [], has_had_hint: Bool = false, stars: Stars = 0 }
 pub Record is Json
 
-pub data Progress {
-  week: WeekNumber = 1,
-  round: RoundNumber = 1,
-  records: Map<Text, Record> = Map(),
+// Other files can't write the records, so these two rules cover all that the page does to them.
+pub type Progress {
+  pub week: WeekNumber = 1,
+  pub round: RoundNumber = 1,
+  pub readonly records: Map<Text, Record> = Map(),
 }
+  // No job ever loses a star, or has its hint forgotten.
+  claim every method {
+    every key, record in old @records {
+      @records.get(key) is some(now)
+        and now.stars >= record.stars
+        and (now.has_had_hint or not record.has_had_hint)
+    }
+  }
+  // Once a job has had a hint, it can't gain a third star.
+  claim every method {
+    every key, now in @records {
+      if now.has_had_hint and now.stars == 3 { (old @records).get(key)?.stars == 3 }
+    }
+  }
 
 pub Progress is Json
 
-pub fn Progress.stars(self, key: Str) -> Stars { @records.get(key)?.stars else 0 }
+pub fn Progress.new() -> Progress { Progress {} }
 
-pub fn Progress.keep(edit self, key: Str, latest: Record) {
-  // A replay never takes away a star, from this job or any other.
-  claim @stars(key) == max((old self).stars(key), latest.stars)
-  claim every other, record in old @records { other == key or @records.get(other) == record }
+pub fn Progress.stars(self, key: Str) -> Stars {
+  claim result == if @records.has(key) { @records[key].stars } else { 0 }
 
-  had_hint = @records.get(key)?.has_had_hint else false
-  stars = max(@stars(key), latest.stars)
+  @records.get(key)?.stars else 0
+}
+
+fn Progress.has_had_hint(self, key: Str) -> Bool {
+  claim result == (@records.has(key) and @records[key].has_had_hint)
+
+  @records.get(key)?.has_had_hint else false
+}
+
+// Saves the wording, and any hint that the attempt has had. Only sending earns stars.
+pub fn Progress.keep(edit self, key: Str, attempt: Attempt) {
+  claim @records.get(key)?.picks == attempt.memo.picks
+  claim @has_had_hint(key) == ((old self).has_had_hint(key) or attempt.has_had_hint)
+  claim @stars(key) == (old self).stars(key)
+  claim every other: Text {
+    other == key or @records.get(other) == (old @records).get(other)
+  }
+
   @records[key] = Record {
-    picks: latest.picks,
-    has_had_hint: had_hint or latest.has_had_hint,
-    stars,
+    picks: attempt.memo.picks,
+    has_had_hint: @has_had_hint(key) or attempt.has_had_hint,
+    stars: @stars(key),
   }
 }
 
+// A hint is recorded as it's given, so a reload can't shake it off.
+pub fn Progress.give_hint(edit self, key: Str, attempt: Attempt) -> (Attempt, Hint?) {
+  claim result.0.assignment == attempt.assignment and result.0.memo == attempt.memo
+  claim result.0.has_had_hint == (attempt.has_had_hint or result.1 is not none)
+  claim @has_had_hint(key) == ((old self).has_had_hint(key) or result.0.has_had_hint)
+  claim @stars(key) == (old self).stars(key)
+  claim every other: Text {
+    other == key or @records.get(other) == (old @records).get(other)
+  }
+
+  var helped = copy attempt
+  hint = helped.take_hint()
+  @keep(key, helped)
+  (helped, hint)
+}
+
+// The attempt may not know of a hint that was taken in another tab, so it's judged here, together
+// with what's saved.
+pub fn Progress.send(edit self, key: Str, attempt: Attempt) -> Report {
+  spec has_had_hint = (old self).has_had_hint(key) or attempt.has_had_hint
+  claim result == Report { ..Report.of(attempt), is_unaided: not has_had_hint }
+  claim @records.get(key)?.picks == attempt.memo.picks and @has_had_hint(key) == has_had_hint
+
+  // A replay never takes away a star, from this job or any other.
+  claim @stars(key) == max((old self).stars(key), result.stars())
+  claim every other: Text {
+    other == key or @records.get(other) == (old @records).get(other)
+  }
+
+  @keep(key, attempt)
+  report = Report.of(Attempt.resumed(attempt.assignment, attempt.memo.picks, @has_had_hint(key)))
+  @records[key].stars = max(@stars(key), report.stars())
+  report
+}
+
 pub fn Progress.resume(self, job: Job) -> Attempt {
+  spec draft = job.assignment.draft
+  claim result.assignment == job.assignment and result.has_had_hint == @has_had_hint(job.key)
+  claim if @records.get(job.key) is some(record) and are_listed(draft.places, record.picks) {
+    result.memo.picks == record.picks
+  } else {
+    result.memo.picks == draft.picks
+  }
+
   record = @records.get(job.key) else Record {}
   Attempt.resumed(job.assignment, record.picks, record.has_had_hint)
 }

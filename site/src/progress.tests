@@ -2,7 +2,10 @@ import ./job { workday }
 
 fn with_delivered(numbers: [RoundNumber]) -> Progress {
   var progress = Progress {}
-  for number in numbers { progress.keep(workday_key(1, number), Record { stars: 2 }) }
+  for number in numbers {
+    progress.records[workday_key(1, number)] = Record { stars: 2 }
+  }
+
   progress
 }
 
@@ -20,6 +23,20 @@ test "a saved wording that doesn't fit the memo is dropped" {
   first = workday(1, 1)
   var progress = Progress {}
   too_large = first.assignment.draft.picks.map(_ => 99)
-  progress.keep(first.key, Record { picks: if each(true, false) { too_large } else { [0] } })
+  progress.records[first.key] = Record { picks: if each(true, false) { too_large } else { [0] } }
   expect progress.resume(first).memo == first.assignment.draft
+}
+
+test "a game that was saved by the first release is read back" {
+  first = workday(1, 1)
+  picks = first.assignment.solution.picks
+  record = `"picks": ` + json.encode(picks) + `, "has_had_hint": true, "stars": 2`
+  progress =
+    json.decode<Progress>(`{"week": 3, "round": 7, "records": {"week 1 memo 1": {` + record + "}}}")
+  expect progress.week == 3 and progress.round == 7 and progress.stars(first.key) == 2
+  expect progress.resume(first).memo.picks == picks and progress.resume(first).has_had_hint
+}
+
+test "progress is read back as it was saved" (progress: Progress) {
+  expect json.decode<Progress>(json.encode(progress)) == progress
 }
