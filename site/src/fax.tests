@@ -1,5 +1,7 @@
 import test_tabs { css, open_tab }
+import ./job { workday }
 import ./playing { reword, solve_first_memo }
+import ./wrap { Width }
 
 with test_tabs
 
@@ -30,4 +32,21 @@ test "a caret follows the same word on each machine" {
     == "translate: 350px 27px;"
   expect tab.attribute(css(".fax:last-child .word:has(.caret)"), "style")
     == "translate: 250px 54px;"
+}
+
+test "each machine draws every word where it comes in its own printed lines" {
+  tab = open_tab("/")
+  tab.click("Friday, 9:00")
+  words = workday(1, 9).assignment.draft.words()
+  (fax, width): (Str, Width) = each((".fax:nth-last-child(2)", 44), (".fax:last-child", 28))
+  expect tab.count(css("{fax} .word text")) == words.size
+  for number, line in printed_lines(words, width) {
+    var column = 0
+    for word in line.words() {
+      // A browser leaves out the second distance when it's zero.
+      offset = if number == 0 { "{column * 10}px" } else { "{column * 10}px {number * 27}px" }
+      expect tab.texts(css("{fax} .word[style='translate: {offset};'] text")) == [word]
+      column += word.size + 1
+    }
+  }
 }

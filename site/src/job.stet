@@ -3,7 +3,25 @@ import ./assignment { Assignment }
 import ./week { Round, RoundNumber, WeekNumber }
 
 // The key names the job in what's saved.
-pub data Job { key: Text, number: RoundNumber?, round: Round, assignment: Assignment }
+pub type Job {
+  pub readonly key: Text,
+  pub readonly number: RoundNumber?,
+  pub readonly round: Round,
+  pub readonly assignment: Assignment,
+}
+  // The page draws a machine for each delivery, and it's the assignment's orders that are judged.
+  claim @assignment.orders == @round.deliveries.map(delivery => delivery.order())
+
+pub fn Job.new(
+  key: Str,
+  number: RoundNumber?,
+  take round: Round,
+  take assignment: Assignment,
+) -> Job {
+  proved require assignment.orders == round.deliveries.map(delivery => delivery.order())
+
+  Job { key, number, round, assignment }
+}
 
 pub fn workday_key(week_number: WeekNumber, number: RoundNumber) -> Text {
   "week {week_number} memo {number}"

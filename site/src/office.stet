@@ -12,4 +12,8 @@ pub table Colleague | first_name: Str | department: Str | machine: Str   | width
 // The reply is what the colleague faxes back once the secret has arrived.
 pub data Delivery { to: Colleague, secret: Secret, reply: Text }
 
-pub fn Delivery.order(self) -> Order { Order { width: @to.width, secret: @secret } }
+pub fn Delivery.order(self) -> Order {
+  claim result.width == @to.width and result.secret == @secret
+
+  Order { width: @to.width, secret: @secret }
+}

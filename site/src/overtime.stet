@@ -29,7 +29,7 @@ pub fn overtime(secrets: [Secret], seed: u32) -> Job {
     assignment = compose(deliveries.map(delivery => delivery.order()), par, seed) else continue
     note = "After hours, a message is waiting to go out: {secrets.join(" and ")}."
     round = Round { day: "Overtime", time: "6:30", note, deliveries, par }
-    return Job { key: "{secrets.join(" ")} {seed}", number: none, round, assignment }
+    return Job("{secrets.join(" ")} {seed}", none, round, assignment)
   }
 
   fail Problem.too_hard

@@ -12,7 +12,7 @@ pub type Width = Int where longest_word <= it <= 80
 pub data Line { from: Size, to: Size }
 
 // The characters that these words take up, with one space between each two.
-spec fn length(words: [Word]) -> Int { words.sum(word => word.size) + words.size - 1 }
+pub spec fn length(words: [Word]) -> Int { words.sum(word => word.size) + words.size - 1 }
 
 pub fn wrap(words: [Word], width: Width) -> List<Line> {
   // Every word is printed once, whole and in order.
