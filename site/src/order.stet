@@ -20,3 +20,8 @@ pub fn Order.letters_in_place(self, memo: Memo) -> List<Bool> {
 }
 
 pub fn delivers(memo: Memo, orders: [Order]) -> Bool { orders.all(order => order.is_met_by(memo)) }
+
+// Whether this is another wording of the memo, and one that delivers every secret.
+pub spec fn solves(wording: Memo, memo: Memo, orders: [Order]) -> Bool {
+  wording.places == memo.places and delivers(wording, orders)
+}
