@@ -1,3 +1,4 @@
+import ./samples { first_wording }
 import ./search { nearest_solution }
 
 const lunch: List<Order> = [Order { width: 32, secret: "LUNCH" }]
@@ -34,6 +35,18 @@ test "an assignment is refused unless its solution works at every width" {
   expect Assignment.checked("", [party[0], Order { width: 32, secret: "CARTS" }], draft, solution)
     is none
   expect Assignment.checked("", party, solution, solution) is none
+}
+
+test "an assignment is refused if its solution isn't the nearest, or is of another memo" {
+  orders = [Order { width: 20, secret: "KA" }]
+  draft = first_wording("[Please|Kindly] [wash|scan] your mug after use.")
+  nearest = Memo.worded(draft.places, [1, 0, 0]) else panic("they're listed")
+  farther = Memo.worded(draft.places, [1, 1, 0]) else panic("they're listed")
+  expect Assignment.checked("", orders, draft, nearest)?.par() == 1
+  expect orders[0].is_met_by(farther) and Assignment.checked("", orders, draft, farther) is none
+
+  stranger = first_wording("Kindly wash your cup after use.")
+  expect orders[0].is_met_by(stranger) and Assignment.checked("", orders, draft, stranger) is none
 }
 
 // A small change to either gives another memo for a few links, which job.tests may not list.

@@ -113,8 +113,15 @@ pub fn Memo.substitute(edit self, at: Int, pick: Int) -> Bool {
 
 pub fn Memo.phrase(self, at: Int) -> read Phrase { @places[at].phrases[@picks[at]] }
 
+// The words of the picked phrases, in every place before this one.
+pub spec fn Memo.words_before(self, end: Int) -> [Word] {
+  require 0 <= end <= @places.size
+
+  range_list(0, end).flat_map(at => @places[at].phrases[@picks[at]].words)
+}
+
 pub fn Memo.words(self) -> List<Word> {
-  claim result == range_list(0, @places.size).flat_map(at => @places[at].phrases[@picks[at]].words)
+  claim result == @words_before(@places.size)
 
   var words = List<Word>()
   for at in 0..@places.size { words.extend(@phrase(at).words) }
@@ -134,6 +141,13 @@ pub fn Memo.open_place_after(self, at: Int, step: Int) -> Int {
 // The number of places in which two wordings of one memo have different picks.
 pub spec fn distance(from: [Int], to: [Int]) -> Int {
   range_list(0, min(from.size, to.size)).count(at => from[at] != to[at])
+}
+
+pub proof fn same_at_no_distance(from: Memo, to: Memo) {
+  require from.places == to.places
+  claim (distance(from.picks, to.picks) == 0) == (from == to)
+
+  count_range(range_list(0, from.picks.size), at => from.picks[at] != to.picks[at])
 }
 
 // The places that are worded differently in another wording of the same memo.

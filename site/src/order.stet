@@ -1,6 +1,6 @@
 // What one machine has to deliver, and how near a memo comes to it.
 import ./memo { Memo }
-import ./wrap { Width, margin }
+import ./wrap { Width, margin, typed_out }
 
 pub const shortest_secret = 2
 pub const longest_secret = 8
@@ -19,9 +19,15 @@ pub fn Order.letters_in_place(self, memo: Memo) -> List<Bool> {
   List.filled_by(@secret.size, line => letters.get(line) == @secret[line])
 }
 
-pub fn delivers(memo: Memo, orders: [Order]) -> Bool { orders.all(order => order.is_met_by(memo)) }
+pub fn delivers(memo: Memo, orders: [Order]) -> Bool {
+  claim result == solves(memo, memo, orders)
 
-// Whether this is another wording of the memo, and one that delivers every secret.
+  orders.all(order => order.is_met_by(memo))
+}
+
+// Whether this is a wording of the memo, and one whose margin is the secret on every machine.
 pub spec fn solves(wording: Memo, memo: Memo, orders: [Order]) -> Bool {
-  wording.places == memo.places and delivers(wording, orders)
+  words = wording.words_before(wording.places.size)
+  wording.places == memo.places
+    and every order in orders { typed_out(words, order.width).margin == order.secret.bytes }
 }

@@ -115,8 +115,7 @@ fn unplaced_words(memo: Memo) -> List<PrintedWord> {
 
   var words = List<PrintedWord>()
   for place in 0..memo.places.size {
-    invariant words.map(word => word.text)
-      == range_list(0, place).flat_map(at => memo.places[at].phrases[memo.picks[at]].words)
+    invariant words.map(word => word.text) == memo.words_before(place)
 
     spec before = words.map(word => word.text)
     for i, text in memo.phrase(place).words {

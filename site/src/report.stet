@@ -27,6 +27,12 @@ pub fn Report.of(attempt: Attempt) -> Report {
     result.stars() == 1 + Int(is_at_par) + Int(not attempt.has_had_hint)
   }
 
+  // Nobody gets the star for par if fewer changes would do, or is refused it if they wouldn't.
+  claim if result.is_delivered {
+    result.is_at_par
+      == not attempt.assignment.is_solvable_in(distance(draft, attempt.memo.picks) - 1, draft)
+  }
+
   // The replies list each award from these.
   claim result.is_at_par == is_at_par and result.is_unaided == not attempt.has_had_hint
 

@@ -3,8 +3,8 @@
 // It goes through the places in order. All that matters about the words so far is where they leave
 // each machine's print head, so it keeps only the cheapest way to reach each set of positions.
 import ./memo { Memo, Phrase, Place, distance }
-import ./order { Order, delivers, solves }
-import ./wrap { Line, Word, initial, length, margin, wrap }
+import ./order { Order, solves }
+import ./wrap { Word, initial, typed_out }
 
 part proofs/search
 

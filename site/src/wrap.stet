@@ -1,5 +1,7 @@
 // How a fax machine breaks words into lines, and what its left margin then spells.
 
+part proofs/wrap
+
 pub const longest_word = 20
 
 // A word is printable ASCII with no space in it, so its size in bytes is its count of characters.
@@ -57,11 +59,31 @@ pub fn initial(word: Word) -> u8 {
   if word[0] is 'a'..='z' { word[0] - 'a' + 'A' } else { word[0] }
 }
 
+// A sheet's margin so far, and the characters on its last line.
+pub spec data Sheet { margin: [u8], used: Int }
+
+// The same rule for one word at a time. Claims about every wording of a memo use this, since it
+// has an answer however long the memo is.
+pub spec fn typed_out(words: [Word], width: Width) -> Sheet {
+  word = words.last() else return Sheet { margin: [], used: 0 }
+  sheet = typed_out(words[..words.size - 1], width)
+  if sheet.margin.size > 0 and sheet.used + 1 + word.size <= width {
+    Sheet { margin: sheet.margin, used: sheet.used + 1 + word.size }
+  } else {
+    Sheet { margin: sheet.margin + [initial(word)], used: word.size }
+  }
+}
+
 // The first letter of each line, in capitals.
 pub fn margin(words: [Word], width: Width) -> List<u8> {
   spec lines = wrap(words, width)
   claim result.size == lines.size
   claim every i in 0..lines.size { result[i] == initial(words[lines[i].from]) }
+  claim result == typed_out(words, width).margin
+
+  proof if lines.size > 0 {
+    typing_follows_wrap(words, width, lines, lines.size - 1, words.size)
+  }
 
   wrap(words, width).map(line => initial(words[line.from]))
 }

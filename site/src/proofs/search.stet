@@ -1,7 +1,7 @@
 // Why the search finds the nearest solution.
 //
 // Every route that it keeps is a real wording (is_sound), and it keeps one that's as cheap as any
-// rival's (keeps_up). A wording's heads finish exactly when `wrap` gives each secret as its margin
+// rival's (keeps_up). A wording's heads finish exactly when each of its margins is the secret
 // (finishes_when_delivered). Nothing here runs.
 part of search
 
@@ -168,28 +168,22 @@ proof fn keeps_pace(before: Search, after: Search, memo: Memo, rival: Memo, at: 
   distance_of_one_more(memo.picks, rival.picks[..at], rival.picks[at])
 }
 
-spec fn first_words(memo: Memo, count: Int) -> [Word] {
-  require 0 <= count <= memo.places.size
-
-  range_list(0, count).flat_map(at => memo.places[at].phrases[memo.picks[at]].words)
-}
-
 // Printing a phrase at a time on every machine is the same as printing all the words on each.
 proof fn heads_follow_words(memo: Memo, orders: [Order], count: Int) {
   require 0 <= count <= memo.places.size
   claim if heads_for(orders, memo.places, memo.picks[..count]) is some(heads) {
     heads.size == orders.size and every i, order in orders {
-      head_after(order, Head {}, first_words(memo, count)) == heads[i]
+      head_after(order, Head {}, memo.words_before(count)) == heads[i]
     }
   } else {
-    any order in orders { head_after(order, Head {}, first_words(memo, count)) is none }
+    any order in orders { head_after(order, Head {}, memo.words_before(count)) is none }
   }
 
   if count == 0 { return }
   heads_follow_words(memo, orders, count - 1)
-  before = first_words(memo, count - 1)
+  before = memo.words_before(count - 1)
   last = memo.places[count - 1].phrases[memo.picks[count - 1]].words
-  prove first_words(memo, count) == before + last
+  prove memo.words_before(count) == before + last
   prove memo.picks[..count][..count - 1] == memo.picks[..count - 1]
   prove every order in orders {
     head_after(order, Head {}, before + last)
@@ -199,54 +193,31 @@ proof fn heads_follow_words(memo: Memo, orders: [Order], count: Int) {
   }
 }
 
-// After part of a line, the head has begun that line and used as much as those words take up, so
-// long as the margin down to there is right.
-proof fn head_follows_wrap(order: Order, words: [Word], lines: [Line], number: Int, to: Int) {
-  require lines == wrap(words, order.width)
-  require 0 <= number < lines.size and lines[number].from < to <= lines[number].to
-  decreases to
-  claim if every i in 0..=number { order.secret.bytes.get(i) == initial(words[lines[i].from]) } {
-    head_after(order, Head {}, words[..to]) is some(head)
-      and head.lines == number + 1
-      and head.used == length(words[lines[number].from..to])
+// A head is a sheet whose margin is right so far.
+proof fn head_follows_sheet(order: Order, words: [Word]) {
+  spec sheet = typed_out(words, order.width)
+  claim if sheet.margin.is_prefix_of(order.secret.bytes) {
+    head_after(order, Head {}, words) is some(head)
+      and head.lines == sheet.margin.size
+      and head.used == sheet.used
   } else {
-    head_after(order, Head {}, words[..to]) is none
+    head_after(order, Head {}, words) is none
   }
 
-  line = lines[number]
-  prove words[..to][..to - 1] == words[..to - 1]
-  if to - 1 > line.from {
-    head_follows_wrap(order, words, lines, number, to - 1)
-    prove length(words[line.from..to]) <= length(words[line.from..line.to])
-    prove length(words[line.from..to]) == length(words[line.from..to - 1]) + 1 + words[to - 1].size
-  } else if number > 0 {
-    head_follows_wrap(order, words, lines, number - 1, to - 1)
-    above = lines[number - 1]
-    prove length(words[above.from..to])
-      == length(words[above.from..to - 1]) + 1 + words[to - 1].size
-  }
-}
-
-proof fn finishes_when_spelled(order: Order, words: [Word]) {
-  claim (margin(words, order.width) == order.secret.bytes)
-    == (head_after(order, Head {}, words)?.lines == order.secret.size)
-
-  lines = wrap(words, order.width)
-  if lines.size > 0 {
-    head_follows_wrap(order, words, lines, lines.size - 1, words.size)
-  }
+  if words.size > 0 { head_follows_sheet(order, words[..words.size - 1]) }
 }
 
 // This ties the search's idea of a solution to the one that's judged.
 proof fn finishes_when_delivered(memo: Memo, orders: [Order]) {
-  claim delivers(memo, orders)
+  claim solves(memo, memo, orders)
     == (heads_for(orders, memo.places, memo.picks) is some(heads) and is_finished(orders, heads))
 
   heads_follow_words(memo, orders, memo.places.size)
-  prove memo.words() == first_words(memo, memo.places.size)
+  words = memo.words_before(memo.places.size)
   prove every order in orders {
-    order.is_met_by(memo) == (head_after(order, Head {}, memo.words())?.lines == order.secret.size)
+    (typed_out(words, order.width).margin == order.secret.bytes)
+      == (head_after(order, Head {}, words)?.lines == order.secret.size)
   } by {
-    finishes_when_spelled(order, memo.words())
+    head_follows_sheet(order, words)
   }
 }
