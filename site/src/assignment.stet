@@ -1,6 +1,6 @@
 // An assignment is a draft to reword, and it can't exist without a wording that solves it.
 import ./memo { Memo, distance, same_at_no_distance }
-import ./order { Order, delivers, solves }
+import ./order { Order, delivers, is_nearest, solves }
 import ./search { nearest_solution }
 import ./wrap { margin }
 
@@ -17,14 +17,6 @@ pub type Assignment {
   claim not solves(@draft, @draft, @orders)
   // No solution takes fewer changes than this one.
   claim is_nearest(@solution, @draft, @orders)
-
-spec fn is_nearest(solution: Memo, draft: Memo, orders: [Order]) -> Bool {
-  every rival: Memo {
-    if solves(rival, draft, orders) {
-      distance(draft.picks, solution.picks) <= distance(draft.picks, rival.picks)
-    }
-  }
-}
 
 // The composer only proposes a memo. This decides, by printing it as the machines do, and by
 // searching for a nearer solution.

@@ -1,7 +1,7 @@
 // A player's work on one assignment.
 import ./assignment { Assignment }
-import ./memo { Memo, are_listed, distance }
-import ./order { delivers }
+import ./memo { Memo, are_listed, distance, distance_after_change, same_at_no_distance }
+import ./order { delivers, is_nearest, solves }
 import ./search { nearest_solution }
 
 pub type Attempt {
@@ -62,16 +62,62 @@ pub fn Attempt.changes(self) -> Int {
   @memo.differences(@assignment.draft).size
 }
 
-pub fn Attempt.is_solved(self) -> Bool { delivers(@memo, @assignment.orders) }
+pub fn Attempt.is_solved(self) -> Bool {
+  claim result == solves(@memo, @assignment.draft, @assignment.orders)
+
+  delivers(@memo, @assignment.orders)
+}
+
+// The hint names a listed phrase, and after it the nearest solution is exactly one change nearer.
+pub spec fn Attempt.is_helped_by(self, hint: Hint) -> Bool {
+  (place, pick) = (hint.place, hint.pick)
+  0 <= place < @memo.places.size
+    and 0 <= pick < @memo.places[place].phrases.size
+    and every changes: Int {
+      @assignment.is_solvable_in(changes, @memo.picks.with_item_at(place, pick))
+        == @assignment.is_solvable_in(changes + 1, @memo.picks)
+    }
+}
 
 // The first change on the shortest way from here to a solution. A solved memo gets none.
 pub fn Attempt.take_hint(edit self) -> Hint? {
+  claim (result is none) == (old self).is_solved()
+  claim if result is some(hint) { (old self).is_helped_by(hint) }
+
   // A hint counts exactly when one is given, and it leaves the wording for the player to change.
   claim @has_had_hint == (old @has_had_hint or result is not none)
   claim @memo == old @memo
 
-  goal = nearest_solution(@memo, @assignment.orders) else panic("an assignment has a solution")
+  nearest = nearest_solution(@memo, @assignment.orders)
+
+  // So the panic can't happen, however far the player has wandered.
+  prove solves(@assignment.solution, @memo, @assignment.orders) and nearest is not none
+  goal = nearest else panic("an assignment has a solution")
+  proof same_at_no_distance(@memo, goal)
+  proof same_at_no_distance(@memo, @memo)
   place = try @memo.differences(goal).first()
+  proof leads_nearer(self, goal, place)
   @has_had_hint = true
   Hint { place, pick: goal.picks[place] }
+}
+
+// Taking the nearest solution's pick brings it one change nearer, and no other can gain more.
+proof fn leads_nearer(attempt: Attempt, goal: Memo, place: Int) {
+  spec picks = attempt.memo.picks
+
+  require solves(goal, attempt.memo, attempt.assignment.orders)
+    and is_nearest(goal, attempt.memo, attempt.assignment.orders)
+  require 0 <= place < picks.size and goal.picks[place] != picks[place]
+
+  claim attempt.is_helped_by(Hint { place, pick: goal.picks[place] })
+
+  after = picks.with_item_at(place, goal.picks[place])
+  distance_after_change(picks, goal.picks, place, goal.picks[place])
+  prove every rival: Memo {
+    if rival.places == goal.places {
+      distance(after, rival.picks) >= distance(picks, rival.picks) - 1
+    }
+  } by {
+    distance_after_change(picks, rival.picks, place, goal.picks[place])
+  }
 }

@@ -150,6 +150,19 @@ pub proof fn same_at_no_distance(from: Memo, to: Memo) {
   count_range(range_list(0, from.picks.size), at => from.picks[at] != to.picks[at])
 }
 
+pub proof fn distance_after_change(from: [Int], to: [Int], at: Int, pick: Int) {
+  require from.size == to.size and 0 <= at < from.size
+  claim distance(from.with_item_at(at, pick), to)
+    == distance(from, to) - Int(from[at] != to[at]) + Int(pick != to[at])
+
+  count_differs_at(
+    range_list(0, from.size),
+    at,
+    i => from.with_item_at(at, pick)[i] != to[i],
+    i => from[i] != to[i],
+  )
+}
+
 // The places that are worded differently in another wording of the same memo.
 pub fn Memo.differences(self, other: Memo) -> List<Int> {
   claim every at in result { 0 <= at < @picks.size and other.picks.get(at) != @picks[at] }

@@ -1,5 +1,5 @@
 // What one machine has to deliver, and how near a memo comes to it.
-import ./memo { Memo }
+import ./memo { Memo, distance }
 import ./wrap { Width, margin, typed_out }
 
 pub const shortest_secret = 2
@@ -30,4 +30,13 @@ pub spec fn solves(wording: Memo, memo: Memo, orders: [Order]) -> Bool {
   words = wording.words_before(wording.places.size)
   wording.places == memo.places
     and every order in orders { typed_out(words, order.width).margin == order.secret.bytes }
+}
+
+// Whether every solution takes at least as many changes to the memo as this wording does.
+pub spec fn is_nearest(wording: Memo, memo: Memo, orders: [Order]) -> Bool {
+  every rival: Memo {
+    if solves(rival, memo, orders) {
+      distance(memo.picks, wording.picks) <= distance(memo.picks, rival.picks)
+    }
+  }
 }

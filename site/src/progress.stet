@@ -64,6 +64,7 @@ pub fn Progress.keep(edit self, key: Str, attempt: Attempt) {
 
 // A hint is recorded as it's given, so a reload can't shake it off.
 pub fn Progress.give_hint(edit self, key: Str, attempt: Attempt) -> (Attempt, Hint?) {
+  claim if result.1 is some(hint) { attempt.is_helped_by(hint) } else { attempt.is_solved() }
   claim result.0.assignment == attempt.assignment and result.0.memo == attempt.memo
   claim result.0.has_had_hint == (attempt.has_had_hint or result.1 is not none)
   claim @has_had_hint(key) == ((old self).has_had_hint(key) or result.0.has_had_hint)
