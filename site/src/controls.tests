@@ -43,3 +43,28 @@ test "a hint opens a place and marks a phrase, until the wording changes" {
   tab.click(css("li:has(.hint)"))
   expect margins(tab) == ["TEA"] and tab.count(css(".hint")) == 0 and tab.is_disabled("Hint")
 }
+
+test "Undo and Start over are saved" {
+  tab = open_tab("/")
+  reword(tab, "For the record,", "team")
+  tab.click(each("Undo", "Start over"))
+  tab.reload()
+  expect margins(tab) == ["FAI"]
+}
+
+test "a hint is put away by Undo, since it was for another wording" {
+  tab = open_tab("/")
+  reword(tab, "For the record,", "team")
+  tab.click("Hint")
+  expect tab.count(css(".hint")) == 1
+  tab.click("Undo")
+  expect tab.count(css(".hint")) == 0
+}
+
+test "a hint is put away when a memo is opened" {
+  tab = open_tab("/")
+  tab.click("Hint")
+  expect tab.count(css(".hint")) == 1
+  tab.click("Monday, 12:25")
+  expect tab.count(css(".hint")) == 0
+}

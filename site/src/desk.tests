@@ -136,3 +136,9 @@ test "an optional phrase can be typed in and left out again" {
   tab.press("enter")
   expect phrase_in_use(tab) == "+" and tab.count(css(".caret")) == 2
 }
+
+test "Enter takes the first phrase that begins with what's typed" {
+  tab = open_tab("/")
+  reword(tab, "For the record,", "t")
+  expect phrase_in_use(tab) == "Team,"
+}

@@ -17,6 +17,9 @@ pub var week_number: WeekNumber = @career.week
 pub var current: Job = workday(@career.week, @career.round)
 pub var attempt: Attempt = @career.resume(@current)
 
+// The machines are drawn from the job, and it's the attempt that's judged.
+tested claim @attempt.assignment == @current.assignment
+
 // A hint shows until the wording changes.
 pub var hint: Hint? = none
 var history = undo.History<List<Int>>.new()

@@ -131,3 +131,20 @@ test "the game can still be played when nothing can be saved" {
   tab.click("Next memo")
   expect tab.texts(css(".letters.wanted")) == ["LUNCH"]
 }
+
+test "the week outlasts a reload, with its own wording" {
+  tab = open_tab("/")
+  tab.type("Week", "Week 2")
+  solve_by_hints(tab)
+  wording = tab.texts(css(".place"))
+  tab.reload()
+  expect tab.texts(css(".place")) == wording and margins(tab) == ["TEA"]
+}
+
+test "if two tabs edit one memo, the later wording is kept" {
+  (first, second) = (open_tab("/"), open_tab("/"))
+  solve_first_memo(first)
+  reword(second, "For the record,", "team")
+  first.reload()
+  expect margins(first) == ["TEF"]
+}

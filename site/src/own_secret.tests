@@ -63,3 +63,9 @@ test "a damaged link opens the form, or falls back to a plain seed" {
   expect open_tab("/?secret=R2D2&seed=4").is_visible(Problem.not_words.message)
   expect open_tab("/?secret=help&seed=-9").texts(css(".letters.wanted")) == ["HELP"]
 }
+
+test "a link whose seed is missing or damaged always opens the memo for seed 0" {
+  plain = open_tab("/?secret=HELP&seed=0", browser: "friend").texts(css(".place"))
+  tab = open_tab("/?secret=help{each("", "&seed=x", "&seed=-9", "&seed=4294967296")}")
+  expect tab.texts(css(".place")) == plain
+}

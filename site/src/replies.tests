@@ -69,3 +69,12 @@ test "Enter in the empty field sends a memo that's ready" {
   tab.press("enter")
   expect tab.is_visible("Delivered")
 }
+
+test "a margin that spells the secret with a line to spare isn't delivered" {
+  tab = open_tab("/")
+  solve_first_memo(tab)
+  reword(tab, "not", "rather than")
+  expect margins(tab) == ["TEAC"] and tab.count(css(".machine.ready")) == 0
+  tab.click("Send fax")
+  expect tab.texts(css(".words")) == ["“TEAC”? Is that a cost code?"] and stars(tab)[0] == 0
+}
