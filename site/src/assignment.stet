@@ -36,7 +36,6 @@ pub fn Assignment.checked(
   if solution.places != draft.places { return none }
   if not delivers(solution, orders) or delivers(draft, orders) { return none }
   nearest = try nearest_solution(draft, orders)
-  prove solves(nearest, draft, orders)
   if draft.differences(nearest).size < draft.differences(solution).size { return none }
   Assignment { subject, orders, draft, solution }
 }

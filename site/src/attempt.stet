@@ -94,7 +94,6 @@ pub fn Attempt.take_hint(edit self) -> Hint? {
   prove solves(@assignment.solution, @memo, @assignment.orders) and nearest is not none
   goal = nearest else panic("an assignment has a solution")
   proof same_at_no_distance(@memo, goal)
-  proof same_at_no_distance(@memo, @memo)
   place = try @memo.differences(goal).first()
   proof leads_nearer(self, goal, place)
   @has_had_hint = true
@@ -111,13 +110,13 @@ proof fn leads_nearer(attempt: Attempt, goal: Memo, place: Int) {
 
   claim attempt.is_helped_by(Hint { place, pick: goal.picks[place] })
 
-  after = picks.with_item_at(place, goal.picks[place])
   distance_after_change(picks, goal.picks, place, goal.picks[place])
+
+  // One change can't bring any wording more than one nearer.
   prove every rival: Memo {
     if rival.places == goal.places {
-      distance(after, rival.picks) >= distance(picks, rival.picks) - 1
+      distance(picks.with_item_at(place, goal.picks[place]), rival.picks)
+        >= distance(picks, rival.picks) - 1
     }
-  } by {
-    distance_after_change(picks, rival.picks, place, goal.picks[place])
   }
 }

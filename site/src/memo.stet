@@ -146,8 +146,6 @@ pub spec fn distance(from: [Int], to: [Int]) -> Int {
 pub proof fn same_at_no_distance(from: Memo, to: Memo) {
   require from.places == to.places
   claim (distance(from.picks, to.picks) == 0) == (from == to)
-
-  count_range(range_list(0, from.picks.size), at => from.picks[at] != to.picks[at])
 }
 
 pub proof fn distance_after_change(from: [Int], to: [Int], at: Int, pick: Int) {

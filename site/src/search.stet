@@ -104,7 +104,6 @@ pub fn nearest_solution(memo: Memo, orders: [Order]) -> Memo? {
 
   var search = Search(orders)
   for at, place in memo.places {
-    invariant search.orders == orders
     invariant is_sound(search, memo, at)
     invariant every rival: Memo {
       if rival.places == memo.places { keeps_up(search, memo, rival, at) }
@@ -113,11 +112,6 @@ pub fn nearest_solution(memo: Memo, orders: [Order]) -> Memo? {
     spec before = search
     search.advance(place, memo.picks[at])
     proof stays_sound(before, search, memo, at)
-    prove every rival: Memo {
-      if rival.places == memo.places { keeps_up(search, memo, rival, at + 1) }
-    } by {
-      keeps_pace(before, search, memo, rival, at)
-    }
   }
 
   prove every rival: Memo {
@@ -160,7 +154,6 @@ fn print(order: Order, from: Head, phrase: Phrase) -> Head? {
       lines += 1
       used = word.size
     } else {
-      proof prints_in_parts(order, from, phrase.words[..at + 1], phrase.words[at + 1..])
       return none
     }
   }

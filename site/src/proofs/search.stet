@@ -19,15 +19,6 @@ spec fn head_after(order: Order, from: Head?, words: [Word]) -> Head? {
   Head { lines: head.lines + 1, used: word.size }
 }
 
-proof fn prints_in_parts(order: Order, from: Head?, first: [Word], second: [Word]) {
-  claim head_after(order, from, first + second)
-    == head_after(order, head_after(order, from, first), second)
-
-  if second.size > 0 {
-    prints_in_parts(order, from, first, second[..second.size - 1])
-  }
-}
-
 spec fn heads_after(orders: [Order], heads: [Head], phrase: Phrase) -> [Head]? {
   if heads.size != orders.size { return none }
   if any i in 0..orders.size { head_after(orders[i], heads[i], phrase.words) is none } {
@@ -127,11 +118,6 @@ spec fn keeps_up(search: Search, memo: Memo, rival: Memo, count: Int) -> Bool {
     )
 }
 
-proof fn distance_of_one_more(from: [Int], picks: [Int], pick: Int) {
-  require picks.size < from.size
-  claim distance(from, picks + [pick]) == distance(from, picks) + Int(pick != from[picks.size])
-}
-
 proof fn stays_sound(before: Search, after: Search, memo: Memo, at: Int) {
   require 0 <= at < memo.places.size
     and after.orders == before.orders
@@ -139,33 +125,6 @@ proof fn stays_sound(before: Search, after: Search, memo: Memo, at: Int) {
   require only_extends(after.routes, before.routes, step_at(before, memo, at))
 
   claim is_sound(after, memo, at + 1)
-
-  prove every heads, route in after.routes {
-    route.picks.size == at + 1
-      and heads_for(after.orders, memo.places, route.picks) == heads
-      and route.changes == distance(memo.picks, route.picks)
-  } by {
-    prove route.picks.size == at + 1
-    prove route.picks == route.picks[..at] + [route.picks[at]]
-    distance_of_one_more(memo.picks, route.picks[..at], route.picks[at])
-  }
-}
-
-proof fn keeps_pace(before: Search, after: Search, memo: Memo, rival: Memo, at: Int) {
-  require 0 <= at < memo.places.size
-    and after.orders == before.orders
-    and rival.places == memo.places
-  require keeps_up(before, memo, rival, at)
-  require every heads, route in before.routes {
-    has_tried(after.routes, heads, route, step_at(before, memo, at), memo.places[at].phrases.size)
-  }
-
-  claim keeps_up(after, memo, rival, at + 1)
-
-  prove rival.picks[..at + 1] == rival.picks[..at] + [rival.picks[at]]
-  prove rival.picks[..at + 1][..at] == rival.picks[..at]
-
-  distance_of_one_more(memo.picks, rival.picks[..at], rival.picks[at])
 }
 
 // Printing a phrase at a time on every machine is the same as printing all the words on each.
@@ -183,13 +142,9 @@ proof fn heads_follow_words(memo: Memo, orders: [Order], count: Int) {
   heads_follow_words(memo, orders, count - 1)
   before = memo.words_before(count - 1)
   last = memo.places[count - 1].phrases[memo.picks[count - 1]].words
-  prove memo.words_before(count) == before + last
-  prove memo.picks[..count][..count - 1] == memo.picks[..count - 1]
   prove every order in orders {
     head_after(order, Head {}, before + last)
       == head_after(order, head_after(order, Head {}, before), last)
-  } by {
-    prints_in_parts(order, Head {}, before, last)
   }
 }
 

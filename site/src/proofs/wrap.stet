@@ -15,11 +15,7 @@ proof fn typing_follows_wrap(words: [Word], width: Width, lines: [Line], number:
   if to - 1 > line.from {
     typing_follows_wrap(words, width, lines, number, to - 1)
     prove length(words[line.from..to]) <= length(words[line.from..line.to])
-    prove length(words[line.from..to]) == length(words[line.from..to - 1]) + 1 + words[to - 1].size
   } else if number > 0 {
     typing_follows_wrap(words, width, lines, number - 1, to - 1)
-    above = lines[number - 1]
-    prove length(words[above.from..to])
-      == length(words[above.from..to - 1]) + 1 + words[to - 1].size
   }
 }
