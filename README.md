@@ -32,34 +32,56 @@ From the brief:
 Where the brief was silent:
 
 - The whole margin has to be the secret, with no line left over. Capitals don't matter.
-- Punctuation takes up room, and so does the one space between two words. Typing ignores both.
+- Punctuation takes up room, and so does the one space between two words. Typing ignores both,
+  though not marks from outside ASCII, such as a curly apostrophe.
 - Two secrets in one memo begin with the same letter, since both machines print the same first word.
 - A delivery earns one star, using no hints earns another, and par earns the third. Par is the
   fewest places that have to differ from the draft, so trying a phrase and changing back is free.
-- A hint counts against that memo for good, and a replay never loses a star.
+- A hint counts against that memo for good, in every tab, and a replay never loses a star.
 - A link, or a round of a week, always gives the same memo.
 - Wordings and stars are saved in the browser. If two tabs edit one memo, the later wording is kept.
 
 ## What's proved
 
+The proofs are about the rules' own functions, and about calls that return. None says what a view
+draws, or that nothing panics.
+
 - **Wrapping.** Every word is printed once, whole and in order. No line is wider than the machine,
   and no line could have taken the next word. The margin is each line's first character, in capitals.
+- **The paper.** Each word is given the line that it wraps to, and the column one space after the
+  word before it. The paper's reading is the margin that's judged, and its rows are all marked right
+  exactly when that's the secret. A job's machines have the widths and secrets that it's judged by.
 - **Substitutions.** A memo's words are always one listed phrase from each place, whatever is typed,
   undone or loaded. A substitution is accepted exactly when it's listed, and changes no other place.
-- **Assignments.** Each holds a wording of its draft that spells every secret at its width, and its
-  draft doesn't already do so. That holds because it's checked each time an assignment is made. The
-  search that proposes them is only tested.
-- **Stars.** A sent memo earns a star exactly when every machine's margin is its secret. Saving a
-  result never lowers the stars of any memo.
+  An earlier or a saved wording is taken exactly when all of its phrases are listed.
+- **Typing.** What's typed matches a phrase exactly when the two differ only in capitals, spaces and
+  other ASCII that's neither a letter nor a digit. Part of a phrase offers just the phrases that
+  begin that way, and a whole match comes first.
+- **The search.** From any wording, it finds a solution if there is one, and none is nearer.
+- **Assignments and par.** Each holds a wording of its draft that spells every secret at its width,
+  and its draft doesn't already do so. Par can be made, and can't be beaten. All that holds because
+  it's checked each time an assignment is made, with the proved search. The composer that proposes
+  them is only tested.
+- **Hints.** A memo gets a hint exactly when it isn't solved. The hint is a listed phrase, and leaves
+  the nearest solution exactly one change nearer.
+- **Stars.** A sent memo earns nothing unless every machine's margin is its secret. Then it earns
+  one star, another exactly when no solution has fewer changes, and another exactly when neither the
+  attempt nor its saved record has had a hint.
+- **The saved progress.** A hint is recorded as it's given, and no handler can take a hint or judge
+  a memo without going through the progress. None of its methods lowers a memo's stars, forgets a
+  hint, or gives a third star to a memo after a hint. A resumed memo still counts its hint.
 
 ## What's only tested
 
-- All 520 memos of the year can be composed, and their solutions print their secrets.
-- The search finds the nearest solution, which is what makes par and hints right. It's compared with
-  trying every wording of small memos, and hints are followed from random wordings.
-- Reading the phrase book, and which differences in typing are forgiven.
-- All that the page shows and does: where words are drawn, the figures, the keys, touch, saving,
-  links and narrow screens.
+- All 520 memos of the year can be composed, each at its round's par, and so can everyday secrets.
+- A seed keeps its memo. That's pinned for the whole year and for 144 links, as is the phrase book.
+  A change to the composer could still alter some other link alone.
+- Reading the phrase book and a typed secret, and choosing machines for that secret.
+- That the page hands the rules the right memo and saved record, and saves what they give back, and
+  that it's read back as it was saved. If it's cleared or unreadable, stars and hints start again.
+- The pink clues, the advice, the replies, the carets, and which place a word on the paper opens.
+- All that the page shows and does: drawing each word at its line and column, showing a phrase
+  that's being tried, the figures, the keys, touch, links, two tabs and narrow screens.
 
 Nothing checks that a wording is good English, or how the noises sound.
 
@@ -74,6 +96,8 @@ It's all in site/src, with each file's tests and styles beside it.
 | search, composer | Solving a memo, and writing one for given secrets |
 | office, week, overtime, job, progress | The rounds, and what's saved |
 | printout, clues | What goes on the paper |
+| proofs/ | The lemmas for wrap and search |
+| pinned/ | The fingerprints of the memos |
 | game, typing, sound | The page's state |
 | The rest | The views |
 
