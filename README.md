@@ -62,8 +62,8 @@ draws, or that nothing panics.
   and its draft doesn't already do so. Par can be made, and can't be beaten. All that holds because
   it's checked each time an assignment is made, with the proved search. The composer that proposes
   them is only tested.
-- **Hints.** A memo gets a hint exactly when it isn't solved. The hint is a listed phrase, and leaves
-  the nearest solution exactly one change nearer.
+- **Hints.** A memo gets a hint exactly when it isn't solved. The hint is a listed phrase, and
+  leaves the nearest solution exactly one change nearer.
 - **Stars.** A sent memo earns nothing unless every machine's margin is its secret. Then it earns
   one star, another exactly when no solution has fewer changes, and another exactly when neither the
   attempt nor its saved record has had a hint.
