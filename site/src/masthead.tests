@@ -148,3 +148,20 @@ test "if two tabs edit one memo, the later wording is kept" {
   first.reload()
   expect margins(first) == ["TEF"]
 }
+
+test "a tab that was left open doesn't erase the wording from another" {
+  idle = open_tab("/")
+  reword(idle, "rumors", "jokes")
+  busy = open_tab("/")
+  reword(busy, "jokes", "rumors")
+  solve_first_memo(busy)
+  reword(busy, "not", "rather than")
+  if each(true, false) {
+    idle.click(each("Hint", "Send fax"))
+  } else {
+    idle.press_in("Type a phrase", "ctrl+z")
+  }
+
+  busy.reload()
+  expect margins(busy) == ["TEAC"]
+}
