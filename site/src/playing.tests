@@ -10,6 +10,8 @@ pub fn reword(tab: BrowserTab, from: Str, to: Str) {
 
 pub fn margins(tab: BrowserTab) -> List<Text> { tab.texts(css(".reading")) }
 
+pub fn wording(tab: BrowserTab) -> List<Text> { tab.texts(css(".place")) }
+
 pub fn phrase_in_use(tab: BrowserTab) -> Text { tab.texts(css(".place[aria-current]")).join("") }
 
 pub fn solve_first_memo(tab: BrowserTab) {

@@ -46,6 +46,10 @@ fn Progress.has_had_hint(self, key: Str) -> Bool {
   @records.get(key)?.has_had_hint else false
 }
 
+spec fn Progress.wording(self, key: Str) -> [Int] {
+  if @records.has(key) { @records[key].picks } else { [] }
+}
+
 // Saves the wording, and any hint that the attempt has had. Only sending earns stars.
 pub fn Progress.keep(edit self, key: Str, attempt: Attempt) {
   claim @records.get(key)?.picks == attempt.memo.picks
@@ -68,7 +72,7 @@ pub fn Progress.give_hint(edit self, key: Str, attempt: Attempt) -> (Attempt, Hi
   claim result.0.assignment == attempt.assignment and result.0.memo == attempt.memo
   claim result.0.has_had_hint == (attempt.has_had_hint or result.1 is not none)
   claim @has_had_hint(key) == ((old self).has_had_hint(key) or result.0.has_had_hint)
-  claim @stars(key) == (old self).stars(key)
+  claim @stars(key) == (old self).stars(key) and @wording(key) == (old self).wording(key)
   claim every other: Text {
     other == key or @records.get(other) == (old @records).get(other)
   }
@@ -84,7 +88,7 @@ pub fn Progress.give_hint(edit self, key: Str, attempt: Attempt) -> (Attempt, Hi
 pub fn Progress.send(edit self, key: Str, attempt: Attempt) -> Report {
   spec has_had_hint = (old self).has_had_hint(key) or attempt.has_had_hint
   claim result == Report { ..Report.of(attempt), is_unaided: not has_had_hint }
-  claim @records.get(key)?.picks == attempt.memo.picks and @has_had_hint(key) == has_had_hint
+  claim @wording(key) == (old self).wording(key) and @has_had_hint(key) == has_had_hint
 
   // A replay never takes away a star, from this job or any other.
   claim @stars(key) == max((old self).stars(key), result.stars())

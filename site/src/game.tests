@@ -1,0 +1,72 @@
+import test_tabs { BrowserTab, css, open_tab }
+import ./playing { wording }
+
+with test_tabs
+
+type Side = left | right
+type Move = reword(place: u8, phrase: u8) | start_over | undo | hint | send | reload
+type Moves = List<(Side, Move)> where it.size <= 12
+
+// What the player has made of one memo, in whichever tab. Only the tab that changed it last can
+// undo.
+data Work { wording: List<Text>, earlier: List<List<Text>> = [], author: Side = :left }
+
+fn Work.change(edit self, side: Side, next: [Text]) {
+  if next == @wording { return }
+  if side != @author { @earlier.clear() }
+  @earlier.push(copy @wording)
+  (@wording, @author) = (next, side)
+}
+
+fn Work.can_undo(self, side: Side) -> Bool { side == @author and not @earlier.is_empty() }
+
+// Clicks a phrase at a place, and returns it. The first memo has no optional phrases.
+fn choose(tab: BrowserTab, place: Int, phrase: Int) -> Text {
+  tab.click(css(".place:nth-of-type({place + 1})"))
+  phrases = tab.texts(css(".phrase"))
+  chosen = phrases[phrase % phrases.size]
+  tab.click(css(".phrase", text: chosen))
+  chosen
+}
+
+test "two tabs share one wording, which changes only as the player asks" (moves: Moves) {
+  set_time_limit(120s)
+  tabs = [open_tab("/"), open_tab("/")]
+  draft = wording(tabs[0])
+  var work = Work { wording: draft }
+  for (side, move) in moves {
+    tab = tabs[Int(side)]
+    match move {
+      :reword(place, phrase) => {
+        var next = copy work.wording
+        at = Int(place) % next.size
+        next[at] = choose(tab, at, Int(phrase))
+        work.change(side, next)
+      }
+      :start_over => if work.wording != draft {
+        tab.click("Start over")
+        work.change(side, draft)
+      }
+      :undo => {
+        tab.press_in("Type a phrase", "ctrl+z")
+        if work.can_undo(side) { work.wording = work.earlier.pop() else panic("it can undo") }
+      }
+      :hint => if tab.is_enabled("Hint") { tab.click("Hint") }
+      :send => {
+        tab.click("Send fax")
+        tab.click("Back to the memo")
+      }
+      :reload => {
+        tab.reload()
+        if side == work.author { work.earlier.clear() }
+      }
+    }
+
+    for each_side in Side.all {
+      expect wording(tabs[Int(each_side)]) == work.wording
+      expect tabs[Int(each_side)].is_enabled("Undo") == work.can_undo(each_side)
+    }
+  }
+
+  expect wording(open_tab("/")) == work.wording
+}
