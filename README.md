@@ -39,7 +39,8 @@ Where the brief was silent:
   fewest places that have to differ from the draft, so trying a phrase and changing back is free.
 - A hint counts against that memo for good, in every tab, and a replay never loses a star.
 - A link, or a round of a week, always gives the same memo.
-- Wordings and stars are saved in the browser. If two tabs edit one memo, the later wording is kept.
+- Wordings and stars are saved in the browser. Tabs that have the same memo open share one wording,
+  and only the tab that changed it last can undo.
 
 ## What's proved
 
@@ -69,7 +70,8 @@ draws, or that nothing panics.
   attempt nor its saved record has had a hint.
 - **The saved progress.** A hint is recorded as it's given, and no handler can take a hint or judge
   a memo without going through the progress. None of its methods lowers a memo's stars, forgets a
-  hint, or gives a third star to a memo after a hint. A resumed memo still counts its hint.
+  hint, or gives a third star to a memo after a hint. A resumed memo still counts its hint. Taking
+  a hint or sending never changes a saved wording.
 
 ## What's only tested
 

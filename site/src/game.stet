@@ -9,10 +9,10 @@ import ./report { Report }
 import ./sound
 import ./week { RoundNumber, WeekNumber }
 
-live saved = storage.slot("progress", Progress())
+live saved = storage.slot("progress", Progress(), on.outside_change: follow_other_tab())
 pub live career = @saved.value
 
-// These start from what's saved, and don't follow it, so each tab stays on its own memo.
+// Each tab stays on its own memo, and only that memo's wording follows what's saved.
 pub var week_number: WeekNumber = @career.week
 pub var current: Job = workday(@career.week, @career.round)
 pub var attempt: Attempt = @career.resume(@current)
@@ -45,13 +45,23 @@ pub fn open(next: Job) {
   @history.clear()
 }
 
+// A hint, the replies and the steps to undo were all for the wording that has been replaced.
+fn follow_other_tab() {
+  if @career.resume(@current).memo != @attempt.memo { open(copy @current) }
+}
+
+// A tab that was frozen hasn't heard of the latest save, so each move begins by looking for one.
+fn catch_up() { @saved.read_again() }
+
 pub fn substitute(at: Int, pick: Int) {
+  catch_up()
   before = copy @attempt.memo.picks
   @attempt.substitute(at, pick)
   note_change(before)
 }
 
 pub fn start_over() {
+  catch_up()
   before = copy @attempt.memo.picks
   @attempt.reword(copy @attempt.assignment.draft.picks)
   note_change(before)
@@ -66,6 +76,7 @@ fn note_change(before: [Int]) {
 }
 
 pub fn take_back() {
+  catch_up()
   var picks = copy @attempt.memo.picks
   if not @history.undo(edit picks) { return }
   @attempt.reword(picks)
@@ -74,11 +85,13 @@ pub fn take_back() {
 }
 
 pub fn ask_for_hint() {
+  catch_up()
   (name, latest) = (copy @current.key, copy @attempt)
   (@attempt, @hint) = @saved.change(it => it.give_hint(name, latest))
 }
 
 pub fn send() {
+  catch_up()
   (name, latest) = (copy @current.key, copy @attempt)
   @sent = @saved.change(it => it.send(name, latest))
   sound.play_handshake()

@@ -30,7 +30,6 @@ fn choose(tab: BrowserTab, place: Int, phrase: Int) -> Text {
 }
 
 test "two tabs share one wording, which changes only as the player asks" (moves: Moves) {
-  set_time_limit(120s)
   tabs = [open_tab("/"), open_tab("/")]
   draft = wording(tabs[0])
   var work = Work { wording: draft }

@@ -1,5 +1,7 @@
 import test_tabs { css, open_tab }
-import ./playing { margins, phrase_in_use, reword, solve_by_hints, solve_first_memo, stars }
+import ./playing {
+  margins, phrase_in_use, reword, solve_by_hints, solve_first_memo, stars, wording,
+}
 
 with test_tabs
 
@@ -89,8 +91,8 @@ test "two tabs play their own memos, and keep each other's stars" {
 
 test "a hint in one tab counts against the same memo in another" {
   (first, second) = (open_tab("/"), open_tab("/"))
-  solve_first_memo(second)
   first.click("Hint")
+  solve_first_memo(second)
   second.click("Send fax")
   expect second.texts(css(".earned")) == ["Past the boss", "2 changes, par 2"]
   expect stars(second)[0] == 2
@@ -141,12 +143,39 @@ test "the week outlasts a reload, with its own wording" {
   expect tab.texts(css(".place")) == wording and margins(tab) == ["TEA"]
 }
 
-test "if two tabs edit one memo, the later wording is kept" {
+test "if two tabs edit one memo, the changes from both are kept" {
   (first, second) = (open_tab("/"), open_tab("/"))
-  solve_first_memo(first)
+  reword(first, "a family,", "an enterprise")
   reword(second, "For the record,", "team")
   first.reload()
+  expect margins(first) == ["TEA"]
+}
+
+test "a hint and the replies are put away when another tab rewords the memo" {
+  (first, second) = (open_tab("/"), open_tab("/"))
+  first.click("Hint")
+  first.click("Send fax")
+  expect first.count(css(".hint")) == 1 and first.count(css("dialog")) == 1
+  reword(second, "rumors", "jokes")
+  expect first.count(css(".hint")) == 0 and first.count(css("dialog")) == 0
+}
+
+test "work on another memo leaves a tab's Undo alone" {
+  (first, second) = (open_tab("/"), open_tab("/"))
+  solve_first_memo(first)
+  second.click("Monday, 12:25")
+  solve_by_hints(second)
+  first.click("Undo")
   expect margins(first) == ["TEF"]
+}
+
+test "a wording that couldn't be saved isn't replaced by another tab's" {
+  (first, second) = (open_tab("/"), open_tab("/"))
+  first.set_storage_full(true)
+  solve_first_memo(first)
+  first.set_storage_full(false)
+  reword(second, "rumors", "jokes")
+  expect margins(first) == ["TEA"]
 }
 
 test "a tab that was left open doesn't erase the wording from another" {
@@ -164,4 +193,23 @@ test "a tab that was left open doesn't erase the wording from another" {
 
   busy.reload()
   expect margins(busy) == ["TEAC"]
+}
+
+test "a tab that was frozen goes on from the wording that it missed" {
+  frozen = open_tab("/")
+  reword(frozen, "rumors", "jokes")
+  busy = open_tab("/", browser: "other")
+  solve_first_memo(busy)
+  reword(busy, "not", "rather than")
+  frozen.store(:local, "progress", busy.stored(:local, "progress"), is_heard: false)
+  move = each("Hint", "Send fax", "Undo", "a phrase")
+  if move == "a phrase" {
+    for tab in [frozen, busy] { reword(tab, "desist.", "stop") }
+  } else {
+    frozen.click(move)
+  }
+
+  expect wording(frozen) == wording(busy)
+  frozen.reload()
+  expect wording(frozen) == wording(busy)
 }

@@ -66,6 +66,12 @@ pub fn Progress.keep(edit self, key: Str, attempt: Attempt) {
   }
 }
 
+// The attempt's wording may be older than the saved one, so this leaves that alone.
+fn Progress.note_hint(edit self, key: Str, attempt: Attempt) {
+  edit record = @records.get_or_insert(key, Record {})
+  if attempt.has_had_hint { record.has_had_hint = true }
+}
+
 // A hint is recorded as it's given, so a reload can't shake it off.
 pub fn Progress.give_hint(edit self, key: Str, attempt: Attempt) -> (Attempt, Hint?) {
   claim if result.1 is some(hint) { attempt.is_helped_by(hint) } else { attempt.is_solved() }
@@ -79,7 +85,7 @@ pub fn Progress.give_hint(edit self, key: Str, attempt: Attempt) -> (Attempt, Hi
 
   var helped = copy attempt
   hint = helped.take_hint()
-  @keep(key, helped)
+  @note_hint(key, helped)
   (helped, hint)
 }
 
@@ -96,7 +102,7 @@ pub fn Progress.send(edit self, key: Str, attempt: Attempt) -> Report {
     other == key or @records.get(other) == (old @records).get(other)
   }
 
-  @keep(key, attempt)
+  @note_hint(key, attempt)
   report = Report.of(Attempt.resumed(attempt.assignment, attempt.memo.picks, @has_had_hint(key)))
   @records[key].stars = max(@stars(key), report.stars())
   report
