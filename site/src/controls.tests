@@ -1,5 +1,5 @@
 import test_tabs { BrowserTab, css, open_tab }
-import ./playing { margins, phrase_in_use, reword }
+import ./playing { margins, phrase_in_use, reword, solve_first_memo }
 
 with test_tabs
 
@@ -67,4 +67,20 @@ test "a hint is put away when a memo is opened" {
   expect tab.count(css(".hint")) == 1
   tab.click("Monday, 12:25")
   expect tab.count(css(".hint")) == 0
+}
+
+test "Start over can still be undone after a click on the round that's already open" {
+  tab = open_tab("/")
+  solve_first_memo(tab)
+  tab.click("Start over")
+  tab.click("Monday, 9:10")
+  tab.press_in("Type a phrase", "ctrl+z")
+  expect margins(tab) == ["TEA"]
+}
+
+test "the usual keys for Redo don't undo anything" {
+  tab = open_tab("/")
+  solve_first_memo(tab)
+  tab.press(each("meta+shift+z", "ctrl+shift+z"))
+  expect margins(tab) == ["TEA"]
 }
