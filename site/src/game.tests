@@ -4,7 +4,7 @@ import ./playing { wording }
 with test_tabs
 
 type Side = left | right
-type Move = reword(place: u8, phrase: u8) | start_over | undo | hint | send | reload
+type Move = reword(place: u8, phrase: u8) | start_over | undo | hint | send | reopen | reload
 type Moves = List<(Side, Move)> where it.size <= 12
 
 // What the player has made of one memo, in whichever tab. Only the tab that changed it last can
@@ -55,6 +55,7 @@ test "two tabs share one wording, which changes only as the player asks" (moves:
         tab.click("Send fax")
         tab.click("Back to the memo")
       }
+      :reopen => tab.click("Monday, 9:10")
       :reload => {
         tab.reload()
         if side == work.author { work.earlier.clear() }
@@ -68,4 +69,13 @@ test "two tabs share one wording, which changes only as the player asks" (moves:
   }
 
   expect wording(open_tab("/")) == work.wording
+}
+
+test "Z undoes exactly when Ctrl or Cmd is held by itself" {
+  held = "{each("", "alt+")}{each("", "ctrl+", "meta+")}{each("", "shift+")}"
+  tab = open_tab("/")
+  draft = wording(tab)
+  _ = choose(tab, 0, 0)
+  tab.press_in("Type a phrase", "{held}z")
+  expect (wording(tab) == draft) == (held == "ctrl+" or held == "meta+")
 }
