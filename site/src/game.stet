@@ -3,7 +3,7 @@ import storage
 import extra/undo
 import ./attempt { Attempt, Hint }
 import ./clues { clues_for }
-import ./job { Job, workday }
+import ./job { Job, workday, workday_key }
 import ./progress { Progress }
 import ./report { Report }
 import ./sound
@@ -34,7 +34,7 @@ pub live can_undo = @history.can_undo()
 pub fn open_round(week: WeekNumber, number: RoundNumber) {
   @week_number = week
   @saved.change(it => (it.week, it.round) = (week, number))
-  open(workday(week, number))
+  if workday_key(week, number) != @current.key { open(workday(week, number)) }
 }
 
 pub fn open(next: Job) {

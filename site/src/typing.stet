@@ -90,7 +90,7 @@ pub fn press(key: KeyEvent) {
   match key.key {
     "ArrowLeft" => move_by(-1)
     "ArrowRight" => move_by(1)
-    "z" if key.ctrl or key.meta => game.take_back()
+    "z" if (key.ctrl or key.meta) and not key.shift => game.take_back()
     else => return
   }
 
