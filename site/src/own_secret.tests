@@ -69,3 +69,13 @@ test "a link whose seed is missing or damaged always opens the memo for seed 0" 
   tab = open_tab("/?secret=help{each("", "&seed=x", "&seed=-9", "&seed=4294967296")}")
   expect tab.texts(css(".place")) == plain
 }
+
+test "Back returns to a secret of one's own that was left for the time card" {
+  tab = open_tab("/")
+  ask_for(tab, "help")
+  wait(1s)
+  solve_by_hints(tab)
+  tab.click("Monday, 9:10")
+  tab.back()
+  expect margins(tab) == ["HELP"]
+}
