@@ -1,5 +1,5 @@
 import test_tabs { BrowserTab, css, open_tab, wait }
-import ./playing { margins, solve_by_hints, stars }
+import ./playing { margins, solve_by_hints, stars, wording }
 
 with test_tabs
 
@@ -78,4 +78,45 @@ test "Back returns to a secret of one's own that was left for the time card" {
   tab.click("Monday, 9:10")
   tab.back()
   expect margins(tab) == ["HELP"]
+}
+
+type Stop = tea | help | week
+
+// Opens a memo from wherever the player is, and changes its first place. It uses only the keyboard.
+fn work_at(tab: BrowserTab, stop: Stop) {
+  if stop == :week {
+    tab.press_in("Monday, 12:25", "enter")
+  } else {
+    tab.press_in("Your own secret", "enter")
+    tab.type(css("dialog input"), stop.name)
+    tab.press("enter")
+    wait(1s)
+  }
+
+  expect tab.is_focused("Type a phrase")
+  tab.press("down")
+  tab.press("enter")
+}
+
+// The week's memos share one step in the history, and each of one's own has a step to itself.
+test "Back and Forward lead through every memo that was opened, each as it was left" {
+  tab = open_tab(each("/", "/?secret=QUIT&seed=7"))
+  if tab.address() == "/" { work_at(tab, :week) }
+  var visits = [(tab.address(), wording(tab))].list()
+  for _ in 0..3 {
+    stop = each(Stop.tea, :help, :week)
+    was_in_week = not tab.is_visible("Copy a link to this memo")
+    work_at(tab, stop)
+    if not (was_in_week and stop == :week) { visits.push((tab.address(), wording(tab))) }
+  }
+
+  for visit in reverse visits[..visits.size - 1] {
+    tab.back()
+    expect (tab.address(), wording(tab)) == visit
+  }
+
+  for visit in visits[1..] {
+    tab.forward()
+    expect (tab.address(), wording(tab)) == visit
+  }
 }
