@@ -19,7 +19,7 @@ letter you need next. When the margin is right, send the fax.
 A week has ten memos, which can be played in any order. From Wednesday, each goes to two machines
 of different widths, with a secret for each. There are 52 weeks, with the same secrets in different
 memos. **Your own secret** drafts a memo for any word or pair of words that the phrase book can
-hide, with a link that gives a friend the same memo.
+hide, with a link that gives a friend the same memo. The browser's Back returns to one you've left.
 
 ## The rules that it keeps
 

@@ -37,7 +37,7 @@ view RoundButton(number: RoundNumber) {
 }
 
 pub fn go_to_round(week_number: WeekNumber, number: RoundNumber) {
-  if router.query("secret") is not none { router.replace("?") }
+  if router.query("secret") is not none { router.step("?") }
   game.open_round(week_number, number)
   typing.select(0)
   Window.scroll_into_view("masthead")

@@ -14,24 +14,33 @@ var is_open = false
 var typed = ""
 var problem: Problem? = none
 
-task follow_link {
-  @typed = router.query("secret") else return
-  seed = router.query("seed")?.to_int() else 0
-  start(u32.of(seed) else 0)
-}
+// Only the address remembers a memo's seed, so Back and Forward open what a reload would.
+task follow_address {
+  restart on router.url
 
-// If the secret can't be hidden, the form is left open to say why.
-fn start(seed: u32) {
-  job = overtime.overtime(read_secrets(@typed), seed) catch e {
-    (@is_open, @problem) = (true, e)
-    return
+  if router.arrival is :pushed | :replaced { return }
+  if game.current.number is none {
+    game.open_round(game.career.week, game.career.round)
+    typing.select(0)
   }
 
-  words = job.round.deliveries.map(delivery => delivery.secret).join(" ")
-  router.replace("?secret={words}&seed={seed}")
+  @typed = router.query("secret") else return
+  seed = router.query("seed")?.to_int() else 0
+  if start(u32.of(seed) else 0) is some(address) { router.replace(address) }
+}
+
+// Returns the memo's address. If the secret can't be hidden, the form is left open to say why.
+fn start(seed: u32) -> Href? {
+  job = overtime.overtime(read_secrets(@typed), seed) catch e {
+    (@is_open, @problem) = (true, e)
+    return none
+  }
+
   @is_open = false
   game.open(job)
   typing.select(0)
+  words = job.round.deliveries.map(delivery => delivery.secret).join(" ")
+  "?secret={words}&seed={seed}"
 }
 
 action submit() {
@@ -39,7 +48,7 @@ action submit() {
 
   // The search can take a moment, so the button gets a chance to say so first.
   await sleep(50ms)
-  if @is_open { start(u32(Random.below(seed_count))) }
+  if @is_open and start(u32(Random.below(seed_count))) is some(address) { router.step(address) }
 }
 
 pub fn open_form() { (@is_open, @problem) = (true, none) }

@@ -120,3 +120,14 @@ test "Back and Forward lead through every memo that was opened, each as it was l
     expect (tab.address(), wording(tab)) == visit
   }
 }
+
+test "going back to a damaged link leaves no memo open whose link would be copied wrong" {
+  tab = open_tab("/?secret=R2D2&seed=4")
+  tab.type(css("dialog input"), "help")
+  tab.click("Draft a memo")
+  wait(1s)
+  expect tab.is_visible("Copy a link to this memo")
+  tab.back()
+  tab.click("Cancel")
+  expect margins(tab) == ["FAI"] and not tab.is_visible("Copy a link to this memo")
+}
