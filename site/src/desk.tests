@@ -142,3 +142,10 @@ test "Enter takes the first phrase that begins with what's typed" {
   reword(tab, "For the record,", "t")
   expect phrase_in_use(tab) == "Team,"
 }
+
+test "a curly apostrophe, as smart punctuation types it, counts as a straight one" {
+  tab = open_tab("/")
+  tab.click("Friday, 4:55")
+  reword(tab, "Legal's", "HR’s")
+  expect phrase_in_use(tab) == "HR's"
+}
