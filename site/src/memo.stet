@@ -1,4 +1,5 @@
 // A memo is a row of places, each of which holds one of the phrases that are listed for it.
+import unicode
 import ./wrap { Word }
 
 // An optional phrase that's left out has no words.
@@ -14,17 +15,17 @@ pub data Place { phrases: List<Phrase> } where phrases.size >= 1
 
 pub fn Place.is_fixed(self) -> Bool { @phrases.size == 1 }
 
-// The letters and digits of a text, in order and in lower case. Whatever isn't ASCII stays as it
-// is, so "mugé" can't pass for "mug".
-spec fn spelling(text: [u8]) -> [u8] {
-  text
-    .map(byte => if byte is 'A'..='Z' { byte + 32 } else { byte })
-    .filter(byte => byte is 'a'..='z' | '0'..='9' or byte >= 128)
+// The letters and digits of a text, in order, with A to Z in lower case. Those of other alphabets
+// count too, so "mugé" can't pass for "mug".
+spec fn spelling(text: Str) -> [Char] {
+  text.chars
+    .map(c => c.lower_ascii())
+    .filter(c => c is 'a'..='z' | '0'..='9' or (Int(c) >= 128 and unicode.is_word_char(c)))
 }
 
 // What's compared when someone types a phrase. Capitals, punctuation and spaces don't matter.
 pub fn typing_key(text: Str) -> List<u8> {
-  claim result == spelling(text.bytes)
+  claim result == Text.from_chars(spelling(text)).bytes
 
   text.lower_ascii().bytes.filter(byte => not is_ignored(byte))
 }
@@ -32,7 +33,7 @@ pub fn typing_key(text: Str) -> List<u8> {
 fn is_ignored(byte: u8) -> Bool { byte < 128 and not byte.is_letter() and not byte.is_digit() }
 
 pub fn Phrase.is_typed_as(self, typed: Str) -> Bool {
-  claim result == (spelling(@text().bytes) == spelling(typed.bytes))
+  claim result == (spelling(@text()) == spelling(typed))
 
   typing_key(@text()) == typing_key(typed)
 }
@@ -54,14 +55,14 @@ pub fn Place.completions(self, typed: Str) -> List<Int> {
 
   // Nothing else is offered, and none is missed. With no letters, only a whole phrase matches.
   claim every pick in result {
-    spelling(typed.bytes).is_prefix_of(spelling(@phrases[pick].text().bytes))
+    spelling(typed).is_prefix_of(spelling(@phrases[pick].text()))
   }
 
-  claim if spelling(typed.bytes).is_empty() {
+  claim if spelling(typed).is_empty() {
     every pick in result { @phrases[pick].is_typed_as(typed) }
   } else {
     every pick, phrase in @phrases {
-      if spelling(typed.bytes).is_prefix_of(spelling(phrase.text().bytes)) { result.has(pick) }
+      if spelling(typed).is_prefix_of(spelling(phrase.text())) { result.has(pick) }
     }
   }
 

@@ -31,8 +31,19 @@ test "typing forgives every punctuation mark, and not just those that the book u
     is not none
 }
 
+test "typing forgives typographic spaces, dashes, quotes and stops" {
+  // Unicode's general spaces and punctuation begin at U+2000.
+  general = List.filled_by(0x28, i => Char.of(u32(0x2000 + i)) else panic("it's a character"))
+  for mark in general + "\u{a0}´«»−、，".chars.list() {
+    expect notice().places[3].look_up("{mark}coffee{mark}cup{mark}") == 1
+    expect notice().places[1].look_up("{mark}") == 0
+  }
+}
+
 test "typing doesn't forgive part of a phrase, another place's phrase or other letters" {
-  expect notice().places[3].look_up(each("coffee", "kindly", "", "mugs", "mug2", "mugé")) is none
+  expect notice().places[3]
+      .look_up(each("coffee", "kindly", "", "mugs", "mug2", "mugé", "mug\u{301}", "mug字"))
+    is none
 }
 
 test "completions begin with what's typed, and a whole phrase beats a longer one" {

@@ -2,6 +2,7 @@ import ./wrap { printed_lines }
 
 test "secrets are read in any case, with spaces or commas between them" {
   expect read_secrets(" Pizza, party ") == ["PIZZA", "PARTY"]
+  expect read_secrets("pizza{each("\u{a0}", "\u{3000}")}party") == ["PIZZA", "PARTY"]
 }
 
 test "what can't be a secret is refused" {
