@@ -32,8 +32,8 @@ From the brief:
 Where the brief was silent:
 
 - The whole margin has to be the secret, with no line left over. Capitals don't matter.
-- Punctuation takes up room, and so does the one space between two words. Typing ignores both,
-  though not marks from outside ASCII, such as a curly apostrophe.
+- Punctuation takes up room, and so does the one space between two words. Typing ignores both, so
+  a curly apostrophe is as good as a straight one.
 - Two secrets in one memo begin with the same letter, since both machines print the same first word.
 - A delivery earns one star, using no hints earns another, and par earns the third. Par is the
   fewest places that have to differ from the draft, so trying a phrase and changing back is free.
@@ -55,8 +55,8 @@ draws, or that nothing panics.
 - **Substitutions.** A memo's words are always one listed phrase from each place, whatever is typed,
   undone or loaded. A substitution is accepted exactly when it's listed, and changes no other place.
   An earlier or a saved wording is taken exactly when all of its phrases are listed.
-- **Typing.** What's typed matches a phrase exactly when the two differ only in capitals, spaces and
-  other ASCII that's neither a letter nor a digit. Part of a phrase offers just the phrases that
+- **Typing.** What's typed matches a phrase exactly when the two differ only in capitals and in
+  characters that aren't letters, accents or digits. Part of a phrase offers just the phrases that
   begin that way, and a whole match comes first.
 - **The search.** From any wording, it finds a solution if there is one, and none is nearer.
 - **Assignments and par.** Each holds a wording of its draft that spells every secret at its width,

@@ -24,13 +24,15 @@ spec fn spelling(text: Str) -> [Char] {
 }
 
 // What's compared when someone types a phrase. Capitals, punctuation and spaces don't matter.
-pub fn typing_key(text: Str) -> List<u8> {
-  claim result == Text.from_chars(spelling(text)).bytes
+pub fn typing_key(text: Str) -> List<Char> {
+  claim result == spelling(text)
 
-  text.lower_ascii().bytes.filter(byte => not is_ignored(byte))
+  text.chars.list().map(c => c.lower_ascii()).filter(is_spelled)
 }
 
-fn is_ignored(byte: u8) -> Bool { byte < 128 and not byte.is_letter() and not byte.is_digit() }
+fn is_spelled(c: Char) -> Bool {
+  if Int(c) < 128 { u8(Int(c)).is_letter() or c.is_digit() } else { unicode.is_word_char(c) }
+}
 
 pub fn Phrase.is_typed_as(self, typed: Str) -> Bool {
   claim result == (spelling(@text()) == spelling(typed))

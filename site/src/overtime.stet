@@ -1,4 +1,5 @@
 // Overtime is a job for one or two secrets of the player's own.
+import unicode
 import ./composer { compose }
 import ./job { Job }
 import ./office { Colleague, Delivery }
@@ -15,7 +16,7 @@ const highest_par = 6
 
 pub fn read_secrets(typed: Str) -> List<Secret> {
   capitals = typed.upper_ascii().replace(",", " ")
-  words = capitals.words().list()
+  words = unicode.words(capitals)
   secrets = words.filter_map(word => Secret.of(word))
   if secrets.size != words.size or not (1 <= secrets.size <= 2) { fail Problem.not_words }
   if secrets.any(secret => secret[0] != secrets[0][0]) { fail Problem.different_initials }
