@@ -1,5 +1,6 @@
 import icons { Icon }
 import widgets/toasts
+import ./assignment { Assignment }
 import ./attempt { Attempt }
 import ./clutter { Clutter }
 import ./desk { Desk }
@@ -9,11 +10,13 @@ import ./masthead { Masthead }
 import ./own_secret { OwnSecretForm }
 import ./progress { Progress }
 import ./report { Report }
+import ./search { nearest_solution }
 import ./sound
 
 // Every hint and every star goes through the saved progress, which remembers the hints.
 claim never uses Attempt.take_hint except [Progress.give_hint]
 claim never uses Report.of except [Progress.send]
+claim never uses nearest_solution except [Progress.give_hint, Assignment.checked]
 
 view Page() {
   var is_help_open = false

@@ -9,7 +9,7 @@ import ./week { RoundNumber, WeekNumber, round_count }
 pub data Record { picks: List<Int> = [], has_had_hint: Bool = false, stars: Stars = 0 }
 pub Record is Json
 
-// Other files can't write the records, so these two rules cover all that the page does to them.
+// Other files can't write the records, so they can break these rules only by replacing it all.
 pub type Progress {
   pub week: WeekNumber = 1,
   pub round: RoundNumber = 1,
