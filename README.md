@@ -18,8 +18,24 @@ letter you need next. When the margin is right, send the fax.
 
 A week has ten memos, which can be played in any order. From Wednesday, each goes to two machines
 of different widths, with a secret for each. There are 52 weeks, with the same secrets in different
-memos. **Your own secret** drafts a memo for any word or pair of words that the phrase book can
-hide, with a link that gives a friend the same memo. The browser's Back returns to one you've left.
+memos. **Your own secret** looks for a memo that can hide a word or a pair of words, with a link
+that gives a friend the same memo. The browser's Back returns to one that you've left.
+
+## Open questions
+
+The brief settles none of these.
+
+- **Should a damaged link say so?** One whose seed is missing or unreadable, as with a full stop
+  after it, quietly opens the memo for seed 0. So two friends may be playing different memos.
+- **Should a hard pair of secrets be tried on more machines?** Only 3 of the 12 pairs are tried, so
+  MONDAY MEETING is refused, though Dale's and Otis's can hide it. Trying all would keep old links,
+  but a refusal, which holds up the page for about a second, could take four times as long.
+- **Should one unreadable record cost every star?** The game starts afresh without a word, and the
+  old text is kept under "progress.unread". It could drop that record alone.
+- **Should choosing a week move the focus to the phrase field?** It does, so the arrow keys move
+  only one week unless the list is opened first. Otherwise the player has to click before typing.
+- **Should Undo outlast a reload, or a visit to another memo?** It doesn't, so Start over is then
+  final.
 
 ## The rules that it keeps
 
@@ -48,7 +64,8 @@ The proofs are about the rules' own functions, and about calls that return. None
 draws, or that nothing panics.
 
 - **Wrapping.** Every word is printed once, whole and in order. No line is wider than the machine,
-  and no line could have taken the next word. The margin is each line's first character, in capitals.
+  and no line could have taken the next word. The margin is each line's first character, in
+  capitals.
 - **The paper.** Each word is given the line that it wraps to, and the column one space after the
   word before it. The paper's reading is the margin that's judged, and its rows are all marked right
   exactly when that's the secret. A job's machines have the widths and secrets that it's judged by.
@@ -68,10 +85,11 @@ draws, or that nothing panics.
 - **Stars.** A sent memo earns nothing unless every machine's margin is its secret. Then it earns
   one star, another exactly when no solution has fewer changes, and another exactly when neither the
   attempt nor its saved record has had a hint.
-- **The saved progress.** A hint is recorded as it's given, and no handler can take a hint or judge
-  a memo without going through the progress. None of its methods lowers a memo's stars, forgets a
-  hint, or gives a third star to a memo after a hint. A resumed memo still counts its hint. Taking
-  a hint or sending never changes a saved wording.
+- **The saved progress.** A hint is recorded as it's given. None of its methods lowers a memo's
+  stars, forgets a hint, or gives a third star to a memo after a hint. A resumed memo still counts
+  its hint. Taking a hint or sending never changes a saved wording. The page can't search for a hint
+  or work out a report except through the progress, but no proof stops it from showing the
+  assignment's own solution, or from replacing the whole progress.
 
 ## What's only tested
 
@@ -79,11 +97,14 @@ draws, or that nothing panics.
 - A seed keeps its memo. That's pinned for the whole year and for 144 links, as is the phrase book.
   A change to the composer could still alter some other link alone.
 - Reading the phrase book and a typed secret, and choosing machines for that secret.
+- That a memo's two machines have different widths.
+- Joining a phrase's words into the text that typing is compared with.
+- The week's total of stars, and which memo comes next.
 - That the page hands the rules the right memo and saved record, and saves what they give back, and
   that it's read back as it was saved. If it's cleared or unreadable, stars and hints start again.
 - The pink clues, the advice, the replies, the carets, and which place a word on the paper opens.
 - All that the page shows and does: drawing each word at its line and column, showing a phrase
-  that's being tried, the figures, the keys, touch, links, two tabs and narrow screens.
+  that's being tried, the figures, the keys, Undo, touch, links, Back, two tabs and narrow screens.
 
 Nothing checks that a wording is good English, or how the noises sound.
 
