@@ -87,9 +87,9 @@ draws, or that nothing panics.
   attempt nor its saved record has had a hint.
 - **The saved progress.** A hint is recorded as it's given. None of its methods lowers a memo's
   stars, forgets a hint, or gives a third star to a memo after a hint. A resumed memo still counts
-  its hint. Taking a hint or sending never changes a saved wording. The page can't search for a hint
-  or work out a report except through the progress, but no proof stops it from showing the
-  assignment's own solution, or from replacing the whole progress.
+  its hint. Taking a hint or sending never changes a saved wording. The page can only ask for a hint
+  or a report through the progress. But no proof stops it from working out its own, showing the
+  assignment's solution, or replacing the whole progress.
 
 ## What's only tested
 
