@@ -1,5 +1,5 @@
 import test_tabs { css, open_blank_tab, open_tab }
-import ./playing { margins, phrase_in_use, solve_first_memo }
+import ./playing { margins, phrase_in_use, received, solve_first_memo }
 
 with test_tabs
 
@@ -20,6 +20,17 @@ test "a finger can reword the memo on the paper, and no keyboard comes up" {
   expect phrase_in_use(tab) == "a family," and not tab.is_focused("Type a phrase")
   tab.tap(css(".phrase", text: "an enterprise,"))
   expect margins(tab) == ["TEA"]
+}
+
+test "a tap on Send fax sends the phrase that's being typed" {
+  tab = open_blank_tab()
+  tab.add_touch_screen()
+  tab.resize(390, 800)
+  tab.visit("/")
+  tab.tap("Type a phrase")
+  tab.type("Type a phrase", "te")
+  tab.tap("Send fax")
+  expect received(tab) == ["TEF"]
 }
 
 test "nothing that a player does at random breaks the page" {

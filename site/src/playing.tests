@@ -10,6 +10,11 @@ pub fn reword(tab: BrowserTab, from: Str, to: Str) {
 
 pub fn margins(tab: BrowserTab) -> List<Text> { tab.texts(css(".reading")) }
 
+// The margin that each colleague got, as the replies give it.
+pub fn received(tab: BrowserTab) -> List<Text> {
+  tab.texts(css(".reply .letters")).map(letters => letters.replace(" ", ""))
+}
+
 pub fn wording(tab: BrowserTab) -> List<Text> { tab.texts(css(".place")) }
 
 pub fn phrase_in_use(tab: BrowserTab) -> Text { tab.texts(css(".place[aria-current]")).join("") }

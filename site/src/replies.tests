@@ -1,5 +1,5 @@
 import test_tabs { css, open_tab }
-import ./playing { margins, reword, solve_first_memo, stars }
+import ./playing { margins, received, reword, solve_first_memo, stars }
 
 with test_tabs
 
@@ -53,14 +53,51 @@ test "a wrong margin puzzles the reader, and the player can go on" {
   expect margins(tab) == ["TEF"] and tab.count(css("dialog")) == 0
 }
 
-test "a phrase that was only being tried isn't sent" {
+test "a phrase that's being tried is sent, counts toward par, and is one step of Undo" {
   tab = open_tab("/")
   reword(tab, "For the record,", "team")
   tab.click(css(".place", text: "a family,"))
-  tab.type("Type a phrase", "an ent")
+  if each(true, false) { tab.type("Type a phrase", "an ent") } else { tab.press("up") }
   expect margins(tab) == ["TEA"]
   tab.click("Send fax")
-  expect tab.is_visible("Not understood") and margins(tab) == ["TEF"]
+  expect received(tab) == ["TEA"] and stars(tab)[0] == 3
+  expect tab.texts(css(".earned")) == ["Past the boss", "2 changes, par 2", "No hints"]
+  tab.click("Back to the memo")
+  tab.click("Undo")
+  expect margins(tab) == ["TEF"]
+}
+
+test "a phrase that's being tried is sent and saved, even if it spoils the margin" {
+  tab = open_tab("/")
+  solve_first_memo(tab)
+  tab.click(css(".place", text: "not"))
+  tab.type("Type a phrase", "rather than")
+  expect margins(tab) == ["TEAC"]
+  tab.click("Send fax")
+  expect received(tab) == ["TEAC"] and stars(tab)[0] == 0
+  tab.reload()
+  expect margins(tab) == ["TEAC"]
+}
+
+test "typed text that matches no phrase changes nothing, and the fax still goes" {
+  tab = open_tab("/")
+  solve_first_memo(tab)
+  tab.type("Type a phrase", "zzz")
+  tab.click("Send fax")
+  expect received(tab) == ["TEA"] and stars(tab)[0] == 3
+}
+
+test "a tab that was frozen sends its own paper, and then shows the wording that it missed" {
+  (frozen, busy) = (open_tab("/"), open_tab("/", browser: "other"))
+  solve_first_memo(frozen)
+  reword(busy, "For the record,", "team")
+  frozen.store(:local, "progress", busy.stored(:local, "progress"), is_heard: false)
+  expect margins(frozen) == ["TEA"]
+  frozen.click("Send fax")
+  expect received(frozen) == ["TEA"] and stars(frozen)[0] == 3
+  expect frozen.texts(css(".words")) == ["Kettle's on. Best memo I have had in years."]
+  expect frozen.texts(css(".earned")) == ["Past the boss", "2 changes, par 2", "No hints"]
+  expect margins(frozen) == ["TEF"]
 }
 
 test "Enter in the empty field sends a memo that's ready" {
