@@ -51,12 +51,17 @@ Where the brief was silent:
 - Punctuation takes up room, and so does the one space between two words. Typing ignores both, so
   a curly apostrophe is as good as a straight one.
 - Two secrets in one memo begin with the same letter, since both machines print the same first word.
+- The colleagues get exactly the lines that were on the paper when the fax was sent. A phrase that's
+  being tried is first accepted, as Enter would accept it, even if it spoils the margin. Typed text
+  that matches no phrase changes nothing, and the fax still goes. Like the machines' lamps, Send fax
+  lights up by what the paper shows.
 - A delivery earns one star, using no hints earns another, and par earns the third. Par is the
   fewest places that have to differ from the draft, so trying a phrase and changing back is free.
 - A hint counts against that memo for good, in every tab, and a replay never loses a star.
 - A link, or a round of a week, always gives the same memo.
 - Wordings and stars are saved in the browser. Tabs that have the same memo open share one wording,
-  and only the tab that changed it last can undo.
+  and only the tab that changed it last can undo. A tab that was frozen and missed a change sends
+  the paper that it was showing, and then takes up the shared wording.
 
 ## What's proved
 
@@ -87,9 +92,9 @@ draws, or that nothing panics.
   attempt nor its saved record has had a hint.
 - **The saved progress.** A hint is recorded as it's given. None of its methods lowers a memo's
   stars, forgets a hint, or gives a third star to a memo after a hint. A resumed memo still counts
-  its hint. Taking a hint or sending never changes a saved wording. The page can only ask for a hint
-  or a report through the progress. But no proof stops it from working out its own, showing the
-  assignment's solution, or replacing the whole progress.
+  its hint. Recording a hint or a fax's stars never changes a saved wording. The page can only ask
+  for a hint or a report through the progress. But no proof stops it from working out its own,
+  showing the assignment's solution, or replacing the whole progress.
 
 ## What's only tested
 
@@ -102,6 +107,7 @@ draws, or that nothing panics.
 - The week's total of stars, and which memo comes next.
 - That the page hands the rules the right memo and saved record, and saves what they give back, and
   that it's read back as it was saved. If it's cleared or unreadable, stars and hints start again.
+- That the fax which is sent is the one on the paper.
 - The pink clues, the advice, the replies, the carets, and which place a word on the paper opens.
 - All that the page shows and does: drawing each word at its line and column, showing a phrase
   that's being tried, the figures, the keys, Undo, touch, links, Back, two tabs and narrow screens.

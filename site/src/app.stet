@@ -12,11 +12,15 @@ import ./progress { Progress }
 import ./report { Report }
 import ./search { nearest_solution }
 import ./sound
+import ./typing
 
 // Every hint and every star goes through the saved progress, which remembers the hints.
 claim never uses Attempt.take_hint except [Progress.give_hint]
 claim never uses Report.of except [Progress.send]
 claim never uses nearest_solution except [Progress.give_hint, Assignment.checked]
+
+// Every fax goes through the one function that reads the paper.
+claim never uses game.send except [typing.send]
 
 view Page() {
   var is_help_open = false

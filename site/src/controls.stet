@@ -1,6 +1,7 @@
 // The note that sets the round, and the buttons beside it.
 import icons { Icon }
 import ./game
+import ./order { delivers }
 import ./own_secret
 import ./typing
 
@@ -31,7 +32,13 @@ pub view Controls() {
         <Icon name={icons.lightbulb}/>"Hint"
       </button>
     </div>
-    <button class="send" class.ready={game.attempt.is_solved()} on.click={game.send()}>
+    // A press leaves the focus alone, since the field drops the phrase that's being tried as it blurs.
+    <button
+      class="send"
+      class.ready={delivers(typing.preview, game.attempt.assignment.orders)}
+      on.mousedown.prevent={}
+      on.click={typing.send()}
+    >
       <Icon name={icons.send}/>"Send fax"
     </button>
   </section>

@@ -30,7 +30,7 @@ pub view Desk() {
         }
       </div>
     </div>
-    if game.sent is some(report) { <Replies report={report}/> }
+    if game.sent is some(sent) { <Replies attempt={sent.attempt} report={sent.report}/> }
     if game.is_clocked_out { <Finale/> }
   </main>
 }

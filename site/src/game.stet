@@ -4,6 +4,7 @@ import extra/undo
 import ./attempt { Attempt, Hint }
 import ./clues { clues_for }
 import ./job { Job, workday, workday_key }
+import ./memo { Memo }
 import ./progress { Progress }
 import ./report { Report }
 import ./sound
@@ -24,8 +25,10 @@ tested claim @attempt.assignment == @current.assignment
 pub var hint: Hint? = none
 var history = undo.History<List<Int>>.new()
 
+pub data Sent { attempt: Attempt, report: Report }
+
 // This is set while the replies to a fax are showing.
-pub var sent: Report? = none
+pub var sent: Sent? = none
 pub var is_clocked_out = false
 
 pub live leads = clues_for(@attempt.memo, @attempt.assignment.orders)
@@ -90,10 +93,12 @@ pub fn ask_for_hint() {
   (@attempt, @hint) = @saved.change(it => it.give_hint(name, latest))
 }
 
-pub fn send() {
+// It's the paper that goes, even if catching up then gives this tab another wording.
+pub fn send(paper: Memo) {
   catch_up()
-  (name, latest) = (copy @current.key, copy @attempt)
-  @sent = @saved.change(it => it.send(name, latest))
+  name = copy @current.key
+  faxed = Attempt.resumed(@attempt.assignment, paper.picks, @attempt.has_had_hint)
+  @sent = Sent { attempt: faxed, report: @saved.change(it => it.send(name, faxed)) }
   sound.play_handshake()
 }
 

@@ -1,12 +1,13 @@
 // The dialog that shows what came back after a memo was sent.
 import widgets/dialog
+import ./attempt { Attempt }
 import ./game
 import ./masthead { go_to_round }
 import ./office { Delivery }
 import ./printout { Printout }
 import ./report { Report, reply_to }
 
-pub view Replies(report: Report) {
+pub view Replies(attempt: Attempt, report: Report) {
   <dialog.Dialog class="replies" aria-label="Replies" on.close={game.put_replies_away()}>
     <header>
       <h2>
@@ -16,8 +17,10 @@ pub view Replies(report: Report) {
         <p class="stamp">"Approved"<small>"R. Grimsby, suspecting nothing"</small></p>
       }
     </header>
-    for delivery in game.current.round.deliveries key delivery.to { <Reply delivery={delivery}/> }
-    if report.is_delivered { <Awards report={report}/> }
+    for delivery in game.current.round.deliveries key delivery.to {
+      <Reply attempt={attempt} delivery={delivery}/>
+    }
+    if report.is_delivered { <Awards attempt={attempt} report={report}/> }
     <footer>
       <button autofocus={not report.is_delivered} on.click={game.put_replies_away()}>
         "Back to the memo"
@@ -39,8 +42,8 @@ view Onward() {
   }
 }
 
-view Reply(delivery: Delivery) {
-  live printout = Printout(game.attempt.memo, delivery.order())
+view Reply(attempt: Attempt, delivery: Delivery) {
+  live printout = Printout(attempt.memo, delivery.order())
 
   <article class="reply">
     <h3>"From {delivery.to.first_name}, {delivery.to.department}"</h3>
@@ -49,16 +52,16 @@ view Reply(delivery: Delivery) {
         if row.printed is some(letter) { <span class.right={row.is_right()}>"{letter}"</span> }
       }
     </p>
-    <p class="words">{reply_to(game.attempt, delivery)}</p>
+    <p class="words">{reply_to(attempt, delivery)}</p>
   </article>
 }
 
-view Awards(report: Report) {
-  live changes = game.attempt.changes().with_noun("change", "changes")
+view Awards(attempt: Attempt, report: Report) {
+  live changes = attempt.changes().with_noun("change", "changes")
 
   <ul class="awards">
     <Award is_earned={true} label="Past the boss"/>
-    <Award is_earned={report.is_at_par} label="{@changes}, par {game.attempt.assignment.par()}"/>
+    <Award is_earned={report.is_at_par} label="{@changes}, par {attempt.assignment.par()}"/>
     <Award
       is_earned={report.is_unaided}
       label={if report.is_unaided { "No hints" } else { "With hints" }}

@@ -58,7 +58,7 @@ test "a phrase that's being tried is sent, counts toward par, and is one step of
   reword(tab, "For the record,", "team")
   tab.click(css(".place", text: "a family,"))
   if each(true, false) { tab.type("Type a phrase", "an ent") } else { tab.press("up") }
-  expect margins(tab) == ["TEA"]
+  expect margins(tab) == ["TEA"] and tab.count(css(".send.ready")) == 1
   tab.click("Send fax")
   expect received(tab) == ["TEA"] and stars(tab)[0] == 3
   expect tab.texts(css(".earned")) == ["Past the boss", "2 changes, par 2", "No hints"]
@@ -72,7 +72,7 @@ test "a phrase that's being tried is sent and saved, even if it spoils the margi
   solve_first_memo(tab)
   tab.click(css(".place", text: "not"))
   tab.type("Type a phrase", "rather than")
-  expect margins(tab) == ["TEAC"]
+  expect margins(tab) == ["TEAC"] and tab.count(css(".send.ready")) == 0
   tab.click("Send fax")
   expect received(tab) == ["TEAC"] and stars(tab)[0] == 0
   tab.reload()

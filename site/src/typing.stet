@@ -73,11 +73,17 @@ pub fn accept(pick: Int) {
   clear()
 }
 
+pub fn send() {
+  paper = copy @preview
+  if @proposed is some(pick) { accept(pick) }
+  game.send(paper)
+}
+
 pub fn enter() {
   if @proposed is some(pick) {
     accept(pick)
   } else if @typed.is_blank() {
-    if game.attempt.is_solved() { game.send() } else { move_by(1) }
+    if game.attempt.is_solved() { send() } else { move_by(1) }
   } else {
     @refusal = "“{@typed.trim()}” isn't listed for this place."
   }
