@@ -9,6 +9,8 @@ fn ask_for(tab: BrowserTab, secret: Str) {
   tab.click("Draft a memo")
 }
 
+fn complaints(tab: BrowserTab) -> List<Text> { tab.texts(css("dialog .alert")) }
+
 test "two secrets of one's own can be delivered, and leave the week as it was" {
   tab = open_tab("/")
   ask_for(tab, "pizza party")
@@ -44,7 +46,7 @@ test "the form says what's wrong, until the secret is changed" {
     each(("", Problem.not_words), ("tea cake", :different_initials), ("xxxxxxxx", :too_hard))
   ask_for(tab, secret)
   wait(1s)
-  expect tab.texts(css("dialog .alert")) == [why.message]
+  expect complaints(tab) == [why.message]
   tab.type(css("dialog input"), "tea")
   expect tab.count(css("dialog .alert")) == 0
   tab.click("Cancel")
@@ -59,15 +61,43 @@ test "canceling while the memo is being drafted keeps the old one" {
   expect margins(tab) == ["FAI"]
 }
 
-test "a damaged link opens the form, or falls back to a plain seed" {
-  expect open_tab("/?secret=R2D2&seed=4").is_visible(Problem.not_words.message)
-  expect open_tab("/?secret=help&seed=-9").texts(css(".letters.wanted")) == ["HELP"]
+const damaged = "This link is damaged. Ask for it again, or draft a new memo."
+
+test "a link with a bad secret says so, whatever its seed" {
+  tab = open_tab("/?secret=R2D2{each("&seed=4", "&seed=x", "")}")
+  expect complaints(tab) == [Problem.not_words.message]
 }
 
-test "a link whose seed is missing or damaged always opens the memo for seed 0" {
-  plain = open_tab("/?secret=HELP&seed=0", browser: "friend").texts(css(".place"))
-  tab = open_tab("/?secret=help{each("", "&seed=x", "&seed=-9", "&seed=4294967296")}")
-  expect tab.texts(css(".place")) == plain
+test "a link whose seed is missing or damaged says so, and opens no memo" {
+  tab = open_tab(
+    "/?secret=HELP{each("&seed=4821.", "", "&seed=-9", "&seed=4294967296", "&seed=x")}"
+  )
+  expect complaints(tab) == [damaged] and tab.value(css("dialog input")) == "HELP"
+  tab.click("Cancel")
+  expect margins(tab) == ["FAI"] and not tab.is_visible("Copy a link to this memo")
+}
+
+test "a link that has lost its secret says so, until a round is chosen" {
+  tab = open_tab("/?seed=4821")
+  expect complaints(tab) == [damaged] and tab.value(css("dialog input")) == ""
+  tab.click("Cancel")
+  tab.click("Monday, 12:25")
+  tab.reload()
+  expect tab.count(css("dialog")) == 0
+}
+
+test "a new memo can be drafted for a damaged link, and gets a good one" {
+  tab = open_tab("/?secret=HELP&seed=4821.")
+  tab.click("Draft a memo")
+  wait(1s)
+  expect tab.texts(css(".letters.wanted")) == ["HELP"] and tab.count(css("dialog")) == 0
+  expect wording(open_tab(tab.address(), browser: "friend")) == wording(tab)
+}
+
+test "a good link opens its memo, with no message" {
+  (seed, margin) = each((4821, "GDMU"), (0, "QPOEE"), (4_294_967_295, "JBGH"))
+  tab = open_tab("/?secret=HELP&seed={seed}")
+  expect margins(tab) == [margin] and tab.count(css("dialog")) == 0
 }
 
 test "Back returns to a secret of one's own that was left for the time card" {
@@ -122,7 +152,7 @@ test "Back and Forward lead through every memo that was opened, each as it was l
 }
 
 test "going back to a damaged link leaves no memo open whose link would be copied wrong" {
-  tab = open_tab("/?secret=R2D2&seed=4")
+  tab = open_tab(each("/?secret=R2D2&seed=4", "/?secret=HELP&seed=4."))
   tab.type(css("dialog input"), "help")
   tab.click("Draft a memo")
   wait(1s)
