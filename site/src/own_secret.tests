@@ -1,5 +1,6 @@
 import test_tabs { BrowserTab, css, open_tab, wait }
 import ./playing { margins, solve_by_hints, stars, wording }
+import ./wrap { printed_lines }
 
 with test_tabs
 
@@ -98,6 +99,43 @@ test "a good link opens its memo, with no message" {
   (seed, margin) = each((4821, "GDMU"), (0, "QPOEE"), (4_294_967_295, "JBGH"))
   tab = open_tab("/?secret=HELP&seed={seed}")
   expect margins(tab) == [margin] and tab.count(css("dialog")) == 0
+}
+
+type Damage = intact | cut_short(at: u8) | stray_mark(at: u8, mark: u8) | below_zero | too_large
+
+const marks: List<Text> = [".", ",", ")", ">", "x", "e", "_", "%20", "%", "%E2%80%A6"]
+
+// What follows the secret in a link, and the seed that it still names, if any.
+fn after_damage(seed: u32, damage: Damage) -> (Text, u32?) {
+  whole = "&seed={seed}"
+  match damage {
+    :intact => (whole, seed)
+    :cut_short(at) => {
+      kept = Int(at) % whole.size
+      (
+        whole[..kept],
+        if kept > "&seed=".size { seed / u32(10.pow(whole.size - kept)) } else { none },
+      )
+    }
+    :stray_mark(at, mark) => {
+      split = 1 + Int(at) % whole.size
+      ("{whole[..split]}{marks[Int(mark) % marks.size]}{whole[split..]}", none)
+    }
+    :below_zero => ("&seed={-1 - Int(seed)}", none)
+    :too_large => ("&seed={Int(seed) + 4_294_967_296}", none)
+  }
+}
+
+test "a link opens the memo that it names, or says why it can't" (seed: u32, damage: Damage) {
+  (ending, named) = after_damage(seed, damage)
+  tab = open_tab("/?secret=TEA{ending}")
+  if named is some(number) {
+    job = overtime.overtime(["TEA"], number)
+    lines = printed_lines(job.assignment.draft.words(), job.assignment.orders[0].width)
+    expect tab.name_of(css(".fax")).ends_with(lines.join(" / ")) and complaints(tab) == []
+  } else {
+    expect complaints(tab) == [damaged] and tab.texts(css(".note h2")) == ["Monday, 9:10"]
+  }
 }
 
 test "Back returns to a secret of one's own that was left for the time card" {
