@@ -25,8 +25,6 @@ that gives a friend the same memo. The browser's Back returns to one that you've
 
 The brief settles none of these.
 
-- **Should a damaged link say so?** One whose seed is missing or unreadable, as with a full stop
-  after it, quietly opens the memo for seed 0. So two friends may be playing different memos.
 - **Should a hard pair of secrets be tried on more machines?** Only 3 of the 12 pairs are tried, so
   MONDAY MEETING is refused, though Dale's and Otis's can hide it. Trying all would keep old links,
   but a refusal, which holds up the page for about a second, could take four times as long.
@@ -59,6 +57,10 @@ Where the brief was silent:
   fewest places that have to differ from the draft, so trying a phrase and changing back is free.
 - A hint counts against that memo for good, in every tab, and a replay never loses a star.
 - A link, or a round of a week, always gives the same memo.
+- A link opens the memo that its secret and seed name, or says why it can't. If either is missing,
+  or the seed isn't a whole number from 0 to 4294967295, the form for your own secret says that the
+  link is damaged. A secret that isn't allowed gets its own message first. A seed that has only lost
+  some digits can't be told from a good one, and opens another memo.
 - Wordings and stars are saved in the browser. Tabs that have the same memo open share one wording,
   and only the tab that changed it last can undo. A tab that was frozen and missed a change sends
   the paper that it was showing, and then takes up the shared wording.
@@ -101,7 +103,7 @@ draws, or that nothing panics.
 - All 520 memos of the year can be composed, each at its round's par, and so can everyday secrets.
 - A seed keeps its memo. That's pinned for the whole year and for 144 links, as is the phrase book.
   A change to the composer could still alter some other link alone.
-- Reading the phrase book and a typed secret, and choosing machines for that secret.
+- Reading the phrase book, a link and a typed secret, and choosing machines for that secret.
 - That a memo's two machines have different widths.
 - Joining a phrase's words into the text that typing is compared with.
 - The week's total of stars, and which memo comes next.

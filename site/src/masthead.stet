@@ -2,6 +2,7 @@
 import router
 import ./game
 import ./job { workday_key }
+import ./own_secret
 import ./typing
 import ./week { RoundNumber, WeekNumber, round_count, weeks_in_year }
 
@@ -37,7 +38,7 @@ view RoundButton(number: RoundNumber) {
 }
 
 pub fn go_to_round(week_number: WeekNumber, number: RoundNumber) {
-  if router.query("secret") is not none { router.step("?") }
+  if own_secret.is_at_link() { router.step("?") }
   game.open_round(week_number, number)
   typing.select(0)
   Window.scroll_into_view("masthead")

@@ -10,6 +10,7 @@ pub table Problem    | message: Str {
   not_words          | "Type one or two words, each of 2 to 8 letters from A to Z."
   different_initials | "Both machines print the same first word, so the two secrets must begin with the same letter."
   too_hard           | "The phrase book couldn't hide that. Try commoner letters, a shorter word, or two words of similar length."
+  damaged_link       | "This link is damaged. Ask for it again, or draft a new memo."
 }
 
 const highest_par = 6
@@ -21,6 +22,14 @@ pub fn read_secrets(typed: Str) -> List<Secret> {
   if secrets.size != words.size or not (1 <= secrets.size <= 2) { fail Problem.not_words }
   if secrets.any(secret => secret[0] != secrets[0][0]) { fail Problem.different_initials }
   secrets
+}
+
+// There's no seed to fall back on, since any other gives a different memo. A bad secret is reported
+// first.
+pub fn seed_of_link(secret: Str?, seed: Str?) -> u32 {
+  _ = read_secrets(secret else fail Problem.damaged_link)
+  number = seed?.to_int() else fail Problem.damaged_link
+  u32.of(number) else fail Problem.damaged_link
 }
 
 // The same secrets and seed always give the same job, so a link to one can be shared.

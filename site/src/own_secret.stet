@@ -5,7 +5,7 @@ import router
 import widgets/dialog
 import widgets/toasts
 import ./game
-import ./overtime { Problem, read_secrets }
+import ./overtime { Problem, read_secrets, seed_of_link }
 import ./typing
 
 const seed_count = 1_000_000
@@ -24,15 +24,22 @@ task follow_address {
     typing.select(0)
   }
 
-  @typed = router.query("secret") else return
-  seed = router.query("seed")?.to_int() else 0
-  if start(u32.of(seed) else 0) is some(address) { router.replace(address) }
+  if not is_at_link() { return }
+  @typed = router.query("secret") else ""
+  seed = seed_of_link(router.query("secret"), router.query("seed")) catch e { return refuse(e) }
+  if start(seed) is some(address) { router.replace(address) }
 }
+
+pub fn is_at_link() -> Bool {
+  router.query("secret") is not none or router.query("seed") is not none
+}
+
+fn refuse(why: Problem) { (@is_open, @problem) = (true, why) }
 
 // Returns the memo's address. If the secret can't be hidden, the form is left open to say why.
 fn start(seed: u32) -> Href? {
   job = overtime.overtime(read_secrets(@typed), seed) catch e {
-    (@is_open, @problem) = (true, e)
+    refuse(e)
     return none
   }
 
