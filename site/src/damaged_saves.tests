@@ -1,0 +1,68 @@
+// What the page makes of saved progress that it can't wholly read.
+import test_tabs { BrowserTab, css, open_blank_tab, open_tab }
+import ./job { workday }
+import ./playing { margins, reword, solve_first_memo, stars }
+
+with test_tabs
+
+const notice = "Some saved progress couldn't be read."
+
+const one_bad_record = `{"week":1,"round":1,"records":{`
+  + `"week 1 memo 1":{"picks":[3,0,0,0,5,0,3,1,4,0,1],"has_had_hint":false,"stars":3},`
+  + `"week 1 memo 2":{"picks":[],"has_had_hint":false,"stars":7},`
+  + `"week 1 memo 3":{"picks":[],"has_had_hint":true,"stars":2}}}`
+
+fn open_with(saved: Str) -> BrowserTab {
+  tab = open_blank_tab()
+  tab.store(:local, "progress", saved)
+  tab.visit("/")
+  tab
+}
+
+fn open_round(tab: BrowserTab) -> Text { "{tab.value("Week")} {tab.texts(css(".note h2"))[0]}" }
+
+test "only the memo with a bad record starts afresh, and the notice goes once that's saved" {
+  tab = open_with(one_bad_record)
+  expect stars(tab)[..3] == [3, 0, 2] and margins(tab) == ["TEA"] and tab.is_visible(notice)
+  tab.click("Start over")
+  tab.reload()
+  expect stars(tab)[..3] == [3, 0, 2] and margins(tab) == ["FAI"] and not tab.is_visible(notice)
+  expect tab.stored(:local, "progress.unread") == one_bad_record
+}
+
+test "a hint beside a bad record still counts" {
+  tab = open_with(one_bad_record)
+  tab.click("Tuesday, 10:05")
+  made = workday(1, 3).assignment
+  for at in made.solution.differences(made.draft) {
+    tab.click(css(".text > :nth-child({at + 1})"))
+    tab.click(css(".phrase", text: made.solution.phrase(at).text()))
+  }
+
+  tab.click("Send fax")
+  expect tab.texts(css(".earned")) == ["Past the boss", "4 changes, par 4"] and stars(tab)[2] == 2
+}
+
+test "a week that can't be read becomes 1, and costs nothing else" {
+  tab = open_with(
+    `{"week":99,"round":2,"records":{"week 1 memo 1":{"picks":[],"has_had_hint":false,"stars":3}}}`
+  )
+  expect open_round(tab) == "1 Monday, 12:25" and stars(tab)[0] == 3 and tab.is_visible(notice)
+}
+
+test "if the whole text is unreadable, everything starts afresh, and the page says so" {
+  saved = each("nonsense", "[]", one_bad_record[..120])
+  tab = open_with(saved)
+  expect open_round(tab) == "1 Monday, 9:10" and stars(tab).sum() == 0 and tab.is_visible(notice)
+  reword(tab, "For the record,", "team")
+  tab.reload()
+  expect not tab.is_visible(notice) and tab.stored(:local, "progress.unread") == saved
+}
+
+test "a first visit and a good save show no notice" {
+  tab = open_tab("/")
+  expect not tab.is_visible(notice)
+  solve_first_memo(tab)
+  tab.reload()
+  expect not tab.is_visible(notice) and tab.stored(:local, "progress.unread") is none
+}
