@@ -1,7 +1,9 @@
 // What the page makes of saved progress that it can't wholly read.
+import json
 import test_tabs { BrowserTab, css, open_blank_tab, open_tab }
-import ./job { workday }
+import ./job { workday, workday_key }
 import ./playing { margins, reword, solve_first_memo, stars }
+import ./progress { Progress, Record }
 
 with test_tabs
 
@@ -65,4 +67,58 @@ test "a first visit and a good save show no notice" {
   solve_first_memo(tab)
   tab.reload()
   expect not tab.is_visible(notice) and tab.stored(:local, "progress.unread") is none
+}
+
+// None of these is a week, a round or a record.
+const junk: List<Text> = [
+  "0", "-1", "99", "1.5", "1e999", "null", "true", `"2"`, `"\ud800"`, "[]", `{"stars":7}`,
+  `{"stars":-1}`, `{"stars":1,"stars":2}`, `{"picks":["a"],"stars":3}`, `{"has_had_hint":1}`,
+  `{"picks":[99999999999999999999]}`, "[".repeat(300) + "]".repeat(300),
+]
+
+type Fate = intact | spoiled(by: u8)
+type Memos = List<(Record, Fate)> where it.size <= 4
+
+fn Fate.written(self, good: Str) -> Text {
+  if self is :spoiled(by) { junk[Int(by) % junk.size] } else { good }
+}
+
+// The text may be there when the page loads, or come later, and a frozen tab doesn't hear of it.
+type Arrival = at_load | heard | missed
+
+test "damage costs only the part that it's in, at once and after a save" (
+  memos: Memos,
+  week_fate: Fate,
+  round_fate: Fate,
+  arrival: Arrival,
+) {
+  week = if week_fate == :intact { 2 } else { 1 }
+  round = if round_fate == :intact { 2 } else { 1 }
+
+  // These memos begin on Tuesday, so none is the one that's open.
+  var members = List<Text>(), good = Map<Text, Record>()
+  for i, (record, fate) in memos {
+    key = workday_key(week, 3 + i)
+    members.push("\"{key}\":{fate.written(json.encode(record))}")
+    if fate == :intact { good[key] = record }
+  }
+
+  saved = "\{\"week\":{week_fate.written("2")},\"round\":{round_fate.written("2")},"
+    + "\"records\":\{{members.join(",")}}}"
+  is_damaged = week == 1 or round == 1 or good.size < memos.size
+
+  tab = open_with(if arrival == :at_load { saved } else { "\{}" })
+  if arrival != :at_load {
+    tab.store(:local, "progress", saved, is_heard: arrival == :heard)
+  }
+
+  if arrival != :missed { expect tab.is_visible(notice) == is_damaged }
+
+  tab.click("Hint")
+  expect tab.stored(:local, "progress.unread") == if is_damaged { some(saved) } else { none }
+  kept = json.decode<Progress>(tab.stored(:local, "progress") else panic("the hint was saved"))
+  expect kept.week == week and kept.round == round
+  for number in 3..=6 {
+    expect kept.records.get(workday_key(week, number)) == good.get(workday_key(week, number))
+  }
 }
