@@ -28,8 +28,6 @@ The brief settles none of these.
 - **Should a hard pair of secrets be tried on more machines?** Only 3 of the 12 pairs are tried, so
   MONDAY MEETING is refused, though Dale's and Otis's can hide it. Trying all would keep old links,
   but a refusal, which holds up the page for about a second, could take four times as long.
-- **Should one unreadable record cost every star?** The game starts afresh without a word, and the
-  old text is kept under "progress.unread". It could drop that record alone.
 - **Should choosing a week move the focus to the phrase field?** It does, so the arrow keys move
   only one week unless the list is opened first. Otherwise the player has to click before typing.
 - **Should Undo outlast a reload, or a visit to another memo?** It doesn't, so Start over is then
@@ -64,6 +62,11 @@ Where the brief was silent:
 - Wordings and stars are saved in the browser. Tabs that have the same memo open share one wording,
   and only the tab that changed it last can undo. A tab that was frozen and missed a change sends
   the paper that it was showing, and then takes up the shared wording.
+- Damage to one memo's record never costs another memo anything. Only that memo starts afresh, and a
+  saved week or round that can't be read becomes 1. If the whole text can't be read as a JSON
+  object, everything starts afresh. If a memo has two records, it keeps the one with more stars.
+- After any such damage, the page says "Some saved progress couldn't be read." until the next
+  change is saved, and the old text is put aside under "progress.unread".
 
 ## What's proved
 
@@ -109,6 +112,7 @@ draws, or that nothing panics.
 - The week's total of stars, and which memo comes next.
 - That the page hands the rules the right memo and saved record, and saves what they give back, and
   that it's read back as it was saved. If it's cleared or unreadable, stars and hints start again.
+- Salvaging a damaged save, putting its text aside, and the notice.
 - That the fax which is sent is the one on the paper.
 - The pink clues, the advice, the replies, the carets, and which place a word on the paper opens.
 - All that the page shows and does: drawing each word at its line and column, showing a phrase
@@ -135,7 +139,8 @@ It's all in site/src, with each file's tests and styles beside it.
 The page uses Stet's look, dialogs, toasts, icons, extra/undo and the combobox's keys. It leaves out
 the combobox's own list, which either floats or starts with its first option active, and here that
 would print a phrase that nobody had chosen. It leaves out widgets/tabs for the time card, because
-the arrow keys would open each memo that they passed, and no round is selected during overtime.
+the arrow keys would open each memo that they passed, and no round is selected during overtime. The
+notice of a damaged save is the look's alert, since on a phone a toast would cover the phrase book.
 
 ## Changing the phrase book or the composer
 

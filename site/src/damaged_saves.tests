@@ -122,3 +122,44 @@ test "damage costs only the part that it's in, at once and after a save" (
     expect kept.records.get(workday_key(week, number)) == good.get(workday_key(week, number))
   }
 }
+
+test "a key that's damaged into another memo's doesn't cost that one its stars" {
+  (first, second) = each((3, 1), (1, 3))
+  record = `"week 1 memo 1":{"stars":`
+  tab = open_with(`{"records":{` + "{record}{first}},{record}{second}}}}")
+  expect stars(tab)[0] == 3 and tab.is_visible(notice)
+}
+
+test "if the records aren't there to read, the week and the round still are" {
+  tab = open_with(`{"week":3,"round":2,"records":7}`)
+  expect open_round(tab) == "3 Monday, 12:25" and tab.is_visible(notice)
+}
+
+test "an open tab takes the good wording from a damaged save, and loses it if that's cleared" {
+  tab = open_tab("/")
+  reword(tab, "rumors", "jokes")
+  tab.store(:local, "progress", one_bad_record)
+  expect margins(tab) == ["TEA"] and stars(tab)[..3] == [3, 0, 2] and tab.is_visible(notice)
+  tab.store(:local, "progress", none)
+  expect margins(tab) == ["FAI"] and stars(tab).sum() == 0 and not tab.is_visible(notice)
+}
+
+test "a tab that missed a damaged save keeps its good records, whichever move comes first" {
+  tab = open_tab("/")
+  reword(tab, "rumors", "jokes")
+  tab.store(:local, "progress", one_bad_record, is_heard: false)
+  tab.click(
+    each("Monday, 12:25", "Send fax", "Start over", "Undo", css(".phrase", text: "legends"))
+  )
+  tab.reload()
+  expect stars(tab)[..3] == [3, 0, 2] and tab.stored(:local, "progress.unread") == one_bad_record
+}
+
+test "the good records are still played on when nothing can be saved" {
+  tab = open_with(one_bad_record)
+  tab.set_storage_full(true)
+  tab.click("Start over")
+  expect margins(tab) == ["FAI"] and stars(tab)[..3] == [3, 0, 2]
+  tab.click("Undo")
+  expect margins(tab) == ["TEA"] and tab.stored(:local, "progress") == one_bad_record
+}

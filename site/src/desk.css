@@ -22,6 +22,8 @@
 
 .sending { display: flex; flex-direction: column; gap: 20px; }
 
+.alert { align-self: center; margin: 0 14px; }
+
 .briefing {
   display: flex;
   flex-wrap: wrap;

@@ -16,6 +16,9 @@ pub view Desk() {
       <Book/>
     </div>
     <div class="sending">
+      if game.is_save_damaged {
+        <p class="alert warning" role="alert">"Some saved progress couldn't be read."</p>
+      }
       <div class="briefing"><Note/><Controls/></div>
       <div class="machines" class.pair={game.current.round.deliveries.size == 2}>
         <PaperShading/>

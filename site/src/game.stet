@@ -10,8 +10,17 @@ import ./report { Report }
 import ./sound
 import ./week { RoundNumber, WeekNumber }
 
-live saved = storage.slot("progress", Progress(), on.outside_change: follow_other_tab())
+live saved = storage.slot(
+  "progress",
+  Progress(),
+  from_text: Progress.salvage,
+  on.outside_change: follow_other_tab(),
+)
 pub live career = @saved.value
+
+// This reads the same text without salvaging it, and is never written to.
+live strictly_read = storage.slot("progress", Progress())
+pub live is_save_damaged = @strictly_read.is_unreadable
 
 // Each tab stays on its own memo, and only that memo's wording follows what's saved.
 pub var week_number: WeekNumber = @career.week
@@ -35,6 +44,7 @@ pub live leads = clues_for(@attempt.memo, @attempt.assignment.orders)
 pub live can_undo = @history.can_undo()
 
 pub fn open_round(week: WeekNumber, number: RoundNumber) {
+  catch_up()
   @week_number = week
   @saved.change(it => (it.week, it.round) = (week, number))
   if workday_key(week, number) != @current.key { open(workday(week, number)) }
@@ -54,7 +64,15 @@ fn follow_other_tab() {
 }
 
 // A tab that was frozen hasn't heard of the latest save, so each move begins by looking for one.
-fn catch_up() { @saved.read_again() }
+fn catch_up() {
+  @saved.read_again()
+  @strictly_read.read_again()
+
+  // The move's save will replace the text, and a slot only puts one aside if it could read nothing.
+  if @is_save_damaged {
+    _ = Storage.set(:local, "progress.unread", Storage.get(:local, "progress"))
+  }
+}
 
 pub fn substitute(at: Int, pick: Int) {
   catch_up()

@@ -34,6 +34,28 @@ pub Progress is Json
 
 pub fn Progress.new() -> Progress { Progress {} }
 
+// Reads the week, the round and each record by itself, so that damage to one costs the others
+// nothing. It's none if the text isn't a JSON object at all.
+pub fn Progress.salvage(text: Str) -> Progress? {
+  // Otherwise a repeated name or deep nesting in one record would fail the whole text.
+  options = json.Options { allow_duplicates: true, keep_deeper_raw: true }
+  saved = json.parse_with(text, options) catch _ { return none }
+  if saved.root().as_object() is none { return none }
+  var progress = Progress {
+    week: saved.at("week").decode<WeekNumber>() catch _ { 1 },
+    round: saved.at("round").decode<RoundNumber>() catch _ { 1 },
+  }
+
+  for member in saved.at("records").as_object() else json.no_members {
+    record = member.value.decode<Record>() catch _ { continue }
+
+    // A damaged key may have become another memo's, and mustn't take that one's stars.
+    if record.stars >= progress.stars(member.name) { progress.records[member.name] = record }
+  }
+
+  progress
+}
+
 pub fn Progress.stars(self, key: Str) -> Stars {
   claim result == if @records.has(key) { @records[key].stars } else { 0 }
 

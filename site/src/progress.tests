@@ -31,12 +31,14 @@ test "a game that was saved by the first release is read back" {
   first = workday(1, 1)
   picks = first.assignment.solution.picks
   record = `"picks": ` + json.encode(picks) + `, "has_had_hint": true, "stars": 2`
-  progress =
-    json.decode<Progress>(`{"week": 3, "round": 7, "records": {"week 1 memo 1": {` + record + "}}}")
+  saved = `{"week": 3, "round": 7, "records": {"week 1 memo 1": {` + record + "}}}"
+  progress = json.decode<Progress>(saved)
+  expect Progress.salvage(saved) == progress
   expect progress.week == 3 and progress.round == 7 and progress.stars(first.key) == 2
   expect progress.resume(first).memo.picks == picks and progress.resume(first).has_had_hint
 }
 
 test "progress is read back as it was saved" (progress: Progress) {
   expect json.decode<Progress>(json.encode(progress)) == progress
+  expect Progress.salvage(json.encode(progress)) == progress
 }
