@@ -77,6 +77,15 @@ test "another week has other memos, and its own stars" {
   expect tab.texts(css(".place")) == first and stars(tab)[0] == 3
 }
 
+test "the arrow keys go through the weeks, and the time card moves the focus to the phrase field" {
+  tab = open_tab("/")
+  tab.focus("Week")
+  for _ in 0..3 { tab.press("down") }
+  expect tab.value("Week") == "4" and tab.is_focused("Week")
+  tab.click("Monday, 12:25")
+  expect tab.is_focused("Type a phrase")
+}
+
 test "two tabs play their own memos, and keep each other's stars" {
   (first, second) = (open_tab("/"), open_tab("/"))
   second.click("Monday, 12:25")
