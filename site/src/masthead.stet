@@ -10,15 +10,22 @@ pub view Masthead(children: view()) {
   <header id="masthead" class="masthead">
     <h1>"The " <span>"M"</span> "argin of the Fax"</h1>
     <nav aria-label="The week's memos">
-      <select aria-label="Week" value={game.week_number} on.change={go_to_round(value, 1)}>
-        for number in 1..=weeks_in_year { <option value={number}>"Week {number}"</option> }
-      </select>
+      <WeekList/>
       <div class="time-card">
         for number in 1..=round_count { <RoundButton number={number}/> }
       </div>
     </nav>
     <div class="extras">children()</div>
   </header>
+}
+
+view WeekList() {
+  // Each arrow key chooses a week, so the focus has to stay here for the next one.
+  claim never uses Window.focus
+
+  <select aria-label="Week" value={game.week_number} on.change={go_to_round(value, 1)}>
+    for number in 1..=weeks_in_year { <option value={number}>"Week {number}"</option> }
+  </select>
 }
 
 view RoundButton(number: RoundNumber) {

@@ -86,6 +86,17 @@ test "the arrow keys go through the weeks, and the time card moves the focus to 
   expect tab.is_focused("Type a phrase")
 }
 
+test "choosing a week opens its first memo and keeps the focus, from wherever it's done" {
+  tab = open_tab(each("/", "/?secret=HELP&seed=0"))
+  tab.click("Previous place")
+  tab.focus("Week")
+  for week in [each(2, 52), 1] {
+    tab.type("Week", "Week {week}")
+    expect tab.is_focused("Week") and tab.value("Week") == "{week}" and tab.address() == "/"
+    expect tab.texts(css(".note h2")) == ["Monday, 9:10"] and phrase_in_use(tab) == wording(tab)[0]
+  }
+}
+
 test "two tabs play their own memos, and keep each other's stars" {
   (first, second) = (open_tab("/"), open_tab("/"))
   second.click("Monday, 12:25")
