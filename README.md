@@ -28,8 +28,6 @@ The brief settles none of these.
 - **Should a hard pair of secrets be tried on more machines?** Only 3 of the 12 pairs are tried, so
   MONDAY MEETING is refused, though Dale's and Otis's can hide it. Trying all would keep old links,
   but a refusal, which holds up the page for about a second, could take four times as long.
-- **Should choosing a week move the focus to the phrase field?** It does, so the arrow keys move
-  only one week unless the list is opened first. Otherwise the player has to click before typing.
 - **Should Undo outlast a reload, or a visit to another memo?** It doesn't, so Start over is then
   final.
 
@@ -59,6 +57,8 @@ Where the brief was silent:
   or the seed isn't a whole number from 0 to 4294967295, the form for your own secret says that the
   link is damaged. A secret that isn't allowed gets its own message first. A seed that has only lost
   some digits can't be told from a good one, and opens another memo.
+- Choosing a week leaves the focus on the Week list. The time card's buttons move it to the phrase
+  field, except on a touch screen.
 - Wordings and stars are saved in the browser. Tabs that have the same memo open share one wording,
   and only the tab that changed it last can undo. A tab that was frozen and missed a change sends
   the paper that it was showing, and then takes up the shared wording.

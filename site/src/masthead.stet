@@ -23,7 +23,7 @@ view WeekList() {
   // Each arrow key chooses a week, so the focus has to stay here for the next one.
   claim never uses Window.focus
 
-  <select aria-label="Week" value={game.week_number} on.change={go_to_round(value, 1)}>
+  <select aria-label="Week" value={game.week_number} on.change={show_round(value, 1)}>
     for number in 1..=weeks_in_year { <option value={number}>"Week {number}"</option> }
   </select>
 }
@@ -45,8 +45,13 @@ view RoundButton(number: RoundNumber) {
 }
 
 pub fn go_to_round(week_number: WeekNumber, number: RoundNumber) {
+  typing.focus_field()
+  show_round(week_number, number)
+}
+
+fn show_round(week_number: WeekNumber, number: RoundNumber) {
   if own_secret.is_at_link() { router.step("?") }
   game.open_round(week_number, number)
-  typing.select(0)
+  typing.return_to_start()
   Window.scroll_into_view("masthead")
 }

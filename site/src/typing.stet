@@ -43,8 +43,14 @@ pub fn select(at: Int) {
   focus_field()
 }
 
+// Selects the memo's opener, and leaves the focus where it is.
+pub fn return_to_start() {
+  @selected = 0
+  clear()
+}
+
 // On a phone, the focus would raise a keyboard over the paper.
-fn focus_field() {
+pub fn focus_field() {
   if not Window.matches_media("(pointer: coarse)") { Window.focus("phrase") }
 }
 
