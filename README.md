@@ -21,16 +21,6 @@ of different widths, with a secret for each. There are 52 weeks, with the same s
 memos. **Your own secret** looks for a memo that can hide a word or a pair of words, with a link
 that gives a friend the same memo. The browser's Back returns to one that you've left.
 
-## Open questions
-
-The brief settles none of these.
-
-- **Should a hard pair of secrets be tried on more machines?** Only 3 of the 12 pairs are tried, so
-  MONDAY MEETING is refused, though Dale's and Otis's can hide it. Trying all would keep old links,
-  but a refusal, which holds up the page for about a second, could take four times as long.
-- **Should Undo outlast a reload, or a visit to another memo?** It doesn't, so Start over is then
-  final.
-
 ## The rules that it keeps
 
 From the brief:
@@ -45,14 +35,19 @@ Where the brief was silent:
 - Punctuation takes up room, and so does the one space between two words. Typing ignores both, so
   a curly apostrophe is as good as a straight one.
 - Two secrets in one memo begin with the same letter, since both machines print the same first word.
+- A pair of your own secrets is tried on three of the twelve pairs of machines, and refused if none
+  of those can hide it. Trying all twelve rescued only one of 49 everyday pairs.
 - The colleagues get exactly the lines that were on the paper when the fax was sent. A phrase that's
   being tried is first accepted, as Enter would accept it, even if it spoils the margin. Typed text
   that matches no phrase changes nothing, and the fax still goes. Like the machines' lamps, Send fax
   lights up by what the paper shows.
+- Undo lasts until a reload or a visit to another memo.
 - A delivery earns one star, using no hints earns another, and par earns the third. Par is the
   fewest places that have to differ from the draft, so trying a phrase and changing back is free.
 - A hint counts against that memo for good, in every tab, and a replay never loses a star.
 - A link, or a round of a week, always gives the same memo.
+- Links and saves have no edition number. A later change to the phrase book or the composer has to
+  add one, and a link or save without one always means today's memo.
 - A link opens the memo that its secret and seed name, or says why it can't. If either is missing,
   or the seed isn't a whole number from 0 to 4294967295, the form for your own secret says that the
   link is damaged. A secret that isn't allowed gets its own message first. A seed that has only lost
@@ -148,7 +143,6 @@ A memo is composed afresh from its seed, so such a change can alter the memos be
 saved wordings. job.tests then fails. It has a fingerprint of the phrase book, of each memo of the
 year, and of 144 links.
 
-To keep old links and saves working, leave the present book and composer as they are for them, and
-give the new ones their own links and saved keys. Only replace the fingerprints if you mean to break
-them. `stet eval site/src/job.stet 'week_line(1)' 'link_line("TEA", 5)'` prints new lines for
-pinned/.
+So the change has to add an edition number to links and saves. Leave the present book and composer
+as they are for those without one, and keep their fingerprints. For the new edition's,
+`stet eval site/src/job.stet 'week_line(1)' 'link_line("TEA", 5)'` prints lines for pinned/.

@@ -32,7 +32,8 @@ pub view Controls() {
         <Icon name={icons.lightbulb}/>"Hint"
       </button>
     </div>
-    // A press leaves the focus alone, since the field drops the phrase that's being tried as it blurs.
+    // A press leaves the focus alone, since the field drops the phrase that's being tried as it
+    // blurs.
     <button
       class="send"
       class.ready={delivers(typing.preview, game.attempt.assignment.orders)}

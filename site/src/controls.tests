@@ -78,6 +78,20 @@ test "Start over can still be undone after a click on the round that's already o
   expect margins(tab) == ["TEA"]
 }
 
+test "Undo lasts until a reload or a visit to another memo" {
+  tab = open_tab("/")
+  solve_first_memo(tab)
+  expect tab.is_enabled("Undo")
+  if each(true, false) {
+    tab.reload()
+  } else {
+    tab.click("Monday, 12:25")
+    tab.click("Monday, 9:10")
+  }
+
+  expect margins(tab) == ["TEA"] and tab.is_disabled("Undo")
+}
+
 test "the usual keys for Redo don't undo anything" {
   tab = open_tab("/")
   solve_first_memo(tab)
