@@ -113,6 +113,9 @@ test "damage costs only the part that it's in, at once and after a save" (
   }
 
   if arrival != :missed { expect tab.is_visible(notice) == is_damaged }
+  if arrival == :at_load {
+    expect stars(tab).sum() == good.values().sum(record => record.stars)
+  }
 
   tab.click("Hint")
   expect tab.stored(:local, "progress.unread") == if is_damaged { some(saved) } else { none }

@@ -42,12 +42,12 @@ pub fn Progress.salvage(text: Str) -> Progress? {
   saved = json.parse_with(text, options) catch _ { return none }
   if saved.root().as_object() is none { return none }
   var progress = Progress {
-    week: saved.at("week").decode<WeekNumber>() catch _ { 1 },
-    round: saved.at("round").decode<RoundNumber>() catch _ { 1 },
+    week: json.try_decode<WeekNumber>(saved.at("week").json()) else 1,
+    round: json.try_decode<RoundNumber>(saved.at("round").json()) else 1,
   }
 
   for member in saved.at("records").as_object() else json.no_members {
-    record = member.value.decode<Record>() catch _ { continue }
+    record = json.try_decode<Record>(member.value.json()) else continue
 
     // A damaged key may have become another memo's, and mustn't take that one's stars.
     if record.stars >= progress.stars(member.name) { progress.records[member.name] = record }
