@@ -16,6 +16,7 @@ live saved = storage.slot(
   from_text: Progress.salvage,
   on.outside_change: follow_other_tab(),
 )
+
 pub live career = @saved.value
 
 // This reads the same text without salvaging it, and is never written to.
