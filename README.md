@@ -63,6 +63,43 @@ Where the brief was silent:
 - After any such damage, the page says "Some saved progress couldn't be read." until the next
   change is saved, and the old text is put aside under "progress.unread".
 
+## The proofreader
+
+A line can have the right letter when the memo can't be finished from there. The **Proofreader**
+warns of that. Its settings are Off, Dead ends and Par.
+
+A *goal* is any wording that delivers on all of the memo's machines. With Par, it must also be at
+par. A line's *lead-in* is the phrase at every place, optional ones included, from the opener through
+the place that holds the line's first word.
+
+- **Marks.** A line with the right letter is *safe*, with a green circle, if some goal has the same
+  lead-in. Otherwise it's a *dead end*, with an amber diamond, and the paper's description for a
+  screen reader names it.
+- **Pink.** The *settled part* is the longest lead-in of a safe line on either paper. For each
+  machine, take the first letter of its secret whose line isn't safe. Pink marks exactly the places,
+  near or far, that hold that line's first word in some goal that keeps the settled part.
+- **Advice** is about each machine's first line that isn't safe, and says so if that's a dead end.
+  With Par, a memo whose lines are all safe, with none missing or spare, can still be over par. The
+  advice then adds, once, "Over par. Look at the last line."
+- **Off** makes every right letter green. Pink then marks the nearby places that have a word with
+  the next letter, whether or not it can reach the margin.
+- **Par has to be earned.** Until a memo has a star, it acts as Dead ends there, and the page says so.
+- The paper's marks and pink follow a phrase that's being tried. The blue screen and the phrase book
+  follow the accepted wording. At a pink place the book picks out every word with the letter, so it
+  never says which phrase to take.
+- There's one setting for all memos and tabs. It's saved apart from the progress, and is Dead ends
+  if it's missing or can't be read, with no notice. Changing it leaves the focus on the control,
+  isn't a step of Undo, and doesn't put away the notice of a damaged save.
+- It's free, and isn't a hint. Hints take the shortest way, even through the settled part. The lamps,
+  Send fax, the replies and the stars go by the margins alone.
+
+These must always hold:
+
+1. With the proofreader on, the memo can be finished without touching a green line's lead-in, and
+   never while keeping an amber one's. With Par at work, that means finishing at par.
+2. With it on, every pink place can really begin the line that it's marked for.
+3. It never changes a wording, the stars, or whether a memo has had a hint.
+
 ## What's proved
 
 The proofs are about the rules' own functions, and about calls that return. None says what a view
