@@ -171,3 +171,11 @@ pub fn Memo.differences(self, other: Memo) -> List<Int> {
 
   List.filled_by(@picks.size, at => at).filter(at => other.picks.get(at) != @picks[at])
 }
+
+// How many of the first places would change if they took these picks.
+pub fn Memo.changes_in(self, picks: [Int]) -> Int {
+  require picks.size <= @picks.size
+  claim result == distance(@picks, picks)
+
+  List.filled_by(picks.size, at => at).count(at => @picks[at] != picks[at])
+}

@@ -9,11 +9,11 @@ import ./wrap { Word, initial, typed_out }
 part proofs/search
 
 // How many lines a machine has begun, and how many characters are on the last of them.
-data Head { lines: Int = 0, used: Int = 0 }
+pub data Head { lines: Int = 0, used: Int = 0 }
 
 pub data Route { picks: List<Int> = [], changes: Int = 0 }
 
-pub type Search { orders: List<Order>, routes: Map<List<Head>, Route> }
+pub type Search { pub readonly orders: List<Order>, pub readonly routes: Map<List<Head>, Route> }
   claim every heads, _ in @routes { heads.size == @orders.size }
 
 pub fn Search.new(orders: [Order]) -> Search {
@@ -83,12 +83,16 @@ pub fn Search.best(self) -> Route? {
       if not _rest.has(done) and is_finished(@orders, done) { finished.has(kept) }
     }
 
-    if every i in 0..heads.size { heads[i].lines == @orders[i].secret.size } {
-      finished.push(route)
-    }
+    if has_every_line(@orders, heads) { finished.push(route) }
   }
 
   finished.min_by(route => route.changes)
+}
+
+pub fn has_every_line(orders: [Order], heads: [Head]) -> Bool {
+  claim result == is_finished(orders, heads)
+
+  heads.size == orders.size and every i in 0..heads.size { heads[i].lines == orders[i].secret.size }
 }
 
 pub fn nearest_solution(memo: Memo, orders: [Order]) -> Memo? {
@@ -131,7 +135,19 @@ pub fn nearest_solution(memo: Memo, orders: [Order]) -> Memo? {
   found
 }
 
-fn print_on_all(orders: [Order], heads: [Head], phrase: Phrase) -> List<Head>? {
+// Where a memo's first places leave every head. It's none if they put a wrong letter in a margin.
+pub fn print_lead_in(orders: [Order], places: [Place], picks: [Int]) -> List<Head>? {
+  claim result == heads_for(orders, places, picks)
+
+  var heads = orders.map(_ => Head {})
+  for at, pick in picks {
+    heads = try print_on_all(orders, heads, try places.get(at)?.phrases.get(pick))
+  }
+
+  heads
+}
+
+pub fn print_on_all(orders: [Order], heads: [Head], phrase: Phrase) -> List<Head>? {
   proved require heads.size == orders.size
   claim result == heads_after(orders, heads, phrase)
 

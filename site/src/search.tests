@@ -1,7 +1,7 @@
 import random
-import ./order { Secret, delivers }
-import ./samples { first_wording, mug_notice }
-import ./wrap { Width, margin }
+import ./order { delivers }
+import ./samples { every_wording, first_wording, mug_notice, order_met_by, random_memo }
+import ./wrap { Width }
 
 test "the nearest solution changes as little as it can" {
   found = nearest_solution(mug_notice(), [Order { width: 20, secret: "KM" }])
@@ -15,31 +15,9 @@ test "there's no solution if a letter is missing, or if a line would be left ove
   expect nearest_solution(long, [Order { width: 20, secret: "PAI" }]) is not none
 }
 
-fn every_wording(places: [Place]) -> List<Memo> {
-  var wordings: List<List<Int>> = [[]]
-  for place in places {
-    wordings =
-      wordings.flat_map(picks => List.filled_by(place.phrases.size, pick => picks + [pick]))
-  }
-
-  wordings.filter_map(picks => Memo.worded(places, picks))
-}
-
-// With only two initials, a secret has many solutions to choose between.
-fn random_place(edit rng: random.Rng) -> Text {
-  phrases =
-    List.filled_by(3, _ => (if rng.chance(0.5) { "a" } else { "B" }).repeat(rng.between(5, 12)))
-  if rng.chance(0.3) { "({phrases[0]} {phrases[1]})" } else { "[{phrases.join("|")}]" }
-}
-
-fn order_met_by(memo: Memo, width: Width) -> Order? {
-  letters = margin(memo.words(), width)
-  Order { width, secret: try Secret.of(letters.utf8_lossy()) }
-}
-
 test "the search agrees with trying every wording" (seed: Int) {
   var rng = random.new(seed)
-  start = first_wording(List.filled_by(6, _ => random_place(edit rng)).join(" "))
+  start = random_memo(edit rng)
   wordings = every_wording(start.places)
 
   // Each secret comes from a wording of its own, so the two can't always be had together.

@@ -1,0 +1,81 @@
+// Which beginnings of a memo can still be finished. A goal is a wording that delivers on every
+// machine, and a lead-in is the picks for a memo's first few places.
+//
+// The page asks about each phrase that's tried, so the searching is done once for each memo. It
+// goes forward to see where the print heads can get to, and then back to see which of those lead
+// on.
+import ./memo { Memo, distance }
+import ./order { Order, solves }
+import ./search { Head, Search, has_every_line, print_lead_in, print_on_all }
+
+// If there's a par, a goal differs from the draft in no more places than that.
+pub data Aim { draft: Memo, orders: List<Order>, par: Int? }
+
+pub spec fn Aim.is_goal(self, wording: Memo) -> Bool {
+  solves(wording, @draft, @orders)
+    and if @par is some(par) { distance(@draft.picks, wording.picks) <= par }
+}
+
+pub spec fn Aim.has_goal_with(self, lead_in: [Int]) -> Bool {
+  any goal: Memo { @is_goal(goal) and lead_in.is_prefix_of(goal.picks) }
+}
+
+// The fewest further changes that deliver from these heads. Those that can't deliver are left out.
+type ChangesLeft = Map<List<Head>, Int>
+
+// There's a table for each length of lead-in, from no places to all of them.
+pub type Goals { pub readonly aim: Aim, tables: List<ChangesLeft> }
+
+pub fn Goals.new(aim: Aim) -> Goals {
+  claim result.aim == aim
+
+  var search = Search(aim.orders), reached = List<List<List<Head>>>()
+  for at, place in aim.draft.places {
+    reached.push(search.routes.keys())
+    search.advance(place, aim.draft.picks[at])
+  }
+
+  var last = ChangesLeft()
+  for heads, _ in search.routes {
+    if has_every_line(aim.orders, heads) { last[heads] = 0 }
+  }
+
+  var tables = List.filled(reached.size + 1, last)
+  for at in reverse 0..reached.size { tables[at] = table_at(aim, at, reached[at], tables[at + 1]) }
+  Goals { aim, tables }
+}
+
+fn table_at(aim: Aim, at: Int, reached: [List<Head>], next: ChangesLeft) -> ChangesLeft {
+  var found = ChangesLeft()
+  for heads in reached {
+    if fewest_changes(aim, at, heads, next) is some(changes) { found[heads] = changes }
+  }
+
+  found
+}
+
+fn fewest_changes(aim: Aim, at: Int, heads: [Head], next: ChangesLeft) -> Int? {
+  var fewest: Int? = none
+  for pick, phrase in aim.draft.places[at].phrases {
+    moved = print_on_all(aim.orders, heads, phrase) else continue
+    later = next.get(moved) else continue
+    changes = later + Int(pick != aim.draft.picks[at])
+    fewest = min(changes, fewest else changes)
+  }
+
+  fewest
+}
+
+pub fn Goals.can_keep(self, lead_in: [Int]) -> Bool {
+  claim result == @aim.has_goal_with(lead_in)
+
+  heads = print_lead_in(@aim.orders, @aim.draft.places, lead_in) else return false
+  @can_finish(lead_in.size, heads, @aim.draft.changes_in(lead_in))
+}
+
+// Whether a goal goes on from the first `count` places, given their heads and their changes.
+fn Goals.can_finish(self, count: Int, heads: List<Head>, changes: Int) -> Bool {
+  left = @tables[count].get(heads) else return false
+  par = @aim.par else return true
+  changes + left <= par
+}
