@@ -6,7 +6,7 @@
 // on.
 import ./memo { Memo, distance }
 import ./order { Order, solves }
-import ./search { Head, Search, has_every_line, print_lead_in, print_on_all }
+import ./search { Head, Route, Search, has_every_line, print_lead_in, print_on_all }
 
 // If there's a par, a goal differs from the draft in no more places than that.
 pub data Aim { draft: Memo, orders: List<Order>, par: Int? }
@@ -71,6 +71,27 @@ pub fn Goals.can_keep(self, lead_in: [Int]) -> Bool {
 
   heads = print_lead_in(@aim.orders, @aim.draft.places, lead_in) else return false
   @can_finish(lead_in.size, heads, @aim.draft.changes_in(lead_in))
+}
+
+// The places that hold the first word of a machine's line, in some goal that keeps the settled
+// part. The line has to be one that the settled part hasn't begun.
+pub fn Goals.places_to_begin(self, machine: Int, line: Int, settled: [Int]) -> List<Int> {
+  require 0 <= machine < @aim.orders.size
+
+  draft = @aim.draft
+  start = print_lead_in(@aim.orders, draft.places, settled) else return []
+  so_far = Route { picks: settled, changes: draft.changes_in(settled) }
+  var search = Search.resumed(@aim.orders, start, so_far), places = List<Int>()
+  for at in settled.size..draft.places.size {
+    search.advance(draft.places[at], draft.picks[at])
+    can_begin = search.routes.any(
+      (heads, route) => heads[machine].lines > line and @can_finish(at + 1, heads, route.changes)
+    )
+    if can_begin { places.push(at) }
+    search.stop_at_line(machine, line)
+  }
+
+  places
 }
 
 // Whether a goal goes on from the first `count` places, given their heads and their changes.

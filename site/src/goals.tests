@@ -1,6 +1,6 @@
 import random
 import ./order { Secret, delivers }
-import ./samples { every_wording, mug_notice, order_met_by, random_memo }
+import ./samples { every_wording, first_wording, mug_notice, order_met_by, random_memo }
 import ./wrap { Width }
 
 fn mug_goals(secret: Secret, par: Int? = none) -> Goals {
@@ -29,6 +29,23 @@ test "nothing can be kept if there's no goal, or if it isn't listed" {
   expect not mug_goals("PZ").can_keep([])
   expect not mug_goals("PA").can_keep([0, 3])
   expect not mug_goals("PA").can_keep([0, 0, 0, 0, 0, 0, 0])
+}
+
+test "a line can begin only where some goal begins it, which may be in fixed text" {
+  // Both "out" and "own" can begin the second line, but only "out" can put "cup" on the third.
+  expect mug_goals("POU").places_to_begin(0, 1, [0]) == [2, 4]
+  expect mug_goals("POC").places_to_begin(0, 1, [0]) == [2]
+  expect mug_goals("PY").places_to_begin(0, 1, [0]) == [3]
+  expect mug_goals("KM").places_to_begin(0, 0, []) == [0]
+}
+
+test "the settled part and par each narrow where a line can begin" {
+  draft = first_wording("Please (all) wash your [cup|mug] [later|meanwhile].")
+  aim = Aim { draft, orders: [Order { width: 20, secret: "PM" }], par: none }
+  expect Goals(aim).places_to_begin(0, 1, [0]) == [3, 4]
+  expect Goals(aim).places_to_begin(0, 1, [0, 1]) == [3]
+  expect Goals(Aim { ..aim, par: 1 }).places_to_begin(0, 1, [0]) == [4]
+  expect Goals(Aim { ..aim, par: 1 }).places_to_begin(0, 1, [0, 1]).is_empty()
 }
 
 test "what can be kept agrees with trying every wording" (seed: Int, has_par: Bool) {

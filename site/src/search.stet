@@ -27,6 +27,17 @@ pub fn Search.new(orders: [Order]) -> Search {
   Search { orders, routes }
 }
 
+// A search that has only this route so far.
+pub fn Search.resumed(orders: [Order], heads: List<Head>, route: Route) -> Search {
+  require heads.size == orders.size
+  claim result.orders == orders and result.routes.get(heads) == route
+  claim every reached, kept in result.routes { reached == heads and kept == route }
+
+  var routes = Map<List<Head>, Route>()
+  routes[heads] = route
+  Search { orders, routes }
+}
+
 // Takes the search one place further on. Any pick but `current` counts as a change.
 pub fn Search.advance(edit self, place: Place, current: Int) {
   claim @orders == old @orders
@@ -58,6 +69,13 @@ pub fn Search.advance(edit self, place: Place, current: Int) {
   }
 
   @routes = routes
+}
+
+// Gives up the routes on which this machine has already begun that line, counting from 0.
+pub fn Search.stop_at_line(edit self, machine: Int, line: Int) {
+  require 0 <= machine < @orders.size
+
+  @routes.retain((heads, _) => heads[machine].lines <= line)
 }
 
 // True when every wording so far has put a wrong letter in a margin.
