@@ -1,6 +1,6 @@
 // What one machine has to deliver, and how near a memo comes to it.
 import ./memo { Memo, distance }
-import ./wrap { Width, margin, typed_out }
+import ./wrap { Width, Word, margin, typed_out }
 
 pub const shortest_secret = 2
 pub const longest_secret = 8
@@ -17,6 +17,17 @@ pub fn Order.is_met_by(self, memo: Memo) -> Bool { margin(memo.words(), @width) 
 pub fn Order.letters_in_place(self, memo: Memo) -> List<Bool> {
   letters = margin(memo.words(), @width)
   List.filled_by(@secret.size, line => letters.get(line) == @secret[line])
+}
+
+// For each line, the place that holds its first word.
+pub fn Order.line_starts(self, memo: Memo) -> List<Int> {
+  var starts = List<Int>(), words = List<Word>()
+  for at in 0..memo.places.size {
+    words.extend(memo.phrase(at).words)
+    starts.grow_by(margin(words, @width).size - starts.size, at)
+  }
+
+  starts
 }
 
 pub fn delivers(memo: Memo, orders: [Order]) -> Bool {
