@@ -14,6 +14,7 @@
   --plastic: #e6dcc3;
   --red: #b5352b;
   --green: #1f7a45;
+  --amber: #ffb22e;
   --marker: #ffe168;
   --torn-edge:
     conic-gradient(from -45deg at bottom, transparent, black 1deg 89deg, transparent 90deg)

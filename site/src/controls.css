@@ -85,6 +85,35 @@
   animation: beckon 1.2s infinite;
 }
 
+.proofreader {
+  display: grid;
+  grid-column: 1 / -1;
+  grid-template-columns: auto 1fr;
+  align-items: center;
+  column-gap: 12px;
+}
+
+/* The same embossed tape as on the machines. */
+.proofreader label {
+  margin: 0;
+  padding: 3px 12px;
+  border-radius: 2px;
+  color: white;
+  background: var(--red);
+  font: 700 12px / 18px var(--font-sans);
+  letter-spacing: 1px;
+  text-transform: uppercase;
+  rotate: -1.5deg;
+}
+
+.proofreader select {
+  border: 2px solid #57553f;
+  border-radius: 5px;
+  color: #1d2611;
+  background-color: #b4bf94;
+  font: 700 16px var(--font-type);
+}
+
 @keyframes beckon { 50% { scale: 1.06; } }
 
 @media (max-width: 420px) {

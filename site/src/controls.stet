@@ -3,6 +3,8 @@ import icons { Icon }
 import ./game
 import ./order { delivers }
 import ./own_secret
+import ./progress { Progress }
+import ./proofreader { Setting }
 import ./typing
 
 pub view Note() {
@@ -42,7 +44,23 @@ pub view Controls() {
     >
       <Icon name={icons.send}/>"Send fax"
     </button>
+    <ProofreaderSwitch/>
   </section>
+}
+
+view ProofreaderSwitch() {
+  // It never moves the focus, and never saves a wording, a star or a hint.
+  claim never uses Window.focus
+  claim never uses Progress.keep
+  claim never uses Progress.send
+  claim never uses Progress.give_hint
+
+  <div class="proofreader">
+    <label for="proofreader">"Proofreader"</label>
+    <select id="proofreader" value={game.setting} on.change={game.choose_setting(value)}>
+      for setting in Setting.all { <option value={setting.name}>{setting.label}</option> }
+    </select>
+  </div>
 }
 
 fn show_hint() {

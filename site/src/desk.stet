@@ -10,6 +10,8 @@ import ./terminal { Terminal }
 import ./typing
 
 pub view Desk() {
+  live markups = game.reader.mark_up(typing.preview)
+
   <main class="desk">
     <div class="writing">
       <Terminal/>
@@ -22,11 +24,12 @@ pub view Desk() {
       <div class="briefing"><Note/><Controls/></div>
       <div class="machines" class.pair={game.current.round.deliveries.size == 2}>
         <PaperShading/>
-        for delivery in game.current.round.deliveries key delivery.to {
+        for machine, delivery in game.current.round.deliveries key delivery.to {
           <Fax
             delivery={delivery}
             subject={game.attempt.assignment.subject}
             memo={typing.preview}
+            markup={@markups[machine]}
             selected={typing.selected}
             on.select={typing.select(value)}
           />

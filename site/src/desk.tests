@@ -87,8 +87,9 @@ test "a word on the paper opens its place, unless it's fixed" {
   expect phrase_in_use(tab) == "AV equipment"
 }
 
-test "pink tags follow the first letter that's still wrong" {
+test "with the proofreader off, pink tags follow the first letter that's still wrong" {
   tab = open_tab("/")
+  tab.type("Proofreader", "Off")
   expect tab.texts(css(".place:has([data-letters=T])")) == ["For the record,"]
   expect tab.texts(css("mark")) == ["T", "T"]
   reword(tab, "For the record,", "team")

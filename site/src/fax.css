@@ -38,6 +38,10 @@
 .right .ring { fill: var(--green); stroke: var(--green); stroke-dasharray: none; }
 .right .wanted { fill: white; }
 
+.sign { fill: var(--amber); stroke: var(--ink); stroke-width: 1.5; stroke-linejoin: round; }
+.dead-end .highlight { fill: var(--amber); }
+.dead-end .wanted { fill: var(--ink); }
+
 .word { transition: translate 0.35s ease-in-out; animation: appear 0.35s; }
 .word text { fill: var(--ink); font: 700 16.66px var(--font-type); }
 

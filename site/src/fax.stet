@@ -1,9 +1,9 @@
 // One machine, with the memo curling out of it.
-import ./clues { clues_for }
 import ./machine { MachineBody, slot_y }
 import ./memo { Memo }
 import ./office { Delivery }
 import ./printout { Gap, PrintedWord, Printout, Row }
+import ./proofreader { Mark, Markup }
 import ./wrap { printed_lines }
 
 // Every character gets a cell of the same size, whatever the font.
@@ -21,13 +21,20 @@ fn drawing_width(columns: Int) -> Int { 2 * paper_left + paper_width(columns) }
 
 fn paper_width(columns: Int) -> Int { gutter + columns * cell + right_margin }
 
-pub view Fax(delivery: Delivery, subject: Str, memo: Memo, selected: Int, on.select: Int) {
+pub view Fax(
+  delivery: Delivery,
+  subject: Str,
+  memo: Memo,
+  markup: Markup,
+  selected: Int,
+  on.select: Int,
+) {
   live columns = delivery.to.width
   live printout = Printout(memo, delivery.order())
   live length = heading_height + @printout.rows.size * line_height
   live width = drawing_width(@columns)
-  live leads = clues_for(memo, [delivery.order()]).map(clue => clue.place)
-  live description = printed_lines(memo.words(), @columns).join(" / ")
+  live leads = markup.clues.map(clue => clue.place)
+  live description = printed_lines(memo.words(), @columns).join(" / ") + warnings(markup.marks)
 
   <svg
     class="fax"
@@ -45,7 +52,7 @@ pub view Fax(delivery: Delivery, subject: Str, memo: Memo, selected: Int, on.sel
           <Heading title="To {delivery.to.first_name} re: {subject}" columns={@columns}/>
           <g transform="translate({gutter} {heading_height})">
             for line, row in @printout.rows key line {
-              <Guide row={row} line={line} columns={@columns}/>
+              <Guide row={row} mark={markup.marks[line]} line={line} columns={@columns}/>
             }
             for word in @printout.words {
               <Ink
@@ -69,6 +76,16 @@ pub view Fax(delivery: Delivery, subject: Str, memo: Memo, selected: Int, on.sel
       </g>
     </svg>
   </svg>
+}
+
+// What a screen reader says in place of the amber marks.
+fn warnings(marks: [Mark]) -> Text {
+  var text = ""
+  for line, mark in marks {
+    if mark == :dead_end { text.add(" Line {line + 1} is a dead end.") }
+  }
+
+  text
 }
 
 // The sheet is drawn upward from its curl, so one slide makes it longer or shorter.
@@ -117,10 +134,20 @@ view Heading(title: Str, columns: Int) {
 }
 
 // What's penciled round a line: the letter that it needs, and a dot for each column that's free.
-view Guide(row: Row, line: Int, columns: Int) {
-  <g class="guide" class.right={row.is_right()} transform="translate(0 {line * line_height})">
+view Guide(row: Row, mark: Mark, line: Int, columns: Int) {
+  <g
+    class="guide"
+    class.right={mark == :safe}
+    class.dead-end={mark == :dead_end}
+    transform="translate(0 {line * line_height})"
+  >
     <rect class="highlight" x="-4" width={cell + 4} height={line_height}/>
-    <circle class="ring" cx="-22" cy="13" r="10.5"/>
+    // A dead end has a road sign's shape, so that it can be told without its color.
+    if mark == :dead_end {
+      <path class="sign" d="M-22 0 l13 13 l-13 13 l-13 -13z"/>
+    } else {
+      <circle class="ring" cx="-22" cy="13" r="10.5"/>
+    }
     <text class="wanted" x="-22" y="17.5">"{row.wanted else '×'}"</text>
     for column in row.length..columns {
       <circle class="free" cx={column * cell + cell / 2} cy="14" r="1"/>

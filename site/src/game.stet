@@ -2,10 +2,10 @@
 import storage
 import extra/undo
 import ./attempt { Attempt, Hint }
-import ./clues { clues_for }
 import ./job { Job, workday, workday_key }
 import ./memo { Memo }
 import ./progress { Progress }
+import ./proofreader { Proofreader, Setting, at_work }
 import ./report { Report }
 import ./sound
 import ./week { RoundNumber, WeekNumber }
@@ -41,8 +41,17 @@ pub data Sent { attempt: Attempt, report: Report }
 pub var sent: Sent? = none
 pub var is_clocked_out = false
 
-pub live leads = clues_for(@attempt.memo, @attempt.assignment.orders)
+// The setting has a slot of its own, so that damage to it or to the progress spares the other.
+live saved_setting = storage.slot("proofreader", Setting.dead_ends, from_text: Setting.salvage)
+pub live setting = @saved_setting.value
+pub live setting_at_work = at_work(@setting, @career.stars(@current.key))
+pub live reader = Proofreader(@current.assignment, @setting_at_work)
+
+// Both machines may want the same letter from one place.
+pub live leads = Set.of(@reader.mark_up(@attempt.memo).flat_map(markup => markup.clues))
 pub live can_undo = @history.can_undo()
+
+pub fn choose_setting(chosen: Setting) { @saved_setting.set(chosen) }
 
 pub fn open_round(week: WeekNumber, number: RoundNumber) {
   catch_up()
@@ -68,6 +77,7 @@ fn follow_other_tab() {
 fn catch_up() {
   @saved.read_again()
   @strictly_read.read_again()
+  @saved_setting.read_again()
 
   // The move's save will replace the text, and a slot only puts one aside if it could read nothing.
   if @is_save_damaged {

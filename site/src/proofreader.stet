@@ -17,6 +17,9 @@ pub table Setting | label: Str {
 
 pub Setting is Json
 
+// This is never none, since an open tab would then keep its setting, and differ from a new tab.
+pub fn Setting.salvage(text: Str) -> Setting? { json.try_decode<Setting>(text) else :dead_ends }
+
 // Par has to be earned, by delivering the memo first.
 pub table at_work(chosen: Setting, stars: Stars) -> Setting {
   :par | 0 => :dead_ends

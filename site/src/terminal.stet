@@ -1,9 +1,10 @@
 // The word processor, which shows the memo with a button for each place that can be reworded.
-import ./clues { advice_for }
 import ./game
 import ./typing
 
 pub view Terminal() {
+  live advice = game.reader.advice(game.attempt.memo, game.current.round.deliveries)
+
   <section class="terminal" aria-label="The memo">
     <div class="screen">
       <header><span>"DrudgeWriter 2.1"</span><span>"MEMO.DOC"</span></header>
@@ -18,9 +19,7 @@ pub view Terminal() {
         }
       </p>
       <footer role="status">
-        for delivery in game.current.round.deliveries key delivery.to {
-          <p>{advice_for(game.attempt.memo, delivery)}</p>
-        }
+        for i, text in @advice key i { <p>{text}</p> }
       </footer>
     </div>
   </section>
@@ -41,7 +40,7 @@ view PlaceButton(at: Int) {
   </button>
 }
 
-// The letters that the margins need next, if this place has a word that begins with one.
+// The letters that the margins need next, if this place is pink for them.
 view Tags(at: Int) {
   live letters = game.leads.filter(clue => clue.place == at).map(clue => "{clue.letter}").join("")
 
