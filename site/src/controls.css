@@ -114,6 +114,15 @@
   font: 700 16px var(--font-type);
 }
 
+.proofreader p {
+  grid-column: 1 / -1;
+  margin: 0;
+  color: var(--ink);
+  font: italic 15px / 20px var(--font-book);
+  text-align: center;
+  translate: 0 5px;
+}
+
 @keyframes beckon { 50% { scale: 1.06; } }
 
 @media (max-width: 420px) {

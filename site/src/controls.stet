@@ -60,6 +60,9 @@ view ProofreaderSwitch() {
     <select id="proofreader" value={game.setting} on.change={game.choose_setting(value)}>
       for setting in Setting.all { <option value={setting.name}>{setting.label}</option> }
     </select>
+    <p role="status">
+      if game.setting != game.setting_at_work { "Deliver this memo first to proofread for par." }
+    </p>
   </div>
 }
 

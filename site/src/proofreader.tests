@@ -135,3 +135,17 @@ test "a place can begin several lines, and one that's left out begins none" {
     first_wording("Please wash your mug (now) [today|soon], then dry it and put it away for good.")
   expect Order { width: 20, secret: "PTAF" }.line_starts(memo) == [0, 2, 3, 3]
 }
+
+test "two machines are told only once that the memo is over par" {
+  // This memo's last place begins no line, and any of its phrases fits.
+  job = workday(3, 5)
+  (reader, solution) = (Proofreader(job.assignment, :par), job.assignment.solution)
+  delivered: List<Text> = ["Marge will read TEA.", "Priya will read TIDY."]
+  expect reader.advice(solution, job.round.deliveries) == delivered
+
+  var memo = copy solution
+  last = memo.places.size - 1
+  expect memo.substitute(last, (memo.picks[last] + 1) % memo.places[last].phrases.size)
+  expect reader.advice(memo, job.round.deliveries)
+    == delivered + ["Over par. Look at the last line."]
+}

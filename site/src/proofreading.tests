@@ -1,6 +1,6 @@
 // What the page shows of the proofreader.
 import test_tabs { BrowserTab, css, open_blank_tab, open_tab }
-import ./playing { margins, reword, solve_first_memo, stars, wording }
+import ./playing { margins, reword, solve_by_hints, solve_first_memo, stars, wording }
 
 with test_tabs
 
@@ -37,12 +37,12 @@ fn tags(tab: BrowserTab) -> List<Text> {
 
 fn advice(tab: BrowserTab) -> List<Text> { tab.texts(css(".screen footer p")) }
 
-fn open_with(tab: BrowserTab, opener: Str) { reword(tab, wording(tab)[0], opener) }
+fn enter_opener(tab: BrowserTab, opener: Str) { reword(tab, wording(tab)[0], opener) }
 
 fn lunch_memo(opener: Str) -> BrowserTab {
   tab = open_tab("/")
   tab.click("Monday, 12:25")
-  open_with(tab, opener)
+  enter_opener(tab, opener)
   tab
 }
 
@@ -59,7 +59,7 @@ test "an opener with the right letter can be a dead end, which a screen reader h
 
 test "pink marks only the place that can begin the line, and Off marks all that are near" {
   tab = lunch_memo("Let it be known")
-  open_with(tab, "Look")
+  enter_opener(tab, "Look")
   expect margins(tab) == ["LUCBUH"] and marks(tab) == "safe safe wrong wrong wrong wrong"
   expect tags(tab) == ["no less N"] and pink_on_paper(tab) == "no less"
   expect advice(tab) == ["Priya's line 3 must begin with N."]
@@ -77,14 +77,14 @@ test "the paper follows a phrase that's being tried, and the blue screen doesn't
   tab.press("escape")
   expect marks(tab).starts_with("safe safe wrong") and pink_on_paper(tab) == "no less"
   tab.type("Proofreader", "Off")
-  open_with(tab, "Let it be known")
+  enter_opener(tab, "Let it be known")
   expect marks(tab).starts_with("safe wrong")
 }
 
 test "a line is safe only if both machines can deliver, and each paper has its own pink" {
   tab = open_tab("/")
   tab.click("Wednesday, 9:30")
-  open_with(tab, "Team")
+  enter_opener(tab, "Team")
   expect margins(tab) == ["TEI", "TNDI"]
   expect marks(tab) == "safe dead wrong" and marks(tab, machine: 1) == "safe wrong dead wrong"
   expect pink_on_paper(tab) == "enraged," and pink_on_paper(tab, machine: 1) == "HR is"
@@ -92,7 +92,7 @@ test "a line is safe only if both machines can deliver, and each paper has its o
   expect advice(tab)
     == ["Marge's line 2 is a dead end. Find another way to E.", "Priya's line 2 must begin with I."]
   expect tab.name_of(css(fax(1))).ends_with(". Line 3 is a dead end.")
-  open_with(tab, "To be clear")
+  enter_opener(tab, "To be clear")
   expect marks(tab).starts_with("dead") and marks(tab, machine: 1).starts_with("dead")
 
   tab.click("Monday, 9:10")
@@ -101,7 +101,7 @@ test "a line is safe only if both machines can deliver, and each paper has its o
 
 test "a spare line has no pink, and proofreading costs no star" {
   tab = open_tab("/")
-  open_with(tab, "Team")
+  enter_opener(tab, "Team")
   expect marks(tab) == "safe safe wrong" and tags(tab) == ["This is A", "a family, A"]
   reword(tab, "a family,", "an enterprise")
   reword(tab, "not", "rather than")
@@ -115,7 +115,7 @@ test "a spare line has no pink, and proofreading costs no star" {
 
 test "the setting keeps the focus, isn't undone, and is the same in every memo and tab" {
   (other, tab) = (open_tab("/"), open_tab("/"))
-  open_with(tab, "Team")
+  enter_opener(tab, "Team")
   expect tab.texts(css("#proofreader option")) == ["Off", "Dead ends", "Par"]
   tab.press_in("Proofreader", "up")
   expect tab.value("Proofreader") == "off" and tab.is_focused("Proofreader")
@@ -131,7 +131,7 @@ test "the setting keeps the focus, isn't undone, and is the same in every memo a
 test "a frozen tab takes up the setting at its next move" {
   tab = open_tab("/")
   tab.store(:local, "proofreader", `"off"`, is_heard: false)
-  open_with(tab, "Team")
+  enter_opener(tab, "Team")
   expect tab.value("Proofreader") == "off"
 }
 
@@ -164,6 +164,107 @@ test "the setting still works when nothing can be saved" {
   tab = lunch_memo("Look")
   tab.set_storage_full(true)
   tab.type("Proofreader", "Off")
-  open_with(tab, "Let it be known")
+  enter_opener(tab, "Let it be known")
   expect tab.value("Proofreader") == "off" and marks(tab).starts_with("safe")
+}
+
+const not_earned = "Deliver this memo first to proofread for par."
+
+fn send_and_return(tab: BrowserTab) {
+  tab.click("Send fax")
+  tab.click("Back to the memo")
+}
+
+test "Par acts as Dead ends until the memo is delivered, and then works at once, in every tab" {
+  (other, tab) = (open_tab("/"), open_tab("/"))
+  expect not tab.is_visible(not_earned)
+  tab.type("Proofreader", "Par")
+  send_and_return(tab)
+  expect tab.is_visible(not_earned) and other.is_visible(not_earned)
+  solve_first_memo(tab)
+  reword(tab, "rumors", "jokes")
+  expect margins(tab) == ["TEA"] and marks(tab) == "safe safe safe"
+  expect advice(tab) == ["Priya will read TEA."]
+
+  send_and_return(tab)
+  for shown in [tab, other] {
+    expect stars(shown)[0] == 2 and not shown.is_visible(not_earned)
+    expect marks(shown) == "safe dead dead" and tags(shown) == ["AV equipment E"]
+    expect advice(shown) == ["Priya's line 2 can't make par. Find another way to E."]
+    expect shown.count(css(".machine.ready")) == 1 and shown.count(css(".send.ready")) == 1
+  }
+
+  reword(tab, "jokes", "rumors")
+  expect marks(tab) == "safe safe safe" and advice(tab) == ["Priya will read TEA."]
+  tab.click("Send fax")
+  expect stars(tab)[0] == 3
+}
+
+test "with Par, the last line can still be over par, and only places at par are pink" {
+  tab = open_tab("/")
+  solve_first_memo(tab)
+  reword(tab, "a circus.", "a zoo")
+  send_and_return(tab)
+  expect advice(tab) == ["Priya will read TEA."]
+  tab.type("Proofreader", "Par")
+  expect marks(tab) == "safe safe safe" and tags(tab).is_empty() and pink_on_paper(tab) == ""
+  expect advice(tab) == ["Priya will read TEA.", "Over par. Look at the last line."]
+
+  // A spare line isn't safe.
+  reword(tab, "a zoo.", "kindergarten")
+  reword(tab, "not", "rather than")
+  expect advice(tab) == ["Priya's fax is too long. End it on line 3."]
+
+  tab.click("Start over")
+  enter_opener(tab, "Team")
+  expect tags(tab) == ["a family, A"]
+  tab.click("Monday, 12:25")
+  expect tab.value("Proofreader") == "par" and tab.is_visible(not_earned)
+  enter_opener(tab, "Let it be known")
+  expect advice(tab) == ["Priya's line 1 is a dead end. Find another way to L."]
+}
+
+test "an older save opens with Dead ends, and its hint still counts after Par" {
+  tab = open_blank_tab()
+  record = `{"picks":[3,3,0,0,5,0,3,1,4,0,1],"has_had_hint":true,"stars":1}`
+  tab.store(:local, "progress", `{"week":1,"round":1,"records":{"week 1 memo 1":` + record + "}}")
+  tab.visit("/")
+  expect tab.value("Proofreader") == "dead_ends" and tab.count(css(".alert")) == 0
+  expect marks(tab) == "safe safe safe"
+  tab.type("Proofreader", "Par")
+  expect marks(tab) == "safe dead dead"
+
+  // The replies go by the margin alone.
+  tab.click("Send fax")
+  expect tab.texts(css(".reply .right")) == ["T", "E", "A"]
+  tab.click("Back to the memo")
+
+  reword(tab, "jokes", "rumors")
+  tab.click("Send fax")
+  expect stars(tab)[0] == 2 and tab.texts(css(".earned")) == ["Past the boss", "2 changes, par 2"]
+}
+
+test "a secret of one's own earns Par too" {
+  tab = open_tab("/?secret=HELP&seed=4821")
+  tab.type("Proofreader", "Par")
+  solve_by_hints(tab)
+  expect tab.is_visible(not_earned)
+  send_and_return(tab)
+  expect not tab.is_visible(not_earned) and marks(tab) == "safe safe safe safe"
+}
+
+test "the hints, the wording and what's saved are the same at every setting" {
+  saves = ["Off", "Dead ends", "Par"].map(setting => {
+    tab = open_tab("/", browser: setting)
+    tab.click("Wednesday, 9:30")
+    tab.type("Proofreader", setting)
+    solve_by_hints(tab)
+    send_and_return(tab)
+    tab.click("Start over")
+    enter_opener(tab, "To be clear")
+    solve_by_hints(tab)
+    tab.stored(:local, "progress") else panic("it was saved")
+  })
+
+  expect saves[0] == saves[1] and saves[0] == saves[2]
 }
