@@ -13,8 +13,8 @@ It's written in Stet, whose pages are experimental. It has only been tried in Ch
 ## How to play
 
 Choose a place in the memo, and type one of the phrases that the book lists for it, or click one.
-The paper shows each phrase as you try it. Pink marks the nearby places that have a word with the
-letter you need next. When the margin is right, send the fax.
+The paper shows each phrase as you try it. Pink shows where to look for the letter you need next, and
+an amber letter is a dead end (see The proofreader). When the margin is right, send the fax.
 
 A week has ten memos, which can be played in any order. From Wednesday, each goes to two machines
 of different widths, with a secret for each. There are 52 weeks, with the same secrets in different

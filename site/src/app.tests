@@ -10,6 +10,21 @@ test "the widest round fits a phone, a tablet and a laptop" {
   expect not tab.overflows_horizontally(css("html"))
 }
 
+test "the proofreader and its message fit a phone" {
+  tab = open_tab("/")
+  tab.resize(each(320, 390), 740)
+  tab.type("Proofreader", "Par")
+  expect not tab.overflows_horizontally(css("html"))
+  expect not tab.overflows_horizontally(css(".controls"))
+}
+
+test "on a phone, the help opens at its top" {
+  tab = open_tab("/")
+  tab.resize(360, 640)
+  tab.click("How to play")
+  expect tab.bounding_box(css("dialog h2")).y >= 0.0
+}
+
 test "a finger can reword the memo on the paper, and no keyboard comes up" {
   tab = open_blank_tab()
   tab.add_touch_screen()

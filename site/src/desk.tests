@@ -109,7 +109,8 @@ test "the screen says what the margin needs next" {
 test "the help opens and closes" {
   tab = open_tab("/")
   tab.click("How to play")
-  expect tab.count(css("dialog li")) == 5
+  expect tab.count(css("dialog ol li")) == 5
+  expect tab.texts(css("dialog ul b")) == ["Dead ends.", "Par.", "Off."]
   tab.click("Back to work")
   expect tab.count(css("dialog")) == 0
 }
