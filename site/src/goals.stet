@@ -4,9 +4,14 @@
 // The page asks about each phrase that's tried, so the searching is done once for each memo. It
 // goes forward to see where the print heads can get to, and then back to see which of those lead
 // on.
-import ./memo { Memo, distance }
+import ./memo { Memo, distance, is_a_wording }
 import ./order { Order, solves }
-import ./search { Head, Route, Search, has_every_line, print_lead_in, print_on_all }
+import ./search {
+  Head, Route, Search, finishes_when_delivered, has_every_line, heads_after, heads_for, is_finished,
+  keeps_up, lists_its_picks, print_lead_in, print_on_all,
+}
+
+part proofs/goals
 
 // If there's a par, a goal differs from the draft in no more places than that.
 pub data Aim { draft: Memo, orders: List<Order>, par: Int? }
@@ -25,38 +30,83 @@ type ChangesLeft = Map<List<Head>, Int>
 
 // There's a table for each length of lead-in, from no places to all of them.
 pub type Goals { pub readonly aim: Aim, tables: List<ChangesLeft> }
+  claim @tables.size == @aim.draft.places.size + 1
+  claim every count, left in @tables {
+    is_honest(@aim, count, left) and is_complete(@aim, count, left)
+  }
 
 pub fn Goals.new(aim: Aim) -> Goals {
   claim result.aim == aim
 
   var search = Search(aim.orders), reached = List<List<List<Head>>>()
   for at, place in aim.draft.places {
+    invariant reached.size == at and search.orders == aim.orders
+    invariant every count, found in reached { has_every_goal(aim, count, found) }
+    invariant every rival: Memo {
+      if rival.places == aim.draft.places { keeps_up(search, aim.draft, rival, at) }
+    }
+
+    prove has_every_goal(aim, at, search.routes.keys())
     reached.push(search.routes.keys())
     search.advance(place, aim.draft.picks[at])
   }
 
-  var last = ChangesLeft()
-  for heads, _ in search.routes {
-    if has_every_line(aim.orders, heads) { last[heads] = 0 }
+  var tables = List.filled(reached.size + 1, last_table(aim, search.routes.keys()))
+  for at in reverse 0..reached.size {
+    invariant tables.size == reached.size + 1
+    invariant every count in at..tables.size {
+      is_honest(aim, count, tables[count]) and is_complete(aim, count, tables[count])
+    }
+
+    tables[at] = table_at(aim, at, reached[at], tables[at + 1])
   }
 
-  var tables = List.filled(reached.size + 1, last)
-  for at in reverse 0..reached.size { tables[at] = table_at(aim, at, reached[at], tables[at + 1]) }
   Goals { aim, tables }
 }
 
-fn table_at(aim: Aim, at: Int, reached: [List<Head>], next: ChangesLeft) -> ChangesLeft {
+fn last_table(aim: Aim, reached: [List<Head>]) -> ChangesLeft {
+  spec count = aim.draft.places.size
+  proved require has_every_goal(aim, count, reached)
+  claim is_honest(aim, count, result) and is_complete(aim, count, result)
+
   var found = ChangesLeft()
   for heads in reached {
+    if has_every_line(aim.orders, heads) { found[heads] = 0 }
+  }
+
+  proof ends_well(aim, reached, found)
+  found
+}
+
+fn table_at(aim: Aim, at: Int, reached: [List<Head>], next: ChangesLeft) -> ChangesLeft {
+  proved require 0 <= at < aim.draft.places.size and has_every_goal(aim, at, reached)
+  proved require is_honest(aim, at + 1, next) and is_complete(aim, at + 1, next)
+  claim is_honest(aim, at, result) and is_complete(aim, at, result)
+
+  var found = ChangesLeft()
+  for i, heads in reached {
+    invariant every done, changes in found { can_go_on(aim, at, done, next, changes) }
+    invariant every done in reached[..i] { is_unbeaten(aim, at, done, next, found.get(done)) }
+
     if fewest_changes(aim, at, heads, next) is some(changes) { found[heads] = changes }
   }
 
+  proof stays_honest(aim, at, found, next)
+  proof stays_complete(aim, at, reached, found, next)
   found
 }
 
 fn fewest_changes(aim: Aim, at: Int, heads: [Head], next: ChangesLeft) -> Int? {
+  proved require 0 <= at < aim.draft.places.size
+  require heads.size == aim.orders.size
+  claim if result is some(changes) { can_go_on(aim, at, heads, next, changes) }
+  claim is_unbeaten(aim, at, heads, next, result)
+
   var fewest: Int? = none
   for pick, phrase in aim.draft.places[at].phrases {
+    invariant if fewest is some(best) { can_go_on(aim, at, heads, next, best) }
+    invariant every done in 0..pick { is_no_worse(fewest, changes_by(aim, at, heads, next, done)) }
+
     moved = print_on_all(aim.orders, heads, phrase) else continue
     later = next.get(moved) else continue
     changes = later + Int(pick != aim.draft.picks[at])
@@ -69,6 +119,7 @@ fn fewest_changes(aim: Aim, at: Int, heads: [Head], next: ChangesLeft) -> Int? {
 pub fn Goals.can_keep(self, lead_in: [Int]) -> Bool {
   claim result == @aim.has_goal_with(lead_in)
 
+  proof looks_up(self, lead_in)
   heads = print_lead_in(@aim.orders, @aim.draft.places, lead_in) else return false
   @can_finish(lead_in.size, heads, @aim.draft.changes_in(lead_in))
 }

@@ -102,6 +102,15 @@ pub fn Memo.worded(places: [Place], picks: [Int]) -> Memo? {
   Memo { places, picks }
 }
 
+pub proof fn is_a_wording(memo: Memo, picks: [Int]) {
+  require picks.size == memo.places.size
+  require every at, pick in picks { 0 <= pick < memo.places[at].phrases.size }
+  claim any wording: Memo { wording.places == memo.places and wording.picks == picks }
+
+  made = Memo { places: memo.places, picks }
+  prove made.places == memo.places and made.picks == picks
+}
+
 // Returns false, and changes nothing, unless that phrase is listed for that place.
 pub fn Memo.substitute(edit self, at: Int, pick: Int) -> Bool {
   claim result == (0 <= at < @places.size and 0 <= pick < @places[at].phrases.size)

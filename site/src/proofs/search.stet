@@ -19,7 +19,7 @@ spec fn head_after(order: Order, from: Head?, words: [Word]) -> Head? {
   Head { lines: head.lines + 1, used: word.size }
 }
 
-spec fn heads_after(orders: [Order], heads: [Head], phrase: Phrase) -> [Head]? {
+pub spec fn heads_after(orders: [Order], heads: [Head], phrase: Phrase) -> [Head]? {
   if heads.size != orders.size { return none }
   if any i in 0..orders.size { head_after(orders[i], heads[i], phrase.words) is none } {
     return none
@@ -28,7 +28,7 @@ spec fn heads_after(orders: [Order], heads: [Head], phrase: Phrase) -> [Head]? {
   range_list(0, orders.size).map(i => head_after(orders[i], heads[i], phrase.words) else Head {})
 }
 
-spec fn is_finished(orders: [Order], heads: [Head]) -> Bool {
+pub spec fn is_finished(orders: [Order], heads: [Head]) -> Bool {
   heads.size == orders.size and every i, head in heads { head.lines == orders[i].secret.size }
 }
 
@@ -84,14 +84,14 @@ spec fn step_at(search: Search, memo: Memo, at: Int) -> Step {
 }
 
 // Where the first places leave every head, when they're worded by these picks.
-spec fn heads_for(orders: [Order], places: [Place], picks: [Int]) -> [Head]? {
+pub spec fn heads_for(orders: [Order], places: [Place], picks: [Int]) -> [Head]? {
   pick = picks.last() else return orders.map(_ => Head {})
   heads = try heads_for(orders, places, picks[..picks.size - 1])
   place = try places.get(picks.size - 1)
   heads_after(orders, heads, try place.phrases.get(pick))
 }
 
-proof fn lists_its_picks(orders: [Order], places: [Place], picks: [Int]) {
+pub proof fn lists_its_picks(orders: [Order], places: [Place], picks: [Int]) {
   require heads_for(orders, places, picks) is not none
   claim picks.size <= places.size
     and every at, pick in picks { 0 <= pick < places[at].phrases.size }
@@ -109,7 +109,7 @@ spec fn is_sound(search: Search, memo: Memo, count: Int) -> Bool {
 }
 
 // The search has a route that's as good as the rival's first `count` picks.
-spec fn keeps_up(search: Search, memo: Memo, rival: Memo, count: Int) -> Bool {
+pub spec fn keeps_up(search: Search, memo: Memo, rival: Memo, count: Int) -> Bool {
   0 <= count <= rival.picks.size
     and is_matched(
       search.routes,
@@ -163,7 +163,7 @@ proof fn head_follows_sheet(order: Order, words: [Word]) {
 }
 
 // This ties the search's idea of a solution to the one that's judged.
-proof fn finishes_when_delivered(memo: Memo, orders: [Order]) {
+pub proof fn finishes_when_delivered(memo: Memo, orders: [Order]) {
   claim solves(memo, memo, orders)
     == (heads_for(orders, memo.places, memo.picks) is some(heads) and is_finished(orders, heads))
 

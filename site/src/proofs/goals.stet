@@ -1,0 +1,221 @@
+// Why the tables say exactly which lead-ins a goal has.
+//
+// Each entry is borne out by a real solution (is_honest), and each solution passes through an entry
+// that's as cheap (is_complete). Nothing here runs.
+part of goals
+
+// Some solution has this lead-in, and no more than so many changes.
+spec fn can_deliver(aim: Aim, lead_in: [Int], changes: Int) -> Bool {
+  any goal: Memo {
+    solves(goal, aim.draft, aim.orders)
+      and lead_in.is_prefix_of(goal.picks)
+      and distance(aim.draft.picks, goal.picks) <= changes
+  }
+}
+
+// What a table says that a solution with this lead-in takes, counting the lead-in's own changes.
+spec fn forecast(aim: Aim, left: ChangesLeft, lead_in: [Int]) -> Int? {
+  heads = try heads_for(aim.orders, aim.draft.places, lead_in)
+  distance(aim.draft.picks, lead_in) + try left.get(heads)
+}
+
+spec data LeadIn { picks: [Int] }
+
+spec fn is_honest(aim: Aim, count: Int, left: ChangesLeft) -> Bool {
+  every lead_in: LeadIn {
+    if lead_in.picks.size == count and forecast(aim, left, lead_in.picks) is some(changes) {
+      can_deliver(aim, lead_in.picks, changes)
+    }
+  }
+}
+
+spec fn is_no_worse(changes: Int?, rival: Int?) -> Bool {
+  most = rival else return true
+  changes is some(count) and count <= most
+}
+
+spec fn is_complete(aim: Aim, count: Int, left: ChangesLeft) -> Bool {
+  every goal: Memo {
+    if solves(goal, aim.draft, aim.orders) and 0 <= count <= goal.picks.size {
+      is_no_worse(forecast(aim, left, goal.picks[..count]), distance(aim.draft.picks, goal.picks))
+    }
+  }
+}
+
+// Each solution's first `count` places leave the heads at one of these.
+spec fn has_every_goal(aim: Aim, count: Int, reached: [List<Head>]) -> Bool {
+  every goal: Memo {
+    if solves(goal, aim.draft, aim.orders)
+        and 0 <= count <= goal.picks.size
+        and heads_for(aim.orders, aim.draft.places, goal.picks[..count]) is some(heads) {
+      reached.has(heads)
+    }
+  }
+}
+
+// The fewest changes that deliver from these heads, by way of this pick.
+spec fn changes_by(aim: Aim, at: Int, heads: [Head], next: ChangesLeft, pick: Int) -> Int? {
+  place = try aim.draft.places.get(at)
+  moved = try heads_after(aim.orders, heads, try place.phrases.get(pick))
+  Int(pick != aim.draft.picks[at]) + try next.get(moved)
+}
+
+spec fn can_go_on(aim: Aim, at: Int, heads: [Head], next: ChangesLeft, changes: Int) -> Bool {
+  aim.draft.places.get(at) is some(place)
+    and any pick in 0..place.phrases.size { changes_by(aim, at, heads, next, pick) == changes }
+}
+
+spec fn is_unbeaten(aim: Aim, at: Int, heads: [Head], next: ChangesLeft, changes: Int?) -> Bool {
+  aim.draft.places.get(at) is some(place) and every pick in 0..place.phrases.size {
+    is_no_worse(changes, changes_by(aim, at, heads, next, pick))
+  }
+}
+
+proof fn one_more_pick(aim: Aim, picks: [Int], pick: Int) {
+  require picks.size < aim.draft.places.size
+  require 0 <= pick < aim.draft.places[picks.size].phrases.size
+  claim distance(aim.draft.picks, picks + [pick])
+    == distance(aim.draft.picks, picks) + Int(pick != aim.draft.picks[picks.size])
+  claim if heads_for(aim.orders, aim.draft.places, picks) is some(heads) {
+    heads_for(aim.orders, aim.draft.places, picks + [pick])
+      == heads_after(aim.orders, heads, aim.draft.places[picks.size].phrases[pick])
+  } else {
+    heads_for(aim.orders, aim.draft.places, picks + [pick]) is none
+  }
+}
+
+proof fn whole_lead_in_delivers(aim: Aim, picks: [Int]) {
+  require picks.size == aim.draft.places.size
+  require heads_for(aim.orders, aim.draft.places, picks) is some(heads)
+    and is_finished(aim.orders, heads)
+  claim can_deliver(aim, picks, distance(aim.draft.picks, picks))
+
+  lists_its_picks(aim.orders, aim.draft.places, picks)
+  is_a_wording(aim.draft, picks)
+  prove every goal: Memo {
+    if goal.places == aim.draft.places and goal.picks == picks {
+      solves(goal, aim.draft, aim.orders)
+    }
+  } by {
+    finishes_when_delivered(goal, aim.orders)
+  }
+}
+
+proof fn ends_well(aim: Aim, reached: [List<Head>], left: ChangesLeft) {
+  spec count = aim.draft.places.size
+
+  require has_every_goal(aim, count, reached)
+  require every heads, changes in left { is_finished(aim.orders, heads) and changes == 0 }
+  require every heads in reached {
+    if is_finished(aim.orders, heads) { left.has(heads) }
+  }
+
+  claim is_honest(aim, count, left) and is_complete(aim, count, left)
+
+  prove every lead_in: LeadIn {
+    if lead_in.picks.size == count and forecast(aim, left, lead_in.picks) is some(changes) {
+      can_deliver(aim, lead_in.picks, changes)
+    }
+  } by {
+    whole_lead_in_delivers(aim, lead_in.picks)
+  }
+
+  prove every goal: Memo {
+    if solves(goal, aim.draft, aim.orders) {
+      forecast(aim, left, goal.picks[..count]) == distance(aim.draft.picks, goal.picks)
+    }
+  } by {
+    finishes_when_delivered(goal, aim.orders)
+    prove goal.picks[..count] == goal.picks
+  }
+}
+
+proof fn goes_on(aim: Aim, picks: [Int], next: ChangesLeft, heads: [Head], later: Int) {
+  spec at = picks.size
+
+  require at < aim.draft.places.size and heads_for(aim.orders, aim.draft.places, picks) == heads
+  require is_honest(aim, at + 1, next) and can_go_on(aim, at, heads, next, later)
+
+  spec changes = distance(aim.draft.picks, picks) + later
+  claim can_deliver(aim, picks, changes)
+
+  prove every pick in 0..aim.draft.places[at].phrases.size {
+    if changes_by(aim, at, heads, next, pick) == later { can_deliver(aim, picks, changes) }
+  } by {
+    one_more_pick(aim, picks, pick)
+    longer = LeadIn { picks: picks + [pick] }
+    prove forecast(aim, next, longer.picks) == changes
+    prove can_deliver(aim, longer.picks, changes)
+  }
+}
+
+proof fn stays_honest(aim: Aim, at: Int, left: ChangesLeft, next: ChangesLeft) {
+  require 0 <= at < aim.draft.places.size and is_honest(aim, at + 1, next)
+  require every heads, changes in left { can_go_on(aim, at, heads, next, changes) }
+  claim is_honest(aim, at, left)
+
+  prove every lead_in: LeadIn {
+    if lead_in.picks.size == at and forecast(aim, left, lead_in.picks) is some(changes) {
+      can_deliver(aim, lead_in.picks, changes)
+    }
+  } by {
+    if heads_for(aim.orders, aim.draft.places, lead_in.picks) is some(heads)
+        and left.get(heads) is some(later) {
+      goes_on(aim, lead_in.picks, next, heads, later)
+    }
+  }
+}
+
+proof fn stays_complete(
+  aim: Aim,
+  at: Int,
+  reached: [List<Head>],
+  left: ChangesLeft,
+  next: ChangesLeft,
+) {
+  require 0 <= at < aim.draft.places.size and is_complete(aim, at + 1, next)
+  require has_every_goal(aim, at, reached)
+  require every heads in reached { is_unbeaten(aim, at, heads, next, left.get(heads)) }
+  claim is_complete(aim, at, left)
+
+  prove every goal: Memo {
+    if solves(goal, aim.draft, aim.orders) {
+      is_no_worse(forecast(aim, left, goal.picks[..at]), distance(aim.draft.picks, goal.picks))
+    }
+  } by {
+    one_more_pick(aim, goal.picks[..at], goal.picks[at])
+    prove goal.picks[..at + 1] == goal.picks[..at] + [goal.picks[at]]
+    prove is_no_worse(
+      forecast(aim, next, goal.picks[..at + 1]),
+      distance(aim.draft.picks, goal.picks),
+    )
+    if heads_for(aim.orders, aim.draft.places, goal.picks[..at]) is some(heads) {
+      prove reached.has(heads)
+      prove is_unbeaten(aim, at, heads, next, left.get(heads))
+      prove is_no_worse(left.get(heads), changes_by(aim, at, heads, next, goal.picks[at]))
+    }
+  }
+}
+
+proof fn looks_up(goals: Goals, picks: [Int]) {
+  spec aim = goals.aim
+  claim aim.has_goal_with(picks)
+    == (goals.tables.get(picks.size) is some(left)
+      and forecast(aim, left, picks) is some(changes)
+      and is_no_worse(changes, aim.par))
+
+  left = goals.tables.get(picks.size) else return
+  lead_in = LeadIn { picks }
+  prove is_honest(aim, picks.size, left) and is_complete(aim, picks.size, left)
+  prove if forecast(aim, left, lead_in.picks) is some(changes) {
+    can_deliver(aim, lead_in.picks, changes)
+  }
+
+  prove every goal: Memo {
+    if aim.is_goal(goal) and picks.is_prefix_of(goal.picks) {
+      is_no_worse(forecast(aim, left, picks), distance(aim.draft.picks, goal.picks))
+    }
+  } by {
+    prove goal.picks[..picks.size] == picks
+  }
+}
