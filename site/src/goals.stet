@@ -5,10 +5,10 @@
 // goes forward to see where the print heads can get to, and then back to see which of those lead
 // on.
 import ./memo { Memo, distance, is_a_wording }
-import ./order { Order, solves }
+import ./order { Order, margin_only_grows, solves }
 import ./search {
   Head, Route, Search, finishes_when_delivered, has_every_line, heads_after, heads_for, is_finished,
-  keeps_up, lists_its_picks, print_lead_in, print_on_all,
+  keeps_up, is_sound, stays_sound, heads_count_lines, lists_its_picks, print_lead_in, print_on_all,
 }
 
 part proofs/goals
@@ -23,6 +23,13 @@ pub spec fn Aim.is_goal(self, wording: Memo) -> Bool {
 
 pub spec fn Aim.has_goal_with(self, lead_in: [Int]) -> Bool {
   any goal: Memo { @is_goal(goal) and lead_in.is_prefix_of(goal.picks) }
+}
+
+// Whether this place holds the line's first word in some goal that keeps the settled part.
+pub spec fn Aim.can_begin(self, order: Order, line: Int, at: Int, settled: [Int]) -> Bool {
+  any goal: Memo {
+    @is_goal(goal) and settled.is_prefix_of(goal.picks) and order.begins_line(goal, line, at)
+  }
 }
 
 // The fewest further changes that deliver from these heads. Those that can't deliver are left out.
@@ -124,22 +131,49 @@ pub fn Goals.can_keep(self, lead_in: [Int]) -> Bool {
   @can_finish(lead_in.size, heads, @aim.draft.changes_in(lead_in))
 }
 
-// The places that hold the first word of a machine's line, in some goal that keeps the settled
-// part. The line has to be one that the settled part hasn't begun.
+// The places after the settled part that can hold the first word of a machine's line.
 pub fn Goals.places_to_begin(self, machine: Int, line: Int, settled: [Int]) -> List<Int> {
   require 0 <= machine < @aim.orders.size
+  spec order = @aim.orders[machine]
+  claim every at in result { @aim.can_begin(order, line, at, settled) }
+  claim every at in settled.size..@aim.draft.places.size {
+    if @aim.can_begin(order, line, at, settled) { result.has(at) }
+  }
 
   draft = @aim.draft
+  proof looks_up(self, settled)
   start = print_lead_in(@aim.orders, draft.places, settled) else return []
   so_far = Route { picks: settled, changes: draft.changes_in(settled) }
   var search = Search.resumed(@aim.orders, start, so_far), places = List<Int>()
+  spec resumed = search
+  search.stop_at_line(machine, line)
+  proof stops_no_goal(@aim, resumed, search, machine, line, settled, settled.size, settled.size)
   for at in settled.size..draft.places.size {
+    invariant every heads, _ in search.routes { heads[machine].lines <= line }
+    invariant search.orders == @aim.orders and is_sound(search, draft, at)
+    invariant every _, route in search.routes { settled.is_prefix_of(route.picks) }
+    invariant follows_goals(@aim, search, order, line, settled, at, at)
+    invariant every found in places { @aim.can_begin(order, line, found, settled) }
+    invariant every done in settled.size..at {
+      if @aim.can_begin(order, line, done, settled) { places.has(done) }
+    }
+
+    spec before = search
     search.advance(draft.places[at], draft.picks[at])
+    proof stays_sound(before, search, draft, at)
+    prove every _, route in search.routes { settled.is_prefix_of(route.picks) }
+    prove every _, route in search.routes { is_short_of(@aim, route.picks[..at], machine, line) }
+    prove follows_goals(@aim, search, order, line, settled, at, at + 1)
+    proof finds_only_starts(self, search, machine, line, at, settled)
+    proof finds_every_start(self, search, machine, line, at, settled)
     can_begin = search.routes.any(
       (heads, route) => heads[machine].lines > line and @can_finish(at + 1, heads, route.changes)
     )
+    prove can_begin == has_begun(self, search, machine, line, at + 1)
     if can_begin { places.push(at) }
+    spec advanced = search
     search.stop_at_line(machine, line)
+    proof stops_no_goal(@aim, advanced, search, machine, line, settled, at, at + 1)
   }
 
   places

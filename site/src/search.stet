@@ -74,6 +74,14 @@ pub fn Search.advance(edit self, place: Place, current: Int) {
 // Gives up the routes on which this machine has already begun that line, counting from 0.
 pub fn Search.stop_at_line(edit self, machine: Int, line: Int) {
   require 0 <= machine < @orders.size
+  claim @orders == old @orders
+  claim every heads, route in @routes {
+    (old @routes).get(heads) == route and heads[machine].lines <= line
+  }
+
+  claim every heads, route in old @routes {
+    heads[machine].lines > line or @routes.get(heads) == route
+  }
 
   @routes.retain((heads, _) => heads[machine].lines <= line)
 }

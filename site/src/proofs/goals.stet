@@ -219,3 +219,174 @@ proof fn looks_up(goals: Goals, picks: [Int]) {
     prove goal.picks[..picks.size] == picks
   }
 }
+
+// After `count` places, the search keeps up with each goal that keeps the settled part, unless its
+// first `early` places have already begun the line.
+spec fn follows_goals(
+  aim: Aim,
+  search: Search,
+  order: Order,
+  line: Int,
+  settled: [Int],
+  early: Int,
+  count: Int,
+) -> Bool {
+  0 <= early <= aim.draft.places.size and every goal: Memo {
+    if goal.places == aim.draft.places
+        and settled.is_prefix_of(goal.picks)
+        and order.lines_begun(goal, early) <= line {
+      keeps_up(search, aim.draft, goal, count)
+    }
+  }
+}
+
+spec fn is_short_of(aim: Aim, picks: [Int], machine: Int, line: Int) -> Bool {
+  heads_for(aim.orders, aim.draft.places, picks) is some(heads)
+    and heads.get(machine) is some(head)
+    and head.lines <= line
+}
+
+// Some route has begun the line, and a goal goes on from it.
+spec fn has_begun(goals: Goals, search: Search, machine: Int, line: Int, count: Int) -> Bool {
+  0 <= machine < search.orders.size
+    and 0 <= count < goals.tables.size
+    and any heads, route in search.routes {
+      heads[machine].lines > line
+        and goals.tables[count].get(heads) is some(left)
+        and is_no_worse(route.changes + left, goals.aim.par)
+    }
+}
+
+proof fn stops_no_goal(
+  aim: Aim,
+  before: Search,
+  after: Search,
+  machine: Int,
+  line: Int,
+  settled: [Int],
+  early: Int,
+  count: Int,
+) {
+  require 0 <= machine < aim.orders.size and 0 <= early <= count <= aim.draft.places.size
+
+  spec order = aim.orders[machine]
+
+  require before.orders == aim.orders and after.orders == aim.orders
+  require follows_goals(aim, before, order, line, settled, early, count)
+  require every heads, route in before.routes {
+    heads[machine].lines > line or after.routes.get(heads) == route
+  }
+
+  claim follows_goals(aim, after, order, line, settled, count, count)
+
+  prove every goal: Memo {
+    if goal.places == aim.draft.places
+        and settled.is_prefix_of(goal.picks)
+        and order.lines_begun(goal, count) <= line {
+      keeps_up(after, aim.draft, goal, count)
+    }
+  } by {
+    margin_only_grows(order, goal, early, count)
+    heads_count_lines(goal, aim.orders, machine, count)
+    prove keeps_up(before, aim.draft, goal, count)
+  }
+}
+
+proof fn route_begins_line(
+  goals: Goals,
+  picks: [Int],
+  machine: Int,
+  line: Int,
+  at: Int,
+  settled: [Int],
+) {
+  spec aim = goals.aim
+
+  require 0 <= machine < aim.orders.size and 0 <= at < aim.draft.places.size
+  require picks.size == at + 1 and settled.is_prefix_of(picks) and aim.has_goal_with(picks)
+  require is_short_of(aim, picks[..at], machine, line)
+  require heads_for(aim.orders, aim.draft.places, picks) is not none
+    and not is_short_of(aim, picks, machine, line)
+
+  claim aim.can_begin(aim.orders[machine], line, at, settled)
+
+  prove every goal: Memo {
+    if aim.is_goal(goal) and picks.is_prefix_of(goal.picks) {
+      settled.is_prefix_of(goal.picks) and aim.orders[machine].begins_line(goal, line, at)
+    }
+  } by {
+    prove goal.picks[..at] == picks[..at] and goal.picks[..at + 1] == picks
+    heads_count_lines(goal, aim.orders, machine, at)
+    heads_count_lines(goal, aim.orders, machine, at + 1)
+  }
+}
+
+proof fn finds_only_starts(
+  goals: Goals,
+  search: Search,
+  machine: Int,
+  line: Int,
+  at: Int,
+  settled: [Int],
+) {
+  spec aim = goals.aim
+
+  require 0 <= machine < aim.orders.size and 0 <= at < aim.draft.places.size
+  require search.orders == aim.orders and is_sound(search, aim.draft, at + 1)
+  require every _, route in search.routes {
+    settled.is_prefix_of(route.picks) and is_short_of(aim, route.picks[..at], machine, line)
+  }
+
+  claim if has_begun(goals, search, machine, line, at + 1) {
+    aim.can_begin(aim.orders[machine], line, at, settled)
+  }
+
+  prove every heads, route in search.routes {
+    if heads[machine].lines > line
+        and goals.tables[at + 1].get(heads) is some(left)
+        and is_no_worse(route.changes + left, aim.par) {
+      aim.can_begin(aim.orders[machine], line, at, settled)
+    }
+  } by {
+    looks_up(goals, route.picks)
+    route_begins_line(goals, route.picks, machine, line, at, settled)
+  }
+}
+
+proof fn finds_every_start(
+  goals: Goals,
+  search: Search,
+  machine: Int,
+  line: Int,
+  at: Int,
+  settled: [Int],
+) {
+  spec aim = goals.aim
+
+  require 0 <= machine < aim.orders.size and 0 <= at < aim.draft.places.size
+
+  spec order = aim.orders[machine]
+
+  require search.orders == aim.orders
+    and follows_goals(aim, search, order, line, settled, at, at + 1)
+
+  claim if aim.can_begin(order, line, at, settled) {
+    has_begun(goals, search, machine, line, at + 1)
+  }
+
+  prove is_complete(aim, at + 1, goals.tables[at + 1])
+  prove every goal: Memo {
+    if aim.is_goal(goal)
+        and settled.is_prefix_of(goal.picks)
+        and order.begins_line(goal, line, at) {
+      has_begun(goals, search, machine, line, at + 1)
+    }
+  } by {
+    heads_count_lines(goal, aim.orders, machine, at + 1)
+    prove keeps_up(search, aim.draft, goal, at + 1)
+    prove is_no_worse(
+      forecast(aim, goals.tables[at + 1], goal.picks[..at + 1]),
+      distance(aim.draft.picks, goal.picks),
+    )
+  }
+}

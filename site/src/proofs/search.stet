@@ -100,7 +100,7 @@ pub proof fn lists_its_picks(orders: [Order], places: [Place], picks: [Int]) {
 }
 
 // Each route words the first `count` places, and has the heads and the changes of that wording.
-spec fn is_sound(search: Search, memo: Memo, count: Int) -> Bool {
+pub spec fn is_sound(search: Search, memo: Memo, count: Int) -> Bool {
   every heads, route in search.routes {
     route.picks.size == count
       and heads_for(search.orders, memo.places, route.picks) == heads
@@ -118,7 +118,7 @@ pub spec fn keeps_up(search: Search, memo: Memo, rival: Memo, count: Int) -> Boo
     )
 }
 
-proof fn stays_sound(before: Search, after: Search, memo: Memo, at: Int) {
+pub proof fn stays_sound(before: Search, after: Search, memo: Memo, at: Int) {
   require 0 <= at < memo.places.size
     and after.orders == before.orders
     and is_sound(before, memo, at)
@@ -160,6 +160,17 @@ proof fn head_follows_sheet(order: Order, words: [Word]) {
   }
 
   if words.size > 0 { head_follows_sheet(order, words[..words.size - 1]) }
+}
+
+// A head has begun as many lines as the machine has.
+pub proof fn heads_count_lines(memo: Memo, orders: [Order], machine: Int, count: Int) {
+  require 0 <= count <= memo.places.size and 0 <= machine < orders.size
+  claim if heads_for(orders, memo.places, memo.picks[..count]) is some(heads) {
+    heads.size == orders.size and heads[machine].lines == orders[machine].lines_begun(memo, count)
+  }
+
+  heads_follow_words(memo, orders, count)
+  head_follows_sheet(orders[machine], memo.words_before(count))
 }
 
 // This ties the search's idea of a solution to the one that's judged.
