@@ -5,9 +5,11 @@ import ./clues { Clue, advice_for, clues_for }
 import ./goals { Aim, Goals }
 import ./memo { Memo }
 import ./office { Delivery }
-import ./order { Order }
+import ./order { Order, margin_only_grows }
 import ./report { Stars }
-import ./wrap { margin }
+import ./wrap { margin, typed_out }
+
+part proofs/proofreader
 
 pub table Setting | label: Str {
   off             | "Off"
@@ -32,10 +34,82 @@ pub type Mark = wrong | safe | dead_end
 // There's a mark for each row of the printout.
 pub data Markup { marks: List<Mark>, clues: List<Clue> }
 
+spec fn has_right_letter(memo: Memo, order: Order, line: Int) -> Bool {
+  letters = typed_out(memo.words_before(memo.places.size), order.width).margin
+  0 <= line < order.secret.size and letters.get(line) == order.secret[line]
+}
+
+// The line has the right letter, and some goal has its lead-in, which ends at this place.
+spec fn begins_safe_line(aim: Aim, memo: Memo, order: Order, line: Int, at: Int) -> Bool {
+  has_right_letter(memo, order, line)
+    and order.begins_line(memo, line, at)
+    and aim.has_goal_with(memo.picks[..at + 1])
+}
+
+spec fn mark_due(aim: Aim, memo: Memo, order: Order, line: Int) -> Mark {
+  if not has_right_letter(memo, order, line) { return :wrong }
+  is_safe = any at in 0..memo.places.size { begins_safe_line(aim, memo, order, line, at) }
+  if is_safe { :safe } else { :dead_end }
+}
+
+spec fn ends_safe_lead_in(aim: Aim, memo: Memo, at: Int) -> Bool {
+  any order in aim.orders {
+    any line in 0..order.secret.size { begins_safe_line(aim, memo, order, line, at) }
+  }
+}
+
+// The settled part is the longest lead-in of a safe line on any paper, or else it's empty.
+spec fn is_settled_size(aim: Aim, memo: Memo, size: Int) -> Bool {
+  0 <= size <= memo.places.size
+    and (size == 0 or ends_safe_lead_in(aim, memo, size - 1))
+    and every at in size..memo.places.size { not ends_safe_lead_in(aim, memo, at) }
+}
+
+// The clues are for the first letter whose line isn't safe, at just the places that can begin it.
+spec fn has_exact_pink(
+  aim: Aim,
+  order: Order,
+  marks: [Mark],
+  clues: [Clue],
+  settled: [Int],
+) -> Bool {
+  line = marks.find_where(mark => mark != :safe) else return clues.is_empty()
+  letter = order.secret.bytes.get(line) else return clues.is_empty()
+  is_sound = every clue in clues {
+    clue.letter == Char(letter) and aim.can_begin(order, line, clue.place, settled)
+  }
+
+  is_sound and every at in 0..aim.draft.places.size {
+    if aim.can_begin(order, line, at, settled) { clues.any(clue => clue.place == at) }
+  }
+}
+
+spec fn is_marked_up(aim: Aim, memo: Memo, order: Order, markup: Markup, settled: Int) -> Bool {
+  0 <= settled <= memo.places.size
+    and markup.marks.size == max(order.lines_begun(memo, memo.places.size), order.secret.size)
+    and has_exact_pink(aim, order, markup.marks, markup.clues, memo.picks[..settled])
+    and every line, mark in markup.marks { mark == mark_due(aim, memo, order, line) }
+}
+
+spec fn is_proofread(aim: Aim, memo: Memo, markups: [Markup]) -> Bool {
+  markups.size == aim.orders.size and any settled in 0..=memo.places.size {
+    is_settled_size(aim, memo, settled) and every machine, markup in markups {
+      is_marked_up(aim, memo, aim.orders[machine], markup, settled)
+    }
+  }
+}
+
 // It has no goals while it's off.
 pub type Proofreader { orders: List<Order>, goals: Goals? }
 
 pub fn Proofreader.new(assignment: Assignment, setting: Setting) -> Proofreader {
+  claim (result.goals is none) == (setting == :off)
+  claim if result.goals?.aim is some(aim) {
+    aim.draft == assignment.draft
+      and aim.orders == assignment.orders
+      and if setting == :par { aim.par == assignment.par() } else { aim.par is none }
+  }
+
   orders = assignment.orders
   if setting == :off { return Proofreader { orders, goals: none } }
   par = if setting == :par { some(assignment.par()) } else { none }
@@ -44,6 +118,9 @@ pub fn Proofreader.new(assignment: Assignment, setting: Setting) -> Proofreader 
 
 // Gives a markup for each machine.
 pub fn Proofreader.mark_up(self, memo: Memo) -> List<Markup> {
+  require if @goals is some(goals) { memo.places == goals.aim.draft.places }
+  claim if @goals is some(goals) { is_proofread(goals.aim, memo, result) }
+
   if @goals is some(goals) { return proofread(memo, goals) }
 
   // With nobody to doubt it, the whole memo passes as settled.
@@ -54,10 +131,23 @@ pub fn Proofreader.mark_up(self, memo: Memo) -> List<Markup> {
 }
 
 fn proofread(memo: Memo, goals: Goals) -> List<Markup> {
+  proved require memo.places == goals.aim.draft.places
+  claim is_proofread(goals.aim, memo, result)
+
   settled = settled_size(memo, goals)
   var markups = List<Markup>()
   for machine, order in goals.aim.orders {
+    invariant markups.size == machine
+    invariant every done, markup in markups {
+      is_marked_up(goals.aim, memo, goals.aim.orders[done], markup, settled)
+    }
+
     marks = marks_for(memo, order, settled)
+    prove every line, mark in marks { mark == mark_due(goals.aim, memo, order, line) } by {
+      safe_when_settled(goals.aim, memo, machine, line, settled)
+    }
+
+    proof goals_begin_settled_lines(goals.aim, memo, machine, marks, settled)
     markups.push(Markup { marks, clues: pink_for(goals, machine, marks, memo.picks[..settled]) })
   }
 
@@ -66,9 +156,24 @@ fn proofread(memo: Memo, goals: Goals) -> List<Markup> {
 
 // The number of places in the longest lead-in of a safe line, on any paper.
 fn settled_size(memo: Memo, goals: Goals) -> Int {
+  proved require memo.places == goals.aim.draft.places
+  claim is_settled_size(goals.aim, memo, result)
+
   var size = 0
-  for order in goals.aim.orders {
-    for at in order.line_starts(memo) {
+  for machine, order in goals.aim.orders {
+    invariant 0 <= size <= memo.places.size
+      and (size == 0 or ends_safe_lead_in(goals.aim, memo, size - 1))
+    invariant every done in goals.aim.orders[..machine] {
+      are_safe_within(goals.aim, memo, done, done.secret.size, size)
+    }
+
+    spec before = size
+    for line, at in order.line_starts(memo) {
+      invariant before <= size <= memo.places.size
+        and (size == 0 or ends_safe_lead_in(goals.aim, memo, size - 1))
+      invariant are_safe_within(goals.aim, memo, order, line, size)
+
+      proof kept_lines_are_right(goals.aim, memo, machine, line, at)
       if at >= size and goals.can_keep(memo.picks[..at + 1]) { size = at + 1 }
     }
   }
@@ -79,6 +184,9 @@ fn settled_size(memo: Memo, goals: Goals) -> Int {
 // A goal that keeps one lead-in keeps the shorter ones, so the safe lines are those that begin in
 // the settled part.
 fn marks_for(memo: Memo, order: Order, settled: Int) -> List<Mark> {
+  claim result.size == max(order.lines_begun(memo, memo.places.size), order.secret.size)
+  claim every line, mark in result { mark == mark_given(memo, order, line, settled) }
+
   letters = margin(memo.words(), order.width)
   starts = order.line_starts(memo)
   List.filled_by(max(letters.size, order.secret.size), line => {
@@ -88,6 +196,10 @@ fn marks_for(memo: Memo, order: Order, settled: Int) -> List<Mark> {
 }
 
 fn pink_for(goals: Goals, machine: Int, marks: [Mark], settled: [Int]) -> List<Clue> {
+  proved require 0 <= machine < goals.aim.orders.size
+  proved require only_safe_lines_begin_in(goals.aim, goals.aim.orders[machine], marks, settled)
+  claim has_exact_pink(goals.aim, goals.aim.orders[machine], marks, result, settled)
+
   line = marks.find_where(mark => mark != :safe) else return []
   letter = goals.aim.orders[machine].secret.bytes.get(line) else return []
   goals.places_to_begin(machine, line, settled).map(place => Clue { place, letter: Char(letter) })
