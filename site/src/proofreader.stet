@@ -230,3 +230,65 @@ pub fn Proofreader.advice(self, memo: Memo, deliveries: [Delivery]) -> List<Text
 
   advice
 }
+
+// One goal keeps every green line's lead-in at once, on both papers, and none keeps an amber one's.
+pub proof fn never_misleads(aim: Aim, memo: Memo, markups: [Markup]) {
+  require aim.has_goal_with([]) and is_proofread(aim, memo, markups)
+  claim any goal: Memo {
+    aim.is_goal(goal) and heeds_marks(goal, memo, aim.orders, markups, :safe)
+  }
+
+  claim every goal: Memo {
+    if aim.is_goal(goal) { heeds_marks(goal, memo, aim.orders, markups, :dead_end) }
+  }
+
+  prove every settled in 0..=memo.places.size {
+    if is_settled_size(aim, memo, settled) {
+      any goal: Memo {
+        aim.is_goal(goal) and heeds_marks(goal, memo, aim.orders, markups, :safe)
+      }
+    }
+  } by {
+    settled_part_keeps_green(aim, memo, markups, settled)
+  }
+}
+
+// The wording has the lead-in of each line with this mark if that's safe, and of none if it isn't.
+spec fn heeds_marks(
+  wording: Memo,
+  memo: Memo,
+  orders: [Order],
+  markups: [Markup],
+  mark: Mark,
+) -> Bool {
+  markups.size == orders.size and every machine, markup in markups {
+    every line, given in markup.marks {
+      every at in 0..memo.places.size {
+        if given == mark and orders[machine].begins_line(memo, line, at) {
+          memo.picks[..at + 1].is_prefix_of(wording.picks) == (mark == :safe)
+        }
+      }
+    }
+  }
+}
+
+// While a letter of a secret isn't green, some place is pink for that machine.
+pub proof fn never_strands(aim: Aim, memo: Memo, markups: [Markup], machine: Int, line: Int) {
+  require aim.has_goal_with([]) and is_proofread(aim, memo, markups)
+  require 0 <= machine < aim.orders.size and 0 <= line < aim.orders[machine].secret.size
+
+  spec markup = markups[machine]
+  claim markup.marks.get(line) == :safe or not markup.clues.is_empty()
+
+  prove every settled in 0..=memo.places.size {
+    if is_settled_size(aim, memo, settled)
+        and is_marked_up(aim, memo, aim.orders[machine], markup, settled) {
+      markup.marks.get(line) == :safe or not markup.clues.is_empty()
+    }
+  } by {
+    prove aim.has_goal_with(memo.picks[..settled])
+    if markup.marks.find_where(mark => mark != :safe) is some(first) and first <= line {
+      some_place_can_begin(aim, machine, first, memo.picks[..settled])
+    }
+  }
+}

@@ -126,3 +126,80 @@ proof fn goals_begin_settled_lines(
     goal_begins_settled_line(aim, memo, machine, line, at, settled)
   }
 }
+
+proof fn some_place_begins(order: Order, memo: Memo, line: Int, count: Int) {
+  require 0 <= count <= memo.places.size and 0 <= line < order.lines_begun(memo, count)
+  claim any at in 0..count { order.begins_line(memo, line, at) }
+
+  if count > 0 and line < order.lines_begun(memo, count - 1) {
+    some_place_begins(order, memo, line, count - 1)
+  }
+}
+
+proof fn some_place_can_begin(aim: Aim, machine: Int, line: Int, settled: [Int]) {
+  require 0 <= machine < aim.orders.size and aim.has_goal_with(settled)
+
+  spec order = aim.orders[machine]
+
+  require 0 <= line < order.secret.size
+
+  claim any at in 0..aim.draft.places.size { aim.can_begin(order, line, at, settled) }
+
+  prove every goal: Memo {
+    if aim.is_goal(goal) and settled.is_prefix_of(goal.picks) {
+      any at in 0..aim.draft.places.size { aim.can_begin(order, line, at, settled) }
+    }
+  } by {
+    some_place_begins(order, goal, line, goal.places.size)
+  }
+}
+
+proof fn settled_part_keeps_green(aim: Aim, memo: Memo, markups: [Markup], settled: Int) {
+  require aim.has_goal_with([]) and is_settled_size(aim, memo, settled)
+  require markups.size == aim.orders.size and every machine, markup in markups {
+    every line, mark in markup.marks { mark == mark_due(aim, memo, aim.orders[machine], line) }
+  }
+
+  claim any goal: Memo {
+    aim.is_goal(goal) and heeds_marks(goal, memo, aim.orders, markups, :safe)
+  }
+
+  prove aim.has_goal_with(memo.picks[..settled])
+  prove every machine, markup in markups {
+    every line, mark in markup.marks {
+      every at in 0..memo.places.size {
+        if mark == :safe and aim.orders[machine].begins_line(memo, line, at) { at < settled }
+      }
+    }
+  } by {
+    safe_line_is_settled(aim, memo, machine, line, at, settled)
+  }
+
+  prove every goal: Memo {
+    if memo.picks[..settled].is_prefix_of(goal.picks) {
+      heeds_marks(goal, memo, aim.orders, markups, :safe)
+    }
+  }
+}
+
+proof fn safe_line_is_settled(
+  aim: Aim,
+  memo: Memo,
+  machine: Int,
+  line: Int,
+  at: Int,
+  settled: Int,
+) {
+  require 0 <= machine < aim.orders.size and is_settled_size(aim, memo, settled)
+
+  spec order = aim.orders[machine]
+
+  require mark_due(aim, memo, order, line) == :safe and order.begins_line(memo, line, at)
+
+  claim at < settled
+
+  safe_when_settled(aim, memo, machine, line, settled)
+  prove every earlier in 0..at { not order.begins_line(memo, line, earlier) } by {
+    margin_only_grows(order, memo, earlier + 1, at)
+  }
+}
