@@ -7,8 +7,9 @@
 import ./memo { Memo, distance, is_a_wording }
 import ./order { Order, margin_only_grows, solves }
 import ./search {
-  Head, Route, Search, finishes_when_delivered, has_every_line, heads_after, heads_for, is_finished,
-  keeps_up, is_sound, stays_sound, heads_count_lines, lists_its_picks, print_lead_in, print_on_all,
+  Head, Route, Search, finishes_when_delivered, has_every_line, heads_after, heads_count_lines,
+  heads_for, is_finished, is_sound, keeps_up, lists_its_picks, print_lead_in, print_on_all,
+  stays_sound,
 }
 
 part proofs/goals
@@ -60,7 +61,6 @@ pub fn Goals.new(aim: Aim) -> Goals {
 
   var tables = List.filled(reached.size + 1, last_table(aim, search.routes.keys()))
   for at in reverse 0..reached.size {
-    invariant tables.size == reached.size + 1
     invariant every count in at..tables.size {
       is_honest(aim, count, tables[count]) and is_complete(aim, count, tables[count])
     }
@@ -92,7 +92,6 @@ fn table_at(aim: Aim, at: Int, reached: [List<Head>], next: ChangesLeft) -> Chan
 
   var found = ChangesLeft()
   for i, heads in reached {
-    invariant every done, changes in found { can_go_on(aim, at, done, next, changes) }
     invariant every done in reached[..i] { is_unbeaten(aim, at, done, next, found.get(done)) }
 
     if fewest_changes(aim, at, heads, next) is some(changes) { found[heads] = changes }
@@ -111,9 +110,6 @@ fn fewest_changes(aim: Aim, at: Int, heads: [Head], next: ChangesLeft) -> Int? {
 
   var fewest: Int? = none
   for pick, phrase in aim.draft.places[at].phrases {
-    invariant if fewest is some(best) { can_go_on(aim, at, heads, next, best) }
-    invariant every done in 0..pick { is_no_worse(fewest, changes_by(aim, at, heads, next, done)) }
-
     moved = print_on_all(aim.orders, heads, phrase) else continue
     later = next.get(moved) else continue
     changes = later + Int(pick != aim.draft.picks[at])
@@ -164,6 +160,8 @@ pub fn Goals.places_to_begin(self, machine: Int, line: Int, settled: [Int]) -> L
     prove every _, route in search.routes { settled.is_prefix_of(route.picks) }
     prove every _, route in search.routes { is_short_of(@aim, route.picks[..at], machine, line) }
     prove follows_goals(@aim, search, order, line, settled, at, at + 1)
+
+    // No route had begun the line before this place, so one that has now began it here.
     proof finds_only_starts(self, search, machine, line, at, settled)
     proof finds_every_start(self, search, machine, line, at, settled)
     can_begin = search.routes.any(
@@ -171,6 +169,7 @@ pub fn Goals.places_to_begin(self, machine: Int, line: Int, settled: [Int]) -> L
     )
     prove can_begin == has_begun(self, search, machine, line, at + 1)
     if can_begin { places.push(at) }
+
     spec advanced = search
     search.stop_at_line(machine, line)
     proof stops_no_goal(@aim, advanced, search, machine, line, settled, at, at + 1)

@@ -44,12 +44,6 @@ pub fn Order.line_starts(self, memo: Memo) -> List<Int> {
   var starts = List<Int>(), words = List<Word>()
   for at in 0..memo.places.size {
     invariant words == memo.words_before(at) and starts.size == @lines_begun(memo, at)
-    invariant every line, start in starts { @begins_line(memo, line, start) }
-    invariant every done in 0..at {
-      every line: Size {
-        if @begins_line(memo, line, done) { starts.get(line) == done }
-      }
-    }
 
     words.extend(memo.phrase(at).words)
     prove words == memo.words_before(at + 1)

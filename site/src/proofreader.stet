@@ -163,9 +163,6 @@ fn settled_size(memo: Memo, goals: Goals) -> Int {
   for machine, order in goals.aim.orders {
     invariant 0 <= size <= memo.places.size
       and (size == 0 or ends_safe_lead_in(goals.aim, memo, size - 1))
-    invariant every done in goals.aim.orders[..machine] {
-      are_safe_within(goals.aim, memo, done, done.secret.size, size)
-    }
 
     spec before = size
     for line, at in order.line_starts(memo) {
@@ -286,7 +283,6 @@ pub proof fn never_strands(aim: Aim, memo: Memo, markups: [Markup], machine: Int
       markup.marks.get(line) == :safe or not markup.clues.is_empty()
     }
   } by {
-    prove aim.has_goal_with(memo.picks[..settled])
     if markup.marks.find_where(mark => mark != :safe) is some(first) and first <= line {
       some_place_can_begin(aim, machine, first, memo.picks[..settled])
     }

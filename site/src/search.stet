@@ -134,6 +134,7 @@ pub fn nearest_solution(memo: Memo, orders: [Order]) -> Memo? {
 
   var search = Search(orders)
   for at, place in memo.places {
+    // Every route is a real wording, and one of them is as cheap as any rival.
     invariant is_sound(search, memo, at)
     invariant every rival: Memo {
       if rival.places == memo.places { keeps_up(search, memo, rival, at) }

@@ -126,7 +126,6 @@ proof fn ends_well(aim: Aim, reached: [List<Head>], left: ChangesLeft) {
     }
   } by {
     finishes_when_delivered(goal, aim.orders)
-    prove goal.picks[..count] == goal.picks
   }
 }
 
@@ -143,9 +142,6 @@ proof fn goes_on(aim: Aim, picks: [Int], next: ChangesLeft, heads: [Head], later
     if changes_by(aim, at, heads, next, pick) == later { can_deliver(aim, picks, changes) }
   } by {
     one_more_pick(aim, picks, pick)
-    longer = LeadIn { picks: picks + [pick] }
-    prove forecast(aim, next, longer.picks) == changes
-    prove can_deliver(aim, longer.picks, changes)
   }
 }
 
@@ -185,14 +181,9 @@ proof fn stays_complete(
   } by {
     one_more_pick(aim, goal.picks[..at], goal.picks[at])
     prove goal.picks[..at + 1] == goal.picks[..at] + [goal.picks[at]]
-    prove is_no_worse(
-      forecast(aim, next, goal.picks[..at + 1]),
-      distance(aim.draft.picks, goal.picks),
-    )
     if heads_for(aim.orders, aim.draft.places, goal.picks[..at]) is some(heads) {
       prove reached.has(heads)
       prove is_unbeaten(aim, at, heads, next, left.get(heads))
-      prove is_no_worse(left.get(heads), changes_by(aim, at, heads, next, goal.picks[at]))
     }
   }
 }
@@ -203,21 +194,6 @@ proof fn looks_up(goals: Goals, picks: [Int]) {
     == (goals.tables.get(picks.size) is some(left)
       and forecast(aim, left, picks) is some(changes)
       and is_no_worse(changes, aim.par))
-
-  left = goals.tables.get(picks.size) else return
-  lead_in = LeadIn { picks }
-  prove is_honest(aim, picks.size, left) and is_complete(aim, picks.size, left)
-  prove if forecast(aim, left, lead_in.picks) is some(changes) {
-    can_deliver(aim, lead_in.picks, changes)
-  }
-
-  prove every goal: Memo {
-    if aim.is_goal(goal) and picks.is_prefix_of(goal.picks) {
-      is_no_worse(forecast(aim, left, picks), distance(aim.draft.picks, goal.picks))
-    }
-  } by {
-    prove goal.picks[..picks.size] == picks
-  }
 }
 
 // After `count` places, the search keeps up with each goal that keeps the settled part, unless its
@@ -288,7 +264,6 @@ proof fn stops_no_goal(
   } by {
     margin_only_grows(order, goal, early, count)
     heads_count_lines(goal, aim.orders, machine, count)
-    prove keeps_up(before, aim.draft, goal, count)
   }
 }
 
@@ -315,7 +290,7 @@ proof fn route_begins_line(
       settled.is_prefix_of(goal.picks) and aim.orders[machine].begins_line(goal, line, at)
     }
   } by {
-    prove goal.picks[..at] == picks[..at] and goal.picks[..at + 1] == picks
+    // The goal hasn't begun the line before this place, and has begun it after.
     heads_count_lines(goal, aim.orders, machine, at)
     heads_count_lines(goal, aim.orders, machine, at + 1)
   }
@@ -348,7 +323,6 @@ proof fn finds_only_starts(
       aim.can_begin(aim.orders[machine], line, at, settled)
     }
   } by {
-    looks_up(goals, route.picks)
     route_begins_line(goals, route.picks, machine, line, at, settled)
   }
 }
@@ -383,10 +357,5 @@ proof fn finds_every_start(
     }
   } by {
     heads_count_lines(goal, aim.orders, machine, at + 1)
-    prove keeps_up(search, aim.draft, goal, at + 1)
-    prove is_no_worse(
-      forecast(aim, goals.tables[at + 1], goal.picks[..at + 1]),
-      distance(aim.draft.picks, goal.picks),
-    )
   }
 }

@@ -62,13 +62,8 @@ proof fn safe_when_settled(aim: Aim, memo: Memo, machine: Int, line: Int, settle
   spec order = aim.orders[machine]
   claim mark_given(memo, order, line, settled) == mark_due(aim, memo, order, line)
 
-  prove settled == 0 or aim.has_goal_with(memo.picks[..settled])
+  // The goal that has the settled part has each shorter lead-in too.
   prove every at in 0..settled { aim.has_goal_with(memo.picks[..at + 1]) }
-  prove every at in 0..memo.places.size {
-    if begins_safe_line(aim, memo, order, line, at) {
-      ends_safe_lead_in(aim, memo, at) and at < settled
-    }
-  }
 }
 
 proof fn goal_begins_settled_line(
@@ -164,7 +159,6 @@ proof fn settled_part_keeps_green(aim: Aim, memo: Memo, markups: [Markup], settl
     aim.is_goal(goal) and heeds_marks(goal, memo, aim.orders, markups, :safe)
   }
 
-  prove aim.has_goal_with(memo.picks[..settled])
   prove every machine, markup in markups {
     every line, mark in markup.marks {
       every at in 0..memo.places.size {
@@ -173,12 +167,6 @@ proof fn settled_part_keeps_green(aim: Aim, memo: Memo, markups: [Markup], settl
     }
   } by {
     safe_line_is_settled(aim, memo, machine, line, at, settled)
-  }
-
-  prove every goal: Memo {
-    if memo.picks[..settled].is_prefix_of(goal.picks) {
-      heeds_marks(goal, memo, aim.orders, markups, :safe)
-    }
   }
 }
 
@@ -198,7 +186,6 @@ proof fn safe_line_is_settled(
 
   claim at < settled
 
-  safe_when_settled(aim, memo, machine, line, settled)
   prove every earlier in 0..at { not order.begins_line(memo, line, earlier) } by {
     margin_only_grows(order, memo, earlier + 1, at)
   }
