@@ -110,6 +110,11 @@ pub fn Proofreader.new(assignment: Assignment, setting: Setting) -> Proofreader 
       and if setting == :par { aim.par == assignment.par() } else { aim.par is none }
   }
 
+  // There's always a goal, which never_misleads and never_strands rely on.
+  claim if result.goals?.aim is some(aim) {
+    aim.is_goal(assignment.solution) and aim.has_goal_with([])
+  }
+
   orders = assignment.orders
   if setting == :off { return Proofreader { orders, goals: none } }
   par = if setting == :par { some(assignment.par()) } else { none }

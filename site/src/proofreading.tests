@@ -94,6 +94,7 @@ test "a line is safe only if both machines can deliver, and each paper has its o
   expect tab.name_of(css(fax(1))).ends_with(". Line 3 is a dead end.")
   enter_opener(tab, "To be clear")
   expect marks(tab).starts_with("dead") and marks(tab, machine: 1).starts_with("dead")
+  expect tags(tab) == ["To be clear, T"]
 
   tab.click("Monday, 9:10")
   expect marks(tab) == "wrong wrong wrong" and tags(tab) == ["For the record, T"]
