@@ -124,6 +124,12 @@ draws, or that nothing panics.
   them is only tested.
 - **Hints.** A memo gets a hint exactly when it isn't solved. The hint is a listed phrase, and
   leaves the nearest solution exactly one change nearer.
+- **The proofreader.** With it on, a line is marked safe exactly when it has the right letter and
+  some goal has its lead-in, and as a dead end exactly when it has the right letter and none does.
+  One goal keeps all the safe lines' lead-ins at once, on both papers. Pink is exactly the places
+  that its rule gives, and a machine always has some while a letter of its secret isn't safe. With
+  Par at work, all of that is about goals at par. The compiler also checks that its control never
+  moves the focus, or calls what saves a wording, a star or a hint.
 - **Stars.** A sent memo earns nothing unless every machine's margin is its secret. Then it earns
   one star, another exactly when no solution has fewer changes, and another exactly when neither the
   attempt nor its saved record has had a hint.
@@ -146,7 +152,8 @@ draws, or that nothing panics.
   that it's read back as it was saved. If it's cleared or unreadable, stars and hints start again.
 - Salvaging a damaged save, putting its text aside, and the notice.
 - That the fax which is sent is the one on the paper.
-- The pink clues, the advice, the replies, the carets, and which place a word on the paper opens.
+- The proofreader's setting: saving and sharing it, when Par is earned, and the marks and pink of Off.
+- The advice, the replies, the carets, and which place a word on the paper opens.
 - All that the page shows and does: drawing each word at its line and column, showing a phrase
   that's being tried, the figures, the keys, Undo, touch, links, Back, two tabs and narrow screens.
 
@@ -163,7 +170,8 @@ It's all in site/src, with each file's tests and styles beside it.
 | search, composer | Solving a memo, and writing one for given secrets |
 | office, week, overtime, job, progress | The rounds, and what's saved |
 | printout, clues | What goes on the paper |
-| proofs/ | The lemmas for wrap and search |
+| goals, proofreader | Which lead-ins can be finished, and the marks, pink and advice that follow |
+| proofs/ | The lemmas for wrap, search, goals and proofreader |
 | pinned/ | The fingerprints of the memos |
 | game, typing, sound | The page's state |
 | The rest | The views |
@@ -173,6 +181,7 @@ the combobox's own list, which either floats or starts with its first option act
 would print a phrase that nobody had chosen. It leaves out widgets/tabs for the time card, because
 the arrow keys would open each memo that they passed, and no round is selected during overtime. The
 notice of a damaged save is the look's alert, since on a phone a toast would cover the phrase book.
+The Proofreader is a plain select, like the Week list, since its options need no markup.
 
 ## Changing the phrase book or the composer
 
