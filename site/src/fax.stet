@@ -34,14 +34,15 @@ pub view Fax(
   live length = heading_height + @printout.rows.size * line_height
   live width = drawing_width(@columns)
   live leads = markup.clues.map(clue => clue.place)
-  live description = printed_lines(memo.words(), @columns).join(" / ") + warnings(markup.marks)
+  live verdict = @printout.reading() + warnings(markup.marks)
+  live description = printed_lines(memo.words(), @columns).join(" / ")
 
   <svg
     class="fax"
     viewBox="0 0 {@width} {slot_y + @length + curl_height}"
     style.--drawing-width={@width}
     role="img"
-    aria-label="{delivery.to.first_name}'s fax reads {@printout.reading()}: {@description}"
+    aria-label="{delivery.to.first_name}'s fax reads {@verdict}: {@description}"
   >
     <MachineBody delivery={delivery} width={@width} reading={@printout.reading()}/>
     // This inner drawing hides the paper that's still inside the machine.
@@ -82,7 +83,7 @@ pub view Fax(
 fn warnings(marks: [Mark]) -> Text {
   var text = ""
   for line, mark in marks {
-    if mark == :dead_end { text.add(" Line {line + 1} is a dead end.") }
+    if mark == :dead_end { text.add(", and line {line + 1} is a dead end") }
   }
 
   text

@@ -51,7 +51,8 @@ test "an opener with the right letter can be a dead end, which a screen reader h
   expect margins(tab) == ["LHMLNA"] and marks(tab) == "dead wrong wrong wrong wrong wrong"
   expect tags(tab) == ["Let it be known: L"] and pink_on_paper(tab) == "Let it be known:"
   expect advice(tab) == ["Priya's line 1 is a dead end. Find another way to L."]
-  expect tab.name_of(css(".fax")).ends_with("an hour. Line 1 is a dead end.")
+  expect tab.name_of(css(".fax"))
+    .starts_with("Priya's fax reads LHMLNA, and line 1 is a dead end: Let")
 
   // The book doesn't say which of the two to take.
   expect tab.texts(css("mark")) == ["L", "L"]
@@ -91,7 +92,7 @@ test "a line is safe only if both machines can deliver, and each paper has its o
   expect tags(tab) == ["HR is I", "enraged, E"]
   expect advice(tab)
     == ["Marge's line 2 is a dead end. Find another way to E.", "Priya's line 2 must begin with I."]
-  expect tab.name_of(css(fax(1))).ends_with(". Line 3 is a dead end.")
+  expect tab.name_of(css(fax(1))).starts_with("Priya's fax reads TNDI, and line 3 is a dead end:")
   enter_opener(tab, "To be clear")
   expect marks(tab).starts_with("dead") and marks(tab, machine: 1).starts_with("dead")
   expect tags(tab) == ["To be clear, T"]
