@@ -270,3 +270,8 @@ test "the hints, the wording and what's saved are the same at every setting" {
 
   expect saves[0] == saves[1] and saves[0] == saves[2]
 }
+
+test "a screen reader hears of a dead end before the memo, and not as its last sentence" {
+  expect open_tab("/?secret=TEA&seed=0").name_of(css(".fax"))
+    == "Priya's fax reads PUA, and line 3 is a dead end: People, each floor's photocopier / utters a hum. Head office / appears ill at ease."
+}
