@@ -19,7 +19,8 @@ an amber letter is a dead end (see The proofreader). When the margin is right, s
 A week has ten memos, which can be played in any order. From Wednesday, each goes to two machines
 of different widths, with a secret for each. There are 52 weeks, with the same secrets in different
 memos. **Your own secret** looks for a memo that can hide a word or a pair of words, with a link
-that gives a friend the same memo. The browser's Back returns to one that you've left.
+that gives a friend the same memo. Its **Send to** list chooses who gets a single word (see Sending
+to a colleague). The browser's Back returns to a memo that you've left.
 
 ## The rules that it keeps
 
@@ -62,6 +63,33 @@ Where the brief was silent:
   object, everything starts afresh. If a memo has two records, it keeps the one with more stars.
 - After any such damage, the page says "Some saved progress couldn't be read." until the next
   change is saved, and the old text is put aside under "progress.unread".
+
+## Sending to a colleague
+
+The form for your own secret has a list, **Send to**, with Anyone, Otis, Priya, Dale and Marge. It
+starts as Anyone, and keeps your choice while the form is closed. Changing it puts away the form's
+message, as typing does.
+
+- **Anyone** gives one word to the first of Priya, Dale and Otis whose machine can hide it, and two
+  words to a pair of machines. Its links have no name, as in `?secret=HELP&seed=4821`.
+- **A name** has the memo drafted in the same way, for that colleague's machine alone. If the secret
+  can't be hidden there, the form stays open and says so. Two words with a name are refused.
+- **The link** carries the name, as in `?secret=HELP&seed=4821&to=Marge`. Capitals don't matter, and
+  once the memo opens, the address has the name as the list does. A `to` that isn't one of the four
+  names, even an empty one, makes a damaged link. A link that has lost its `to` altogether can't be
+  told from a good one, and opens Anyone's memo.
+- Opening a link sets the list to its name, or else to Anyone, even if the link is then refused.
+- If several things are wrong, a secret that isn't allowed is reported first, then a damaged link,
+  and then two words with a name.
+- Naming the colleague whom Anyone would pick gives the same memo, for the same secret and seed. So
+  those two links share one wording, one set of stars and any hint. Each other colleague's memo is
+  saved by itself.
+
+These must always hold:
+
+1. A memo that's addressed to a colleague goes to that colleague's machine, and never to another
+   instead.
+2. A link with a name gives a friend the same memo as yours.
 
 ## The proofreader
 
