@@ -7,12 +7,14 @@ import codec
 import sha256
 import test_tabs { css, open_tab }
 import ./memo { Place }
+import ./office { Colleague }
 import ./overtime { read_secrets }
 import ./phrase_book { openers, sections_on, topics }
 import ./week { round_count, weeks_in_year }
 
 const pinned_year: Str = embed "pinned/year.txt"
 const pinned_links: Str = embed "pinned/links.txt"
+const pinned_named_links: Str = embed "pinned/named_links.txt"
 
 fn fingerprint(text: Str) -> Text { codec.hex(sha256.sha256(text)[..4]) }
 
@@ -40,6 +42,17 @@ fn link_line(secrets: Str, seed: u32) -> Text {
   "{secrets}, {seed}, {fingerprint_of(overtime.overtime(read_secrets(secrets), seed))}"
 }
 
+// This has a fingerprint for each colleague, or "-" if that one's machine can't hide the secret.
+fn named_links_line(secret: Str, seed: u32) -> Text {
+  fingerprints = Colleague.all.map(to => {
+    fingerprint_of(overtime.overtime(read_secrets(secret), seed, to: to)) catch :too_hard_for(_) {
+      "-"
+    }
+  })
+
+  "{secret}, {seed}, {fingerprints.join(" ")}"
+}
+
 test "each memo of the year is the one that saved wordings were made for" {
   set_time_limit(120s)
   lines = pinned_year.lines()
@@ -54,6 +67,16 @@ test "a link still opens the memo that it was shared for" {
   for line in lines {
     [secrets, seed, _] = line.split_text(", ").list() else panic("can't read {line}")
     expect link_line(secrets, u32(seed.to_int() else panic("can't read {line}"))) == line
+  }
+}
+
+test "a link with a name still opens the memo that it was shared for" {
+  set_time_limit(120s)
+  lines = pinned_named_links.lines()
+  expect lines.size == 12
+  for line in lines {
+    [secret, seed, _] = line.split_text(", ").list() else panic("can't read {line}")
+    expect named_links_line(secret, u32(seed.to_int() else panic("can't read {line}"))) == line
   }
 }
 

@@ -1,16 +1,30 @@
 // Overtime is a job for one or two secrets of the player's own.
 import unicode
+import ./assignment { Assignment }
 import ./composer { compose }
 import ./job { Job }
 import ./office { Colleague, Delivery }
 import ./order { Secret }
 import ./week { Round }
 
-pub table Problem    | message: Str {
-  not_words          | "Type one or two words, each of 2 to 8 letters from A to Z."
-  different_initials | "Both machines print the same first word, so the two secrets must begin with the same letter."
-  too_hard           | "The phrase book couldn't hide that. Try commoner letters, a shorter word, or two words of similar length."
-  damaged_link       | "This link is damaged. Ask for it again, or draft a new memo."
+pub type Problem =
+  | not_words
+  | different_initials
+  | too_hard
+  | too_hard_for(Colleague)
+  | two_for_one_machine
+  | damaged_link
+
+pub fn Problem.message(self) -> Text {
+  match self {
+    :not_words => "Type one or two words, each of 2 to 8 letters from A to Z."
+    :different_initials =>
+      "Both machines print the same first word, so the two secrets must begin with the same letter."
+    :too_hard => "The phrase book couldn't hide that. Try commoner letters, a shorter word, or two words of similar length."
+    :too_hard_for(colleague) => "The phrase book couldn't hide that on {colleague.first_name}'s machine. Try another colleague, or Anyone."
+    :two_for_one_machine => "Two secrets need two machines. Choose Anyone."
+    :damaged_link => "This link is damaged. Ask for it again, or draft a new memo."
+  }
 }
 
 const highest_par = 6
@@ -32,17 +46,37 @@ pub fn seed_of_link(secret: Str?, seed: Str?) -> u32 {
   u32.of(number) else fail Problem.damaged_link
 }
 
-// The same secrets and seed always give the same job, so a link to one can be shared.
-pub fn overtime(secrets: [Secret], seed: u32) -> Job {
+// The same secrets, seed and colleague always give the same job, so a link to one can be shared.
+// With no colleague, it's for anyone.
+pub fn overtime(secrets: [Secret], seed: u32, to: Colleague? = none) -> Job {
+  if to is not none and secrets.size > 1 { fail Problem.two_for_one_machine }
   par = min(secrets[0].size + secrets.size - 1, highest_par)
-  for deliveries in routings(secrets) {
-    assignment = compose(deliveries.map(delivery => delivery.order()), par, seed) else continue
+  tried = if to is some(named) { [[delivery_to(named, secrets[0])]] } else { routings(secrets) }
+  for deliveries in tried {
+    assignment = compose_for(deliveries, par, seed) else continue
     note = "After hours, a message is waiting to go out: {secrets.join(" and ")}."
     round = Round { day: "Overtime", time: "6:30", note, deliveries, par }
-    return Job("{secrets.join(" ")} {seed}", none, round, assignment)
+    return Job(saved_key(secrets, par, seed, to), none, round, assignment)
   }
 
+  if to is some(named) { fail Problem.too_hard_for(named) }
   fail Problem.too_hard
+}
+
+fn compose_for(deliveries: [Delivery], par: Int, seed: u32) -> Assignment? {
+  compose(deliveries.map(delivery => delivery.order()), par, seed)
+}
+
+// A memo has one record, whichever link leads to it, or a second link would shake off its hint. So
+// the name is left out for the colleague who gets this memo anyway: the one who's tried after all
+// the machines that can't hide the secret.
+fn saved_key(secrets: [Secret], par: Int, seed: u32, to: Colleague?) -> Text {
+  unaddressed = "{secrets.join(" ")} {seed}"
+  named = to else return unaddressed
+  tried = routings(secrets)
+  gets_it_anyway = tried.find_where(deliveries => deliveries[0].to == named) is some(turn)
+    and tried[..turn].all(deliveries => compose_for(deliveries, par, seed) is none)
+  if gets_it_anyway { unaddressed } else { "{unaddressed} to {named.name}" }
 }
 
 // The ways to give each secret a machine of its own, with the likeliest first.

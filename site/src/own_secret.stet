@@ -91,7 +91,7 @@ pub view OwnSecretForm() {
           "One word of 2 to 8 letters, or two with the same first letter for two machines."
         </small>
       </label>
-      if @problem is some(found) { <p class="alert danger" role="alert">{found.message}</p> }
+      if @problem is some(found) { <p class="alert danger" role="alert">{found.message()}</p> }
       <footer>
         <button type="button" on.click={@is_open = false}>"Cancel"</button>
         <button class="primary">

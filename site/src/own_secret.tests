@@ -47,7 +47,7 @@ test "the form says what's wrong, until the secret is changed" {
     each(("", Problem.not_words), ("tea cake", :different_initials), ("xxxxxxxx", :too_hard))
   ask_for(tab, secret)
   wait(1s)
-  expect complaints(tab) == [why.message]
+  expect complaints(tab) == [why.message()]
   tab.type(css("dialog input"), "tea")
   expect tab.count(css("dialog .alert")) == 0
   tab.click("Cancel")
@@ -66,7 +66,7 @@ const damaged = "This link is damaged. Ask for it again, or draft a new memo."
 
 test "a link with a bad secret says so, whatever its seed" {
   tab = open_tab("/?secret=R2D2{each("&seed=4", "&seed=x", "")}")
-  expect complaints(tab) == [Problem.not_words.message]
+  expect complaints(tab) == [Problem.not_words.message()]
 }
 
 test "a link whose seed is missing or damaged says so, and opens no memo" {
