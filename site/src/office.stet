@@ -9,6 +9,11 @@ pub table Colleague | first_name: Str | department: Str | machine: Str   | width
   marge             | "Marge"         | "Reception"     | "Executive 44" | 44
 }
 
+// Capitals don't matter.
+pub fn Colleague.named(name: Str) -> Colleague? {
+  Colleague.all.first_where(colleague => colleague.first_name.equals_no_case_ascii(name))
+}
+
 // The reply is what the colleague faxes back once the secret has arrived.
 pub data Delivery { to: Colleague, secret: Secret, reply: Text }
 

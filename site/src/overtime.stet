@@ -38,12 +38,14 @@ pub fn read_secrets(typed: Str) -> List<Secret> {
   secrets
 }
 
-// There's no seed to fall back on, since any other gives a different memo. A bad secret is reported
-// first.
-pub fn seed_of_link(secret: Str?, seed: Str?) -> u32 {
+// Returns a link's seed, and its colleague if it has one. There's nothing to fall back on for either,
+// since any other gives a different memo. A bad secret is reported first.
+pub fn read_link(secret: Str?, seed: Str?, to: Str?) -> (u32, Colleague?) {
   _ = read_secrets(secret else fail Problem.damaged_link)
   number = seed?.to_int() else fail Problem.damaged_link
-  u32.of(number) else fail Problem.damaged_link
+  whole_seed = u32.of(number) else fail Problem.damaged_link
+  name = to else return (whole_seed, none)
+  (whole_seed, Colleague.named(name) else fail Problem.damaged_link)
 }
 
 // The same secrets, seed and colleague always give the same job, so a link to one can be shared.

@@ -5,7 +5,8 @@ import router
 import widgets/dialog
 import widgets/toasts
 import ./game
-import ./overtime { Problem, read_secrets, seed_of_link }
+import ./office { Colleague }
+import ./overtime { Problem, read_link, read_secrets }
 import ./typing
 
 const seed_count = 1_000_000
@@ -25,20 +26,21 @@ task follow_address {
   }
 
   if not is_at_link() { return }
-  @typed = router.query("secret") else ""
-  seed = seed_of_link(router.query("secret"), router.query("seed")) catch e { return refuse(e) }
-  if start(seed) is some(address) { router.replace(address) }
+  (secret, name) = (router.query("secret"), router.query("to"))
+  @typed = secret else ""
+  (seed, to) = read_link(secret, router.query("seed"), name) catch e { return refuse(e) }
+  if start(seed, to) is some(address) { router.replace(address) }
 }
 
 pub fn is_at_link() -> Bool {
-  router.query("secret") is not none or router.query("seed") is not none
+  ["secret", "seed", "to"].any(name => router.query(name) is not none)
 }
 
 fn refuse(why: Problem) { (@is_open, @problem) = (true, why) }
 
 // Returns the memo's address. If the secret can't be hidden, the form is left open to say why.
-fn start(seed: u32) -> Href? {
-  job = overtime.overtime(read_secrets(@typed), seed) catch e {
+fn start(seed: u32, to: Colleague?) -> Href? {
+  job = overtime.overtime(read_secrets(@typed), seed, to: to) catch e {
     refuse(e)
     return none
   }
@@ -47,7 +49,8 @@ fn start(seed: u32) -> Href? {
   game.open(job)
   typing.select(0)
   words = job.round.deliveries.map(delivery => delivery.secret).join(" ")
-  "?secret={words}&seed={seed}"
+  named = to else return "?secret={words}&seed={seed}"
+  "?secret={words}&seed={seed}&to={named.first_name}"
 }
 
 action submit() {
@@ -55,7 +58,9 @@ action submit() {
 
   // The search can take a moment, so the button gets a chance to say so first.
   await sleep(50ms)
-  if @is_open and start(u32(Random.below(seed_count))) is some(address) { router.step(address) }
+  if @is_open and start(u32(Random.below(seed_count)), none) is some(address) {
+    router.step(address)
+  }
 }
 
 pub fn open_form() { (@is_open, @problem) = (true, none) }

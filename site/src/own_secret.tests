@@ -1,5 +1,5 @@
 import test_tabs { BrowserTab, css, open_tab, wait }
-import ./playing { margins, solve_by_hints, stars, wording }
+import ./playing { complaints, margins, solve_by_hints, stars, wording }
 import ./wrap { printed_lines }
 
 with test_tabs
@@ -9,8 +9,6 @@ fn ask_for(tab: BrowserTab, secret: Str) {
   tab.type(css("dialog input"), secret)
   tab.click("Draft a memo")
 }
-
-fn complaints(tab: BrowserTab) -> List<Text> { tab.texts(css("dialog .alert")) }
 
 test "two secrets of one's own can be delivered, and leave the week as it was" {
   tab = open_tab("/")

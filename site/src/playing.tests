@@ -34,3 +34,6 @@ pub fn solve_by_hints(tab: BrowserTab) {
 pub fn stars(tab: BrowserTab) -> List<Int> {
   tab.texts(css(".stars")).map(text => text.split_text("★").list().size - 1)
 }
+
+// What the form for one's own secret says is wrong.
+pub fn complaints(tab: BrowserTab) -> List<Text> { tab.texts(css("dialog .alert")) }
