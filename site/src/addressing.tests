@@ -1,5 +1,6 @@
 // Sending a secret of one's own to a chosen colleague, as the page does it.
-import test_tabs { BrowserTab, css, open_tab }
+import test_tabs { BrowserTab, css, open_tab, wait }
+import ./office { Colleague }
 import ./overtime { Problem }
 import ./playing { complaints, margins, solve_by_hints, wording }
 
@@ -15,15 +16,104 @@ fn paper(tab: BrowserTab) -> Text {
   "{name} {(width - 56) / 10}"
 }
 
+// What the list shows. This opens the form to look, if it isn't open already.
+fn chosen(tab: BrowserTab) -> Text {
+  was_open = tab.count(css("dialog form")) == 1
+  if not was_open { tab.click("Your own secret") }
+  shown = tab.texts(css("dialog option:checked")).join(" and ")
+  if not was_open { tab.click("Cancel") }
+  shown
+}
+
+// Fills in the form, which has to be open, and waits for the answer.
+fn draft(tab: BrowserTab, secret: Str, to: Str) {
+  tab.type(css("dialog input"), secret)
+  tab.type("Send to", to)
+  tab.click("Draft a memo")
+  wait(1s)
+}
+
 fn is_at_monday(tab: BrowserTab) -> Bool {
   margins(tab) == ["FAI"] and tab.texts(css(".note h2")) == ["Monday, 9:10"]
+}
+
+test "the list has Anyone and each colleague, and starts as Anyone" {
+  tab = open_tab("/")
+  tab.click("Your own secret")
+  expect tab.texts(css("dialog option")) == ["Anyone", "Otis", "Priya", "Dale", "Marge"]
+  expect chosen(tab) == "Anyone"
+}
+
+test "a secret for Marge goes to her machine, and she replies" {
+  tab = open_tab("/")
+  tab.click("Your own secret")
+  draft(tab, "help", "Marge")
+  expect paper(tab) == "Marge 44" and tab.texts(css(".score b")) == ["0", "4"]
+  expect tab.address().ends_with("&to=Marge")
+  solve_by_hints(tab)
+  expect margins(tab) == ["HELP"]
+  tab.click("Send fax")
+  expect tab.texts(css(".reply .words")) == ["HELP, is it? Mum's the word, dear."]
+}
+
+test "the copied link gives a friend the same memo, whatever the list has been changed to since" {
+  to = each(Colleague.all)
+  tab = open_tab("/")
+  tab.click("Your own secret")
+  draft(tab, "help", to.first_name)
+  tab.click("Your own secret")
+  draft(tab, "pizza party", if to == :otis { "Dale" } else { "Otis" })
+  tab.click("Cancel")
+  tab.click("Copy a link to this memo")
+  link = tab.copied() else panic("nothing was copied")
+  expect link.ends_with(tab.address()) and link.ends_with("&to={to.first_name}")
+  friend = open_tab(tab.address(), browser: "friend")
+  expect paper(friend) == "{to.first_name} {to.width}" and wording(friend) == wording(tab)
+  expect friend.name_of(css(".fax")) == tab.name_of(css(".fax"))
+}
+
+test "two words need Anyone, and the list keeps its choice while the form is closed" {
+  tab = open_tab("/")
+  tab.click("Your own secret")
+  draft(tab, "pizza party", "Dale")
+  expect complaints(tab) == [two_machines]
+  draft(tab, "tea cake", "Dale")
+  expect complaints(tab) == [Problem.different_initials.message()]
+  tab.click("Cancel")
+  expect is_at_monday(tab)
+  tab.click("Your own secret")
+  expect chosen(tab) == "Dale"
+  draft(tab, "pizza party", "Anyone")
+  expect tab.texts(css(".letters.wanted")) == ["PIZZA", "PARTY"]
+  expect tab.address().starts_with("/?secret=PIZZA") and not tab.address().contains("to=")
+}
+
+test "Back and Forward return to each colleague's memo, and set the list" {
+  tab = open_tab("/?secret=HELP&seed=4821&to=Otis")
+  expect margins(tab) == ["GHMCG"]
+  tab.click("Your own secret")
+  draft(tab, "tea", "Marge")
+  for_marge = wording(tab)
+  tab.back()
+  expect paper(tab) == "Otis 28" and margins(tab) == ["GHMCG"] and chosen(tab) == "Otis"
+  tab.forward()
+  expect paper(tab) == "Marge 44" and wording(tab) == for_marge and chosen(tab) == "Marge"
+}
+
+test "going back to a link with no name opens Anyone's memo, whatever the list had" {
+  tab = open_tab("/?secret=HELP&seed=4821")
+  tab.click("Your own secret")
+  draft(tab, "help", "Marge")
+  tab.back()
+  expect paper(tab) == "Priya 32" and margins(tab) == ["GDMU"] and chosen(tab) == "Anyone"
+  expect tab.address() == "/?secret=HELP&seed=4821"
 }
 
 test "a link's name may have any capitals, and the address then has it as the list does" {
   tab = open_tab("/?secret=help&seed=4821&to=dALE")
   for _ in 0..2 {
     expect tab.address() == "/?secret=HELP&seed=4821&to=Dale"
-    expect paper(tab) == "Dale 38" and margins(tab) == ["GHAN"]
+    expect paper(tab) == "Dale 38" and margins(tab) == ["GHAN"] and chosen(tab) == "Dale"
     tab.reload()
   }
 
@@ -32,11 +122,12 @@ test "a link's name may have any capitals, and the address then has it as the li
 }
 
 test "naming the colleague whom Anyone picks opens the same memo, and each address is kept" {
-  link = "/?secret=HELP&seed=4821{each("", "&to=Priya")}"
+  (ending, listed): (Str, Str) = each(("", "Anyone"), ("&to=Priya", "Priya"))
+  link = "/?secret=HELP&seed=4821{ending}"
   tab = open_tab("/?secret=HELP&seed=4821")
   other = open_tab(link, browser: "other")
   expect paper(other) == "Priya 32" and margins(other) == ["GDMU"] and other.address() == link
-  expect wording(other) == wording(tab)
+  expect wording(other) == wording(tab) and chosen(other) == listed
 }
 
 test "a link that its colleague's machine can't hide says so, and opens no other's memo" {
@@ -44,25 +135,40 @@ test "a link that its colleague's machine can't hide says so, and opens no other
   expect complaints(tab)
     == ["The phrase book couldn't hide that on Priya's machine. Try another colleague, or Anyone."]
   expect tab.value(css("dialog input")) == "BIRTHDAY" and is_at_monday(tab)
+  expect chosen(tab) == "Priya"
+  tab.type("Send to", "Otis")
+  expect complaints(tab) == []
+  tab.click("Draft a memo")
+  wait(1s)
+  expect paper(tab) == "Otis 28" and tab.texts(css(".letters.wanted")) == ["BIRTHDAY"]
+}
+
+test "the form stays open, and names the colleague whose machine can't hide the secret" {
+  tab = open_tab("/")
+  tab.click("Your own secret")
+  draft(tab, "xxxxxxxx", "Marge")
+  expect complaints(tab)
+    == ["The phrase book couldn't hide that on Marge's machine. Try another colleague, or Anyone."]
+  expect is_at_monday(tab) and tab.address() == "/"
 }
 
 test "a link whose name isn't a colleague's is damaged, and opens no memo" {
   name = each("=Grimsby", "=Marg", "=Anyone", "=", "", "=Marge.", "=Marge%", "=Marge+", "=%FF")
   tab = open_tab("/?secret=HELP&seed=4821&to{name}")
-  expect complaints(tab) == [damaged] and is_at_monday(tab)
+  expect complaints(tab) == [damaged] and is_at_monday(tab) and chosen(tab) == "Anyone"
 }
 
 test "a link's bad secret is reported first, then damage, and then two words with a name" {
-  (query, why): (Str, Text) = each(
-    ("secret=R2D2&seed=4&to=Grimsby", Problem.not_words.message()),
-    ("secret=TEA%20CAKE&seed=x&to=Marge", Problem.different_initials.message()),
-    ("to=Marge", damaged),
-    ("secret=PIZZA%20PARTY&seed=x&to=Marge", damaged),
-    ("secret=PIZZA%20PARTY&seed=4&to=Grimsby", damaged),
-    ("secret=PIZZA%20PARTY&seed=4&to=Marge", two_machines),
+  (query, why, listed): (Str, Text, Str) = each(
+    ("secret=R2D2&seed=4&to=Grimsby", Problem.not_words.message(), "Anyone"),
+    ("secret=TEA%20CAKE&seed=x&to=Marge", Problem.different_initials.message(), "Marge"),
+    ("to=Marge", damaged, "Marge"),
+    ("secret=PIZZA%20PARTY&seed=x&to=Marge", damaged, "Marge"),
+    ("secret=PIZZA%20PARTY&seed=4&to=Grimsby", damaged, "Anyone"),
+    ("secret=PIZZA%20PARTY&seed=4&to=Marge", two_machines, "Marge"),
   )
   tab = open_tab("/?{query}")
-  expect complaints(tab) == [why] and is_at_monday(tab)
+  expect complaints(tab) == [why] and is_at_monday(tab) and chosen(tab) == listed
 }
 
 test "choosing a round leaves a link that has only a name" {

@@ -18,6 +18,21 @@ test "the proofreader and its message fit a phone" {
   expect not tab.overflows_horizontally(css(".controls"))
 }
 
+test "the form for one's own secret fits a phone, and so does Marge's paper" {
+  tab = open_tab("/?secret=PIZZA%20PARTY&seed=4&to=Marge")
+  width = each(320, 390)
+  tab.resize(width, 640)
+  for part in [css("dialog select"), css("dialog .alert"), css("dialog .primary")] {
+    box = tab.bounding_box(part)
+    expect box.x >= 0.0 and box.x + box.width <= F64(width)
+    expect box.y >= 0.0 and box.y + box.height <= 640.0
+  }
+
+  expect not tab.overflows_horizontally(css("dialog"))
+  tab.visit("/?secret=HELP&seed=4821&to=Marge")
+  expect margins(tab) == ["GIRE"] and not tab.overflows_horizontally(css("html"))
+}
+
 test "on a phone, the help opens at its top" {
   tab = open_tab("/")
   tab.resize(360, 640)

@@ -13,6 +13,7 @@ const seed_count = 1_000_000
 
 var is_open = false
 var typed = ""
+var addressee: Colleague? = none  // It's none for Anyone.
 var problem: Problem? = none
 
 // Only the address remembers a memo's seed, so Back and Forward open what a reload would.
@@ -28,6 +29,7 @@ task follow_address {
   if not is_at_link() { return }
   (secret, name) = (router.query("secret"), router.query("to"))
   @typed = secret else ""
+  @addressee = Colleague.named(name else "")
   (seed, to) = read_link(secret, router.query("seed"), name) catch e { return refuse(e) }
   if start(seed, to) is some(address) { router.replace(address) }
 }
@@ -58,7 +60,7 @@ action submit() {
 
   // The search can take a moment, so the button gets a chance to say so first.
   await sleep(50ms)
-  if @is_open and start(u32(Random.below(seed_count)), none) is some(address) {
+  if @is_open and start(u32(Random.below(seed_count)), @addressee) is some(address) {
     router.step(address)
   }
 }
@@ -95,6 +97,15 @@ pub view OwnSecretForm() {
         <small>
           "One word of 2 to 8 letters, or two with the same first letter for two machines."
         </small>
+      </label>
+      <label>
+        "Send to"
+        <select value={edit @addressee} on.change={@problem = none}>
+          <option value="">"Anyone"</option>
+          for colleague in Colleague.all {
+            <option value={colleague.name}>{colleague.first_name}</option>
+          }
+        </select>
       </label>
       if @problem is some(found) { <p class="alert danger" role="alert">{found.message()}</p> }
       <footer>
