@@ -11,6 +11,10 @@ pub table Colleague | first_name: Str | department: Str | machine: Str   | width
 
 // Capitals don't matter.
 pub fn Colleague.named(name: Str) -> Colleague? {
+  claim every colleague: Colleague {
+    (result == colleague) == colleague.first_name.equals_no_case_ascii(name)
+  }
+
   Colleague.all.first_where(colleague => colleague.first_name.equals_no_case_ascii(name))
 }
 

@@ -4,7 +4,7 @@ import ./assignment { Assignment }
 import ./composer { compose }
 import ./job { Job }
 import ./office { Colleague, Delivery }
-import ./order { Secret }
+import ./order { Order, Secret }
 import ./week { Round }
 
 pub type Problem =
@@ -38,9 +38,18 @@ pub fn read_secrets(typed: Str) -> List<Secret> {
   secrets
 }
 
-// Returns a link's seed, and its colleague if it has one. There's nothing to fall back on for either,
-// since any other gives a different memo. A bad secret is reported first.
+// Returns a link's seed, and its colleague if it has one. There's nothing to fall back on for
+// either, since any other gives a different memo. A bad secret is reported first.
 pub fn read_link(secret: Str?, seed: Str?, to: Str?) -> (u32, Colleague?) {
+  // A link that has a name is never taken for another colleague's, or for Anyone's.
+  claim if succeeds {
+    if to is some(name) {
+      result.1 is some(named) and named.first_name.equals_no_case_ascii(name)
+    } else {
+      result.1 is none
+    }
+  }
+
   _ = read_secrets(secret else fail Problem.damaged_link)
   number = seed?.to_int() else fail Problem.damaged_link
   whole_seed = u32.of(number) else fail Problem.damaged_link
@@ -48,9 +57,29 @@ pub fn read_link(secret: Str?, seed: Str?, to: Str?) -> (u32, Colleague?) {
   (whole_seed, Colleague.named(name) else fail Problem.damaged_link)
 }
 
+// The seed and the name that are written in a link are the ones that a friend reads from it.
+pub proof fn link_reads_back(secret: Str, seed: u32, to: Colleague) {
+  claim if read_secrets(secret) succeeds {
+    read_link(secret, "{seed}", to.first_name) == (seed, some(to))
+  }
+}
+
 // The same secrets, seed and colleague always give the same job, so a link to one can be shared.
 // With no colleague, it's for anyone.
 pub fn overtime(secrets: [Secret], seed: u32, to: Colleague? = none) -> Job {
+  // An addressed secret goes to that colleague alone, and is judged at that machine's width.
+  claim if succeeds and to is some(named) {
+    secrets.size == 1
+      and result.round.deliveries.map(delivery => delivery.to) == [named]
+      and result.assignment.orders == [Order { width: named.width, secret: secrets[0] }]
+  }
+
+  // It gets the composer's memo for that machine, and is refused only if there isn't one.
+  claim if to is some(named) and secrets is [secret] {
+    composed = compose([Order { width: named.width, secret }], min(secret.size, 6), seed)
+    if succeeds { composed == result.assignment } else { composed is none }
+  }
+
   if to is not none and secrets.size > 1 { fail Problem.two_for_one_machine }
   par = min(secrets[0].size + secrets.size - 1, highest_par)
   tried = if to is some(named) { [[delivery_to(named, secrets[0])]] } else { routings(secrets) }
