@@ -74,6 +74,8 @@ message, as typing does.
   words to a pair of machines. Its links have no name, as in `?secret=HELP&seed=4821`.
 - **A name** has the memo drafted in the same way, for that colleague's machine alone. If the secret
   can't be hidden there, the form stays open and says so. Two words with a name are refused.
+  Long words suit narrow machines: Dale's seldom hides eight letters, and Marge's often fails at
+  seven.
 - **The link** carries the name, as in `?secret=HELP&seed=4821&to=Marge`. Capitals don't matter, and
   once the memo opens, the address has the name as the list does. A `to` that isn't one of the four
   names, even an empty one, makes a damaged link. A link that has lost its `to` altogether can't be
@@ -150,6 +152,12 @@ draws, or that nothing panics.
   and its draft doesn't already do so. Par can be made, and can't be beaten. All that holds because
   it's checked each time an assignment is made, with the proved search. The composer that proposes
   them is only tested.
+- **Sending to a colleague.** A secret that's drafted for a colleague has one delivery, to that
+  colleague, and is judged at that machine's width. Two words never get one. One word gets the
+  composer's memo for that machine and seed, and is refused only if there isn't one. A link that has
+  a name is read as that colleague's, in any capitals, or is refused, and a link with none is never
+  read as a colleague's. With an allowed secret, every seed and listed name reads back as itself.
+  Putting them in the address, and passing on the list's or the link's choice, are only tested.
 - **Hints.** A memo gets a hint exactly when it isn't solved. The hint is a listed phrase, and
   leaves the nearest solution exactly one change nearer.
 - **The proofreader.** With it on, a line is marked safe exactly when it has the right letter and
@@ -170,9 +178,12 @@ draws, or that nothing panics.
 ## What's only tested
 
 - All 520 memos of the year can be composed, each at its round's par, and so can everyday secrets.
-- A seed keeps its memo. That's pinned for the whole year and for 144 links, as is the phrase book.
-  A change to the composer could still alter some other link alone.
-- Reading the phrase book, a link and a typed secret, and choosing machines for that secret.
+- A seed keeps its memo. That's pinned for the whole year, for 144 links with no name and for 48 with
+  one, as is the phrase book. A change to the composer could still alter some other link alone.
+- Reading the phrase book, a typed secret and a link's damaged seed, which of several faults is
+  reported, and choosing machines for Anyone.
+- That naming the colleague whom Anyone would pick gives the same memo, and that two links share a
+  saved record exactly when they open the same memo.
 - That a memo's two machines have different widths.
 - Joining a phrase's words into the text that typing is compared with.
 - The week's total of stars, and which memo comes next.
@@ -209,14 +220,16 @@ the combobox's own list, which either floats or starts with its first option act
 would print a phrase that nobody had chosen. It leaves out widgets/tabs for the time card, because
 the arrow keys would open each memo that they passed, and no round is selected during overtime. The
 notice of a damaged save is the look's alert, since on a phone a toast would cover the phrase book.
-The Proofreader is a plain select, like the Week list, since its options need no markup.
+The Proofreader and Send to are plain selects, like the Week list, since their few options need no
+markup or searching.
 
 ## Changing the phrase book or the composer
 
 A memo is composed afresh from its seed, so such a change can alter the memos behind old links and
 saved wordings. job.tests then fails. It has a fingerprint of the phrase book, of each memo of the
-year, and of 144 links.
+year, and of 192 links.
 
 So the change has to add an edition number to links and saves. Leave the present book and composer
 as they are for those without one, and keep their fingerprints. For the new edition's,
-`stet eval site/src/job.stet 'week_line(1)' 'link_line("TEA", 5)'` prints lines for pinned/.
+`stet eval site/src/job.stet 'week_line(1)' 'link_line("TEA", 5)' 'named_links_line("TEA", 5)'`
+prints lines for pinned/.
