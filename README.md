@@ -132,48 +132,55 @@ These must always hold:
 
 ## What's proved
 
-The proofs are about the rules' own functions, and about calls that return. None says what a view
-draws, or that nothing panics.
+The proofs are about the functions that hold the rules, and have three gaps in common:
+
+- None says what the page draws, or that a call never panics.
+- That the page hands those functions the right memo, link and choices is only tested.
+- Stars and hints are proved for each saved record, but not that a memo has just one record. Some
+  memos have two, and a hint in one doesn't count in the other (see REVIEWS.md).
+
+Within those limits, these hold for every input:
 
 - **Wrapping.** Every word is printed once, whole and in order. No line is wider than the machine,
   and no line could have taken the next word. The margin is each line's first character, in
   capitals.
-- **The paper.** Each word is given the line that it wraps to, and the column one space after the
-  word before it. The paper's reading is the margin that's judged, and its rows are all marked right
-  exactly when that's the secret. A job's machines have the widths and secrets that it's judged by.
+- **The paper.** Each word is placed on the line that it wraps to, one space after the word before
+  it. Each machine's paper has the width, the secret and the margin that the fax is judged by. The
+  colors beside the margin come from the proofreader, below.
 - **Substitutions.** A memo's words are always one listed phrase from each place, whatever is typed,
   undone or loaded. A substitution is accepted exactly when it's listed, and changes no other place.
   An earlier or a saved wording is taken exactly when all of its phrases are listed.
-- **Typing.** What's typed matches a phrase exactly when the two differ only in capitals and in
-  characters that aren't letters, accents or digits. Part of a phrase offers just the phrases that
-  begin that way, and a whole match comes first.
-- **The search.** From any wording, it finds a solution if there is one, and none is nearer.
-- **Assignments and par.** Each holds a wording of its draft that spells every secret at its width,
-  and its draft doesn't already do so. Par can be made, and can't be beaten. All that holds because
-  it's checked each time an assignment is made, with the proved search. The composer that proposes
-  them is only tested.
-- **Sending to a colleague.** A secret that's drafted for a colleague has one delivery, to that
-  colleague, and is judged at that machine's width. Two words never get one. One word gets the
-  composer's memo for that machine and seed, and is refused only if there isn't one. A link that has
-  a name is read as that colleague's, in any capitals, or is refused, and a link with none is never
-  read as a colleague's. With an allowed secret, every seed and listed name reads back as itself.
-  Putting them in the address, and passing on the list's or the link's choice, are only tested.
-- **Hints.** A memo gets a hint exactly when it isn't solved. The hint is a listed phrase, and
-  leaves the nearest solution exactly one change nearer.
-- **The proofreader.** With it on, a line is marked safe exactly when it has the right letter and
-  some goal has its lead-in, and as a dead end exactly when it has the right letter and none does.
-  One goal keeps all the safe lines' lead-ins at once, on both papers. Pink is exactly the places
-  that its rule gives, and a machine always has some while a letter of its secret isn't safe. With
-  Par at work, all of that is about goals at par. The compiler also checks that its control never
-  moves the focus, or calls what saves a wording, a star or a hint.
+- **Typing.** What's typed matches a phrase exactly when the two have the same letters, accents and
+  digits, in the same order and in any capitals. Part of a phrase offers just the phrases that begin
+  that way, and a whole match comes first.
+- **The search.** From any wording, it finds a solution if there is one, with the fewest changes.
+- **Assignments and par.** Every memo can be reworded to spell all of its secrets, each at its
+  machine's width, and its draft doesn't already do so. Par can be made, and can't be beaten. All
+  that is checked with the proved search, each time a memo is drafted. The *composer*, which
+  proposes the memos, is only tested.
+- **Sending to a colleague.** A secret that's drafted for a colleague goes to that colleague alone,
+  and is judged at that machine's width. Two words with a name are always refused. One word is
+  refused only if the composer finds no memo for that machine with that seed. That doesn't mean that
+  the word can't be hidden there: each click of Draft a memo tries a new seed, and may succeed.
+- **Links.** A link that has a name is read as that colleague's, in any capitals, or is refused. A
+  link with no name is read as Anyone's, or is refused. With an allowed secret, every seed and
+  colleague's name is read back as it was written. Putting them in the address is only tested.
+- **Hints.** A hint is given exactly when the memo isn't solved. It's a listed phrase, and taking it
+  leaves exactly one change fewer to make.
+- **The proofreader.** With it on, a line with the right letter is safe if the memo can be finished
+  without touching that line's lead-in, and is otherwise a dead end. No other line gets either mark.
+  The memo can be finished while keeping all the safe lines' lead-ins at once, on both papers. Pink
+  is exactly the places that its rule gives, and a machine always has some while a letter of its
+  secret isn't safe. With Par at work, finishing means finishing at par. The Proofreader list never
+  moves the focus, and never calls the functions that save a wording, a star or a hint.
 - **Stars.** A sent memo earns nothing unless every machine's margin is its secret. Then it earns
-  one star, another exactly when no solution has fewer changes, and another exactly when neither the
-  attempt nor its saved record has had a hint.
-- **The saved progress.** A hint is recorded as it's given. None of its methods lowers a memo's
-  stars, forgets a hint, or gives a third star to a memo after a hint. A resumed memo still counts
-  its hint. Recording a hint or a fax's stars never changes a saved wording. The page can only ask
-  for a hint or a report through the progress. But no proof stops it from working out its own,
-  showing the assignment's solution, or replacing the whole progress.
+  one star, another exactly when no solution has fewer changes, and another exactly when it has had
+  no hint, either in this tab or in its saved record.
+- **The saved progress.** A hint is recorded as it's given, and still counts when the memo is opened
+  again. Recording a wording, a hint or a fax never lowers a memo's stars, forgets a hint, or gives
+  a third star after a hint. Recording a hint or a fax never changes a saved wording. The page can
+  only ask for a hint, or for a fax's stars, through the progress. But no proof stops it from
+  working out its own, showing the solution, or replacing the whole progress.
 
 ## What's only tested
 
@@ -182,8 +189,8 @@ draws, or that nothing panics.
   one, as is the phrase book. A change to the composer could still alter some other link alone.
 - Reading the phrase book, a typed secret and a link's damaged seed, which of several faults is
   reported, and choosing machines for Anyone.
-- That naming the colleague whom Anyone would pick gives the same memo, and that two links share a
-  saved record exactly when they open the same memo.
+- That naming the colleague whom Anyone would pick gives the same memo, and that two links for one
+  word and seed share a saved record exactly when they open the same memo.
 - That a memo's two machines have different widths.
 - Joining a phrase's words into the text that typing is compared with.
 - The week's total of stars, and which memo comes next.
