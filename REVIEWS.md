@@ -65,3 +65,49 @@ Each starts in a new browser.
 - **A reload takes a tab to the round that any tab opened last.** With Monday in one tab and Friday
   opened in another, reloading the first shows Friday.
 - **Ctrl+Z doesn't undo when the key comes as a capital Z** without Shift, as it can with Caps Lock.
+
+## 2027-01-09, second review, of 60ba9f6
+
+The code hasn't changed, so the bugs above are still open. I looked where that review didn't, with
+real mouse, key and touch events on the released page in Chromium.
+
+- I pointed at phrases in short and scrolled windows, and tried a phone on its side, double clicks,
+  a held Enter, an input method, high contrast, and what a screen reader is given.
+- I tried blocked storage, a save with 5,000 records, Back to a cached page after another tab had
+  played, Back under an open dialog, and when tones are played. I found no fault there.
+- In 3,600 random moves there was no panic, and the screen, the papers and Send fax always agreed.
+- I opened 129 links, with rare letters, doubled words and the lowest and highest seeds. 15 were
+  refused. Hints solved the other 114 at par, and a separate wrapping gave each its secrets.
+
+I found no fault in the puzzle's rules. Both bugs show in a small laptop's window.
+
+### Bugs, worst first
+
+Each starts in a new browser. The sizes are of the window's inside.
+
+1. **A click on one phrase can put in another.**
+   - At 1366 × 650, open `?secret=BIRTHDAY&seed=1&to=Otis`, and choose "naps" on the blue screen.
+     Scroll to the bottom, to see the whole paper. Point at "debates" in the book, and click.
+   - It should take "debates", which was pointed at, is outlined in the book and is on the paper.
+   - It took "games", and saved that. As the paper gained a line, the book jumped down a row under
+     the pointer. Moving the mouse sideways there makes the book jump up and down at every pixel.
+   - That memo does it for 11 of the 44 phrases that I tried. The weeks' memos do it less often. In
+     week 2's Monday, 12:25, at "past", a click on "unusually far over" took "in excess of". The
+     book also jumps at 1280 × 600 and 1024 × 700, but didn't at 1536 × 730 or 1920 × 950.
+2. **A hint can cost its star and show nothing.**
+   - At 1280 × 600, click Friday, 4:55, and then Hint.
+   - The hint should be in view, since it counts against the memo for good.
+   - The hint was saved, but the page looked just as before, as if the button were broken. "try
+     this" was beside "Distressingly,", below the window's edge, and the page didn't scroll to it.
+     At that size, six of week 1's ten memos have a hint that's out of sight.
+
+### For the owner to decide
+
+- **A phone on its side leaves little room for the paper.** At 844 × 340, the phrase book always
+  covers 191 px, and the first screen has none of the memo. Scrolling can't show one whole machine.
+- **A screen reader isn't told what's pink.** It gets the dead ends and the next letter, but a pink
+  place's name is the same as any other's. README.md promises only the dead ends.
+- **A seventh phrase is hard to tap on a phone.** At 320 px, "Up and at it." gets a row that's 17 px
+  high, where the other six get 40.
+- **Typing does nothing after a click on Undo or Start over,** and nor does Ctrl+Z, until a place or
+  the field is clicked. Hint does return the focus to the field.
