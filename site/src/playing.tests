@@ -37,3 +37,14 @@ pub fn stars(tab: BrowserTab) -> List<Int> {
 
 // What the form for one's own secret says is wrong.
 pub fn complaints(tab: BrowserTab) -> List<Text> { tab.texts(css("dialog .alert")) }
+
+// Scrolls the page to this many pixels from its top, or as near as it goes.
+pub fn scroll_down(tab: BrowserTab, distance: Int) {
+  tab.scroll_by(css("body"), 0.0, -5000.0)
+  if distance > 0 { tab.scroll_by(css("body"), 0.0, F64(distance)) }
+}
+
+pub fn is_in_window(tab: BrowserTab, target: Str, width: Int, height: Int) -> Bool {
+  box = tab.bounding_box(target)
+  box.x >= 0.0 and box.x + box.width <= F64(width) and box.y >= 0.0 and box.y + box.height <= F64(height)
+}
