@@ -42,6 +42,9 @@ Where the brief was silent:
   being tried is first accepted, as Enter would accept it, even if it spoils the margin. Typed text
   that matches no phrase changes nothing, and the fax still goes. Like the machines' lamps, Send fax
   lights up by what the paper shows.
+- Trying a phrase never moves the book under the pointer, whatever the window's size or scrolling.
+  So the arrow keys scroll to their phrase only when the pointer is off the book. A click takes the
+  phrase under the pointer, and the paper shows that one by the time the button is down.
 - Undo lasts until a reload or a visit to another memo.
 - A delivery earns one star, using no hints earns another, and par earns the third. Par is the
   fewest places that have to differ from the draft, so trying a phrase and changing back is free.

@@ -21,6 +21,9 @@
     50% / 12px 100%;
 }
 
+/* Otherwise a phrase that's being tried could bring in the scrollbar, and shift the book. */
+html { overflow-y: scroll; }
+
 /* The wall is a cubicle's woven cloth, under a strip light. */
 body {
   min-height: 100dvh;

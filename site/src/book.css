@@ -39,26 +39,33 @@ li[aria-selected="true"] { background: var(--marker); }
 li.proposed { outline: 2px solid #2b55b8; outline-offset: -2px; border-radius: 4px; }
 li.unmatched { opacity: 0.45; }
 
+/* The arrow keys scroll to their phrase, which mustn't happen under the pointer. A browser doesn't
+   scroll to something that already spans the window. */
+.book:hover li.proposed { scroll-margin-block: 300vh; }
+
 .phrase { flex: 1; font: 700 15px var(--font-type); white-space: pre; }
 .phrase i { font-weight: 400; }
 mark { padding: 1px 0; border-radius: 3px; color: #3a0b1c; background: #ff9ec0; }
 .hint { color: #2b55b8; font: italic 700 14px var(--font-book); white-space: nowrap; }
 .growth { color: #5c5648; font-size: 13px; font-variant-numeric: tabular-nums; }
 
+/* It goes when the next phrase is tried, so the book's height can't depend on it. */
 .refusal {
-  min-height: 22px;
-  margin: 4px 0 0;
+  height: 26px;
+  margin: 0;
+  align-content: center;
   color: var(--red);
   font-size: 13px;
+  line-height: 14px;
   overflow-wrap: anywhere;
 }
 
 @media (max-width: 860px) {
   .book {
-    padding: 8px 10px 4px;
+    padding: 8px 10px 7px;
     border-top: 5px solid #7b2c27;
     border-radius: 0;
-    box-shadow: 0 -4px 14px rgb(0 0 0 / 0.35);
+    box-shadow: 0 2px #fffdf6, 0 -4px 14px rgb(0 0 0 / 0.35);
   }
 
   .book::before { display: none; }
@@ -69,5 +76,7 @@ mark { padding: 1px 0; border-radius: 3px; color: #3a0b1c; background: #ff9ec0; 
   li { gap: 4px; height: auto; padding: 0 4px; }
   .phrase { font-size: 13px; line-height: 1.1; white-space: normal; }
   .growth, .hint { font-size: 11px; }
-  .refusal { min-height: 0; }
+
+  .refusal { position: absolute; inset: auto 0 calc(100% + 5px); height: auto; background: #fffdf6; }
+  .refusal:not(:empty) { padding: 6px 10px; }
 }

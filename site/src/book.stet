@@ -67,7 +67,8 @@ view Entry(index: Int, pick: Int) {
     class.proposed={typing.proposed == pick}
     class.unmatched={not typing.completions.has(pick)}
     on.pointermove={if not event.touch { typing.hover(pick) }}
-    on.mousedown.prevent={}
+    on.pointerenter={if not event.touch { typing.hover_after_scroll(pick) }}
+    on.mousedown.prevent={typing.hover(pick)}
     on.click={typing.accept(pick)}
   >
     <span class="phrase">

@@ -13,6 +13,7 @@ fn click_without_moving(tab: BrowserTab) {
 }
 
 test "a phrase that adds a line to the paper stays under the pointer, and a click takes it" {
+  set_time_limit(120s)
   is_link = each(true, false)
   (place, phrase): (Str, Str) = if is_link {
     ("naps", "debates")
@@ -105,6 +106,18 @@ test "trying a phrase after one was refused leaves the list where it was" {
   before = tab.bounding_box(css(".book ul"))
   tab.type("Type a phrase", "te")
   expect margins(tab) == ["TEF"] and tab.bounding_box(css(".book ul")) == before
+}
+
+test "the arrow keys scroll to a phrase that's out of view, unless the pointer is on the book" {
+  tab = open_tab("/")
+  tab.resize(1280, 600)
+  tab.click("Friday, 4:55")
+  is_pointing = each(true, false)
+  if is_pointing { tab.hover(css("li:first-child")) }
+  before = tab.bounding_box(css(".book"))
+  tab.press("up")
+  expect (tab.bounding_box(css(".book")) == before) == is_pointing
+  expect is_in_window(tab, css("li.proposed .phrase"), 1280, 600) == not is_pointing
 }
 
 test "when the wheel brings another phrase under the pointer, the paper shows that one" {

@@ -9,16 +9,22 @@
   padding: 20px 24px 44px;
 }
 
-/* The screen takes up the slack, so the book stays put when the memo gains a line. */
+/* A phrase that's being tried changes the page's length, and that mustn't move the book. So this
+   column scrolls until its foot is in view, and sticks just where the page's end would leave it.
+   The screen takes up the slack, until the column is 900px high. */
 .writing {
   position: sticky;
-  top: 12px;
+  bottom: 43px;
   display: flex;
   flex-direction: column;
-  align-self: start;
   gap: 16px;
-  min-height: min(100dvh - 120px, 900px);
+  min-height: calc(100dvh - 120px);
+  padding-bottom: max(0px, 100dvh - 1020px);
 }
+
+/* It reaches a pixel past that spot on each side, since scrolling is rounded to whole pixels. */
+.rail { display: flex; flex-direction: column; margin-bottom: -2px; }
+.rail::before { content: ""; flex: 1 0 2px; }
 
 .sending { display: flex; flex-direction: column; gap: 20px; }
 
@@ -55,10 +61,13 @@
 /* On a phone everything is in one column, and the book stays at the bottom of the window. */
 @media (max-width: 860px) {
   .desk { display: flex; flex-direction: column; gap: 12px; padding: 16px 0 0; }
-  .writing, .sending, .briefing { display: contents; }
+  .rail, .writing, .sending, .briefing { display: contents; }
+  .rail::before { display: none; }
   .briefing > :global(.note) { order: 1; flex: none; align-self: center; margin-inline: 14px; }
   .machines { order: 2; }
   .briefing > :global(.controls) { order: 3; margin-inline: 8px; }
   .writing > :global(.terminal) { order: 4; margin-inline: 8px; }
-  .writing > :global(.book) { order: 5; position: sticky; bottom: 0; z-index: 1; }
+
+  /* It's a pixel above the page's end, for the same reason as the rail's. */
+  .writing > :global(.book) { order: 5; position: sticky; bottom: 1px; z-index: 1; margin-top: auto; }
 }

@@ -13,9 +13,11 @@ pub view Desk() {
   live markups = game.reader.mark_up(typing.preview)
 
   <main class="desk">
-    <div class="writing">
-      <Terminal/>
-      <Book/>
+    <div class="rail">
+      <div class="writing">
+        <Terminal/>
+        <Book/>
+      </div>
     </div>
     <div class="sending">
       if game.is_save_damaged {

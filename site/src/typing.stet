@@ -74,6 +74,12 @@ pub fn hover(pick: Int?) {
   if pick is not none { @list.close() }
 }
 
+// Scrolling can bring another phrase under a pointer that's at rest. That doesn't take over from
+// the keys.
+pub fn hover_after_scroll(pick: Int) {
+  if @hovered is not none { hover(pick) }
+}
+
 pub fn accept(pick: Int) {
   game.substitute(@selected, pick)
   clear()
