@@ -48,6 +48,9 @@ Where the brief was silent:
 - Undo lasts until a reload or a visit to another memo.
 - A delivery earns one star, using no hints earns another, and par earns the third. Par is the
   fewest places that have to differ from the draft, so trying a phrase and changing back is free.
+- A hint is in view when it's given, in any window that's over 300 px high. The page scrolls only if
+  the hint's row in the book isn't wholly in view already. Toasts and notices keep clear of the
+  book, so in a narrow window they're at the top.
 - A hint counts against that memo for good, in every tab, and a replay never loses a star.
 - A link, or a round of a week, always gives the same memo.
 - Links and saves have no edition number. A later change to the phrase book or the composer has to

@@ -38,6 +38,16 @@ dialog { background: var(--paper); }
 dialog h2 { font: 700 22px var(--font-type); }
 dialog li + li { margin-top: 6px; }
 
+/* Notices and toasts keep clear of the phrase book, where they could cover a hint. */
+@media (max-width: 1100px) {
+  #notices { left: 360px; }
+}
+
+@media (max-width: 860px) {
+  #notices { inset: 1rem 1rem auto; }
+  .toasts { --toasts-inset: 1rem 1rem auto auto; }
+}
+
 @keyframes print { from { clip-path: inset(0 0 100% 0); } to { clip-path: inset(0); } }
 
 @media (prefers-reduced-motion: reduce) {

@@ -46,8 +46,15 @@ li.unmatched { opacity: 0.45; }
 .phrase { flex: 1; font: 700 15px var(--font-type); white-space: pre; }
 .phrase i { font-weight: 400; }
 mark { padding: 1px 0; border-radius: 3px; color: #3a0b1c; background: #ff9ec0; }
-.hint { color: #2b55b8; font: italic 700 14px var(--font-book); white-space: nowrap; }
 .growth { color: #5c5648; font-size: 13px; font-variant-numeric: tabular-nums; }
+
+/* Scrolling to it shows its whole row. */
+.hint {
+  color: #2b55b8;
+  font: italic 700 14px var(--font-book);
+  white-space: nowrap;
+  scroll-margin-block: 9px;
+}
 
 /* It goes when the next phrase is tried, so the book's height can't depend on it. */
 .refusal {
@@ -72,8 +79,16 @@ mark { padding: 1px 0; border-radius: 3px; color: #3a0b1c; background: #ff9ec0; 
   header { position: absolute; right: 8px; }
   h2 { display: none; }
   form { margin-right: 84px; }
-  ul { display: grid; grid-template: repeat(3, 40px) / 1fr 1fr; column-gap: 6px; min-height: 0; }
-  li { gap: 4px; height: auto; padding: 0 4px; }
+
+  ul {
+    display: grid;
+    grid-template: repeat(3, minmax(40px, auto)) / 1fr 1fr;
+    column-gap: 6px;
+    min-height: 0;
+  }
+
+  li { gap: 0 4px; height: auto; padding: 0 4px; }
+  li:has(.hint) { flex-wrap: wrap; align-content: center; }
   .phrase { font-size: 13px; line-height: 1.1; white-space: normal; }
   .growth, .hint { font-size: 11px; }
 

@@ -75,7 +75,7 @@ view Entry(index: Int, pick: Int) {
       if @phrase.words.is_empty() { <i>"leave out (type -)"</i> } else { <Words phrase={@phrase}/> }
     </span>
     if game.hint == (Hint { place: typing.selected, pick }) {
-      <span class="hint">"← try this"</span>
+      <span id="hint" class="hint">"← try this"</span>
     }
     <span class="growth">
       if @is_current { "in use" } else { {signed(@growth)} }

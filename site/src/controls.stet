@@ -68,5 +68,8 @@ view ProofreaderSwitch() {
 
 fn show_hint() {
   game.ask_for_hint()
-  if game.hint is some(hint) { typing.select(hint.place) }
+  if game.hint is some(hint) {
+    typing.select(hint.place)
+    Window.scroll_into_view("hint")
+  }
 }
