@@ -191,3 +191,15 @@ test "tabs share a wording and a hint if their links open the same memo, and onl
   first.reload()
   expect paper(first) == "Priya 32" and margins(first) == ["HELP"] and margins(other) == ["HELP"]
 }
+
+fn refusal_for(name: Str) -> Text {
+  "This try couldn't hide that on {name}'s machine. Click Draft a memo for another try, or choose another colleague, or Anyone."
+}
+
+const refusal_for_anyone = "This try couldn't hide that. Click Draft a memo for another try, or use commoner letters, a shorter word, or two words of similar length."
+
+test "a refused link says that another try may work" {
+  expect complaints(open_tab("/?secret=MEETING&seed=3&to=Marge")) == [refusal_for("Marge")]
+  expect complaints(open_tab("/?secret=XXXXXXXX&seed=0")) == [refusal_for_anyone]
+  expect margins(open_tab("/?secret=MEETING&seed=0&to=Marge")) == ["YEBWBE"]
+}
