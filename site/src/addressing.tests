@@ -203,3 +203,22 @@ test "a refused link says that another try may work" {
   expect complaints(open_tab("/?secret=XXXXXXXX&seed=0")) == [refusal_for_anyone]
   expect margins(open_tab("/?secret=MEETING&seed=0&to=Marge")) == ["YEBWBE"]
 }
+
+test "whenever it's the seed that failed, the form offers another try, and that can succeed" {
+  set_time_limit(120s)
+  (link, secret): (Str, Str) = each(
+    ("secret=MEETING&seed=3&to=Marge", "MEETING"),
+    ("secret=BIRTHDAY&seed=0&to=Priya", "BIRTHDAY"),
+    ("secret=HOLIDAY+HOURS&seed=0", "HOLIDAY HOURS"),
+  )
+  tab = open_tab("/?{link}")
+  expect complaints(tab).size == 1
+  for _ in 0..20 {
+    if complaints(tab).is_empty() { break }
+    expect tab.has_text(css("dialog .alert"), "Click Draft a memo for another try")
+    tab.click("Draft a memo")
+    wait(1s)
+  }
+
+  expect tab.texts(css(".letters.wanted")).join(" ") == secret
+}
