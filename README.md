@@ -82,6 +82,8 @@ message, as typing does.
   can't be hidden there, the form stays open and says so. Two words with a name are refused.
   Long words suit narrow machines: Dale's seldom hides eight letters, and Marge's often fails at
   seven.
+- **Each click of Draft a memo tries one new seed,** with a name or without. So a refusal, of the
+  form or of a link, says that another try may work.
 - **The link** carries the name, as in `?secret=HELP&seed=4821&to=Marge`. Capitals don't matter, and
   once the memo opens, the address has the name as the list does. A `to` that isn't one of the four
   names, even an empty one, makes a damaged link. A link that has lost its `to` altogether can't be

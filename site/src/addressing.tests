@@ -9,6 +9,12 @@ with test_tabs
 const damaged = "This link is damaged. Ask for it again, or draft a new memo."
 const two_machines = "Two secrets need two machines. Choose Anyone."
 
+fn refusal_for(name: Str) -> Text {
+  "This try couldn't hide that on {name}'s machine. Click Draft a memo for another try, or choose another colleague, or Anyone."
+}
+
+const refusal_for_anyone = "This try couldn't hide that. Click Draft a memo for another try, or use commoner letters, a shorter word, or two words of similar length."
+
 // Whom the one paper is for, and how many characters it's drawn to hold, as in "Dale 38".
 fn paper(tab: BrowserTab) -> Text {
   (name, _) = tab.name_of(css(".fax")).cut_text("'s fax")
@@ -132,8 +138,7 @@ test "naming the colleague whom Anyone picks opens the same memo, and each addre
 
 test "a link that its colleague's machine can't hide says so, and opens no other's memo" {
   tab = open_tab("/?secret=BIRTHDAY&seed=0&to=Priya")
-  expect complaints(tab)
-    == ["The phrase book couldn't hide that on Priya's machine. Try another colleague, or Anyone."]
+  expect complaints(tab) == [refusal_for("Priya")]
   expect tab.value(css("dialog input")) == "BIRTHDAY" and is_at_monday(tab)
   expect chosen(tab) == "Priya"
   tab.type("Send to", "Otis")
@@ -147,8 +152,7 @@ test "the form stays open, and names the colleague whose machine can't hide the 
   tab = open_tab("/")
   tab.click("Your own secret")
   draft(tab, "xxxxxxxx", "Marge")
-  expect complaints(tab)
-    == ["The phrase book couldn't hide that on Marge's machine. Try another colleague, or Anyone."]
+  expect complaints(tab) == [refusal_for("Marge")]
   expect is_at_monday(tab) and tab.address() == "/"
 }
 
@@ -191,12 +195,6 @@ test "tabs share a wording and a hint if their links open the same memo, and onl
   first.reload()
   expect paper(first) == "Priya 32" and margins(first) == ["HELP"] and margins(other) == ["HELP"]
 }
-
-fn refusal_for(name: Str) -> Text {
-  "This try couldn't hide that on {name}'s machine. Click Draft a memo for another try, or choose another colleague, or Anyone."
-}
-
-const refusal_for_anyone = "This try couldn't hide that. Click Draft a memo for another try, or use commoner letters, a shorter word, or two words of similar length."
 
 test "a refused link says that another try may work" {
   expect complaints(open_tab("/?secret=MEETING&seed=3&to=Marge")) == [refusal_for("Marge")]

@@ -20,8 +20,8 @@ pub fn Problem.message(self) -> Text {
     :not_words => "Type one or two words, each of 2 to 8 letters from A to Z."
     :different_initials =>
       "Both machines print the same first word, so the two secrets must begin with the same letter."
-    :too_hard => "The phrase book couldn't hide that. Try commoner letters, a shorter word, or two words of similar length."
-    :too_hard_for(colleague) => "The phrase book couldn't hide that on {colleague.first_name}'s machine. Try another colleague, or Anyone."
+    :too_hard => "This try couldn't hide that. Click Draft a memo for another try, or use commoner letters, a shorter word, or two words of similar length."
+    :too_hard_for(colleague) => "This try couldn't hide that on {colleague.first_name}'s machine. Click Draft a memo for another try, or choose another colleague, or Anyone."
     :two_for_one_machine => "Two secrets need two machines. Choose Anyone."
     :damaged_link => "This link is damaged. Ask for it again, or draft a new memo."
   }
