@@ -20,7 +20,7 @@ A week has ten memos, which can be played in any order. From Wednesday, each goe
 of different widths, with a secret for each. There are 52 weeks, with the same secrets in different
 memos. **Your own secret** looks for a memo that can hide a word or a pair of words, with a link
 that gives a friend the same memo. Its **Send to** list chooses who gets a single word (see Sending
-to a colleague). The browser's Back returns to a memo that you've left.
+to a colleague). The browser's Back and Forward return to a memo that you've left.
 
 ## The rules that it keeps
 
@@ -59,6 +59,12 @@ Where the brief was silent:
   or the seed isn't a whole number from 0 to 4294967295, the form for your own secret says that the
   link is damaged. A secret that isn't allowed gets its own message first. A seed that has only lost
   some digits can't be told from a good one, and opens another memo.
+- Back and Forward return to the memo that this tab was showing when it left that step, in its own
+  week, whatever other tabs have opened. Drafting a secret of your own adds a step, and so does
+  leaving a link for the time card. Going straight from one of the weeks' memos to another adds none.
+  The form for your own secret stays open through Back and Forward, with any message that it had,
+  until a link opens a memo.
+- A reload opens the address's link, or else the round that any tab opened last, as a new tab does.
 - Choosing a week leaves the focus on the Week list. The time card's buttons move it to the phrase
   field, except on a touch screen.
 - Wordings and stars are saved in the browser. Tabs that have the same memo open share one wording,

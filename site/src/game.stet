@@ -60,6 +60,11 @@ pub fn open_round(week: WeekNumber, number: RoundNumber) {
   if workday_key(week, number) != @current.key { open(workday(week, number)) }
 }
 
+// Overtime belongs to no week, so the time card can show any.
+pub fn show_week_in_overtime(week: WeekNumber) {
+  if @current.number is none { @week_number = week }
+}
+
 pub fn open(next: Job) {
   @current = next
   @attempt = @career.resume(next)

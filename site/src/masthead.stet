@@ -1,6 +1,7 @@
 // The bar along the top, with a time card for choosing a round.
 import router
 import ./game
+import ./history
 import ./job { workday_key }
 import ./own_secret
 import ./typing
@@ -52,6 +53,7 @@ pub fn go_to_round(week_number: WeekNumber, number: RoundNumber) {
 fn show_round(week_number: WeekNumber, number: RoundNumber) {
   if own_secret.is_at_link() { router.step("?") }
   game.open_round(week_number, number)
+  history.note_visit()
   typing.return_to_start()
   Window.scroll_into_view("masthead")
 }

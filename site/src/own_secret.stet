@@ -5,6 +5,7 @@ import router
 import widgets/dialog
 import widgets/toasts
 import ./game
+import ./history { Visit }
 import ./office { Colleague }
 import ./overtime { Problem, read_link, read_secrets }
 import ./typing
@@ -16,17 +17,32 @@ var typed = ""
 var addressee: Colleague? = none  // It's none for Anyone.
 var problem: Problem? = none
 
-// Only the address remembers a memo's seed, so Back and Forward open what a reload would.
-task follow_address {
-  restart on router.url
+// Two steps can have one address, so this listens for Back and Forward themselves.
+task follow_history {
+  arrive(history.last_visit_at_load())
+  loop {
+    await Window.wait_for(["popstate"])
+    arrive(history.last_visit())
+  }
+}
 
-  if router.arrival is :pushed | :replaced { return }
-  if game.current.number is none {
+// Opens what this step was showing when it was left, or else what a reload would.
+fn arrive(left: Visit?) {
+  if left is some(visit) and visit.round is some(number) {
+    game.open_round(visit.week, number)
+    typing.select(0)
+  } else if game.current.number is none {
     game.open_round(game.career.week, game.career.round)
     typing.select(0)
   }
 
-  if not is_at_link() { return }
+  if is_at_link() { follow_link() }
+  if left is some(visit) { game.show_week_in_overtime(visit.week) }
+  history.note_visit()
+}
+
+// Only the address remembers a memo's seed.
+fn follow_link() {
   (secret, name) = (router.query("secret"), router.query("to"))
   @typed = secret else ""
   @addressee = Colleague.named(name else "")
@@ -62,6 +78,7 @@ action submit() {
   await sleep(50ms)
   if @is_open and start(u32(Random.below(seed_count)), @addressee) is some(address) {
     router.step(address)
+    history.note_visit()
   }
 }
 
