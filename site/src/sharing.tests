@@ -1,0 +1,67 @@
+// A memo can be reached in several ways, and has one wording, one set of stars and any hint.
+import test_tabs { BrowserTab, css, open_blank_tab, open_tab }
+import ./playing { margins, solve_by_hints, stars }
+
+with test_tabs
+
+const pizza_party = "/?secret=PIZZA%20PARTY&seed=5"
+const party_pizza = "/?secret=PARTY%20PIZZA&seed=5"
+
+// What each paper reads, as in "Otis PIZZA", in the order of the names.
+fn readings(tab: BrowserTab) -> List<Text> {
+  List
+    .filled_by(margins(tab).size, i => {
+      label = tab.name_of(css(".fax:nth-of-type({i + 2})"))
+      "{label.cut_text("'s").0} {margins(tab)[i]}"
+    })
+    .sorted()
+}
+
+fn earns_two_with_hints(tab: BrowserTab) -> Bool {
+  tab.click("Send fax")
+  is_so = tab.count(css(".earned")) == 2 and tab.is_visible("With hints")
+  tab.click("Back to the memo")
+  is_so
+}
+
+fn open_with(saved: Str, address: Str) -> BrowserTab {
+  tab = open_blank_tab()
+  tab.store(:local, "progress", saved)
+  tab.visit(address)
+  tab
+}
+
+test "a link with its words exchanged keeps the wording and the hint, and another seed doesn't" {
+  tab = open_tab(pizza_party)
+  solve_by_hints(tab)
+  expect earns_two_with_hints(tab)
+  tab.visit(party_pizza)
+  expect readings(tab) == ["Otis PIZZA", "Priya PARTY"] and earns_two_with_hints(tab)
+  tab.visit("/?secret=PIZZA%20PARTY&seed=6")
+  expect margins(tab) == ["UOBABE", "UTRAG"]
+}
+
+test "a link to one of the weeks' memos counts on the time card, in that week alone" {
+  tab = open_tab("/?secret=AUDIT&seed=14&to=Marge")
+  solve_by_hints(tab)
+  expect earns_two_with_hints(tab) and stars(tab) == [0, 0, 0, 2, 0, 0, 0, 0, 0, 0]
+  tab.click("Tuesday, 4:40")
+  expect tab.texts(css(".note h2")) == ["Tuesday, 4:40"] and margins(tab) == ["AUDIT"]
+  expect earns_two_with_hints(tab) and stars(tab)[3] == 2
+  tab.type("Week", "Week 2")
+  tab.click("Tuesday, 4:40")
+  expect stars(tab).sum() == 0 and margins(tab) == ["WMKL"]
+}
+
+test "of a save's two records for one memo, the one with more stars is kept, and either's hint" {
+  (hinted, solved): (Str, Str) =
+    each(("PIZZA PARTY 5", "PARTY PIZZA 5"), ("PARTY PIZZA 5", "PIZZA PARTY 5"))
+  saved = `{"week":1,"round":1,"records":{"`
+    + hinted
+    + `":{"picks":[],"has_had_hint":true,"stars":0},"`
+    + solved
+    + `":{"picks":[2,3,0,4,3,0,5,3,1,0,0,1,3,2,0,2,3],"has_had_hint":false,"stars":2}}}`
+  tab = open_with(saved, each(pizza_party, party_pizza))
+  expect not tab.is_visible("Some saved progress couldn't be read.")
+  expect readings(tab) == ["Otis PIZZA", "Priya PARTY"] and earns_two_with_hints(tab)
+}
