@@ -133,6 +133,17 @@ test "a key that's damaged into another memo's doesn't cost that one its stars" 
   expect stars(tab)[0] == 3 and tab.is_visible(notice)
 }
 
+test "of two records under one key, either's hint is kept" {
+  (first, second) = each((0, 2), (2, 0), (2, 2))
+  key = `"week 1 memo 1":`
+  tab = open_with(
+    `{"records":{` + "{key}\{\"stars\":{first},\"has_had_hint\":true},{key}\{\"stars\":{second}}}}"
+  )
+  solve_first_memo(tab)
+  tab.click("Send fax")
+  expect tab.is_visible("With hints") and stars(tab)[0] == 2
+}
+
 test "if the records aren't there to read, the week and the round still are" {
   tab = open_with(`{"week":3,"round":2,"records":7}`)
   expect open_round(tab) == "3 Monday, 12:25" and tab.is_visible(notice)

@@ -65,3 +65,31 @@ test "of a save's two records for one memo, the one with more stars is kept, and
   expect not tab.is_visible("Some saved progress couldn't be read.")
   expect readings(tab) == ["Otis PIZZA", "Priya PARTY"] and earns_two_with_hints(tab)
 }
+
+test "the time card has the stars that an older save kept under a link, before that's opened" {
+  tab = open_with(
+    `{"records":{"AUDIT 14 to marge":{"picks":[],"has_had_hint":true,"stars":2},`
+      + `"week 1 memo 4":{"picks":[],"has_had_hint":false,"stars":0}}}`,
+    "/",
+  )
+  expect stars(tab) == [0, 0, 0, 2, 0, 0, 0, 0, 0, 0]
+
+  // Next memo skips it, as it does any that's been delivered.
+  tab.click("Tuesday, 10:05")
+  solve_by_hints(tab)
+  tab.click("Send fax")
+  tab.click("Next memo")
+  expect tab.texts(css(".note h2")) == ["Wednesday, 9:30"]
+}
+
+test "two tabs that came to one memo in different ways follow each other" {
+  (first, second) = (open_tab(pizza_party), open_tab(party_pizza))
+  for tab in [first, second, first] {
+    tab.click("Hint")
+    tab.click(css("li:has(.hint)"))
+    expect readings(first) == readings(second)
+  }
+
+  solve_by_hints(second)
+  expect readings(first) == ["Otis PIZZA", "Priya PARTY"] and earns_two_with_hints(first)
+}
