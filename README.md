@@ -52,6 +52,12 @@ Where the brief was silent:
   the hint's row in the book isn't wholly in view already. Toasts and notices keep clear of the
   book, so in a narrow window they're at the top.
 - A hint counts against that memo for good, in every tab, and a replay never loses a star.
+- Memos are the same if they have the same draft, and the same secret for each colleague. They share
+  one wording, one set of stars and any hint, also on the time card, whichever link or round leads
+  to them. The limit is that only memos with one seed are matched, a round's being ten times its week
+  plus its number. If two seeds gave one memo by chance, it would be saved twice.
+- If a save has two records for one memo, the one with more stars is kept, with a hint from either.
+  If their stars are equal, one that has a wording comes first.
 - A link, or a round of a week, always gives the same memo.
 - Links and saves have no edition number. A later change to the phrase book or the composer has to
   add one, and a link or save without one always means today's memo.
@@ -72,7 +78,7 @@ Where the brief was silent:
   the paper that it was showing, and then takes up the shared wording.
 - Damage to one memo's record never costs another memo anything. Only that memo starts afresh, and a
   saved week or round that can't be read becomes 1. If the whole text can't be read as a JSON
-  object, everything starts afresh. If a memo has two records, it keeps the one with more stars.
+  object, everything starts afresh.
 - After any such damage, the page says "Some saved progress couldn't be read." until the next
   change is saved, and the old text is put aside under "progress.unread".
 
@@ -150,8 +156,8 @@ The proofs are about the functions that hold the rules, and have three gaps in c
 
 - None says what the page draws, or that a call never panics.
 - That the page hands those functions the right memo, link and choices is only tested.
-- Stars and hints are proved for each saved record, but not that a memo has just one record. Some
-  memos have two, and a hint in one doesn't count in the other (see REVIEWS.md).
+- Stars and hints are proved for all the names that a memo is saved under. That each link or round
+  finds just those names is only tested.
 
 Within those limits, these hold for every input:
 
@@ -189,12 +195,14 @@ Within those limits, these hold for every input:
   moves the focus, and never calls the functions that save a wording, a star or a hint.
 - **Stars.** A sent memo earns nothing unless every machine's margin is its secret. Then it earns
   one star, another exactly when no solution has fewer changes, and another exactly when it has had
-  no hint, either in this tab or in its saved record.
+  no hint, either in this tab or in any of its saved records.
 - **The saved progress.** A hint is recorded as it's given, and still counts when the memo is opened
-  again. Recording a wording, a hint or a fax never lowers a memo's stars, forgets a hint, or gives
-  a third star after a hint. Recording a hint or a fax never changes a saved wording. The page can
-  only ask for a hint, or for a fax's stars, through the progress. But no proof stops it from
-  working out its own, showing the solution, or replacing the whole progress.
+  again. A memo has the most stars of any of its records, and a hint if any has one. It opens with
+  the wording that was last recorded for it. Recording a wording, a hint or a fax never lowers a
+  memo's stars, forgets a hint, or gives a third star after a hint. Recording a hint or a fax never
+  changes a saved wording. The page can only ask for a hint, or for a fax's stars, through the
+  progress. But no proof stops it from working out its own, showing the solution, or replacing the
+  whole progress.
 
 ## What's only tested
 
@@ -203,8 +211,8 @@ Within those limits, these hold for every input:
   one, as is the phrase book. A change to the composer could still alter some other link alone.
 - Reading the phrase book, a typed secret and a link's damaged seed, which of several faults is
   reported, and choosing machines for Anyone.
-- That naming the colleague whom Anyone would pick gives the same memo, and that two links for one
-  word and seed share a saved record exactly when they open the same memo.
+- That naming the colleague whom Anyone would pick gives the same memo, and that the links and the
+  round with one seed share their progress exactly when they open the same memo.
 - That a memo's two machines have different widths.
 - Joining a phrase's words into the text that typing is compared with.
 - The week's total of stars, and which memo comes next.

@@ -42,7 +42,7 @@ view Page() {
         <Icon name={icons.circle_help}/>
       </button>
     </Masthead>
-    <Desk key={game.current.key}/>
+    <Desk key={game.current.keys}/>
     <Clutter/>
     <OwnSecretForm/>
     if @is_help_open { <Help on.close={@is_help_open = false}/> }

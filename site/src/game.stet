@@ -2,7 +2,7 @@
 import storage
 import extra/undo
 import ./attempt { Attempt, Hint }
-import ./job { Job, workday, workday_key }
+import ./job { Job, workday }
 import ./memo { Memo }
 import ./progress { Progress }
 import ./proofreader { Proofreader, Setting, at_work }
@@ -44,7 +44,7 @@ pub var is_clocked_out = false
 // The setting has a slot of its own, so that damage to it or to the progress spares the other.
 live saved_setting = storage.slot("proofreader", Setting.dead_ends, from_text: Setting.salvage)
 pub live setting = @saved_setting.value
-pub live setting_at_work = at_work(@setting, @career.stars(@current.key))
+pub live setting_at_work = at_work(@setting, @career.stars(@current.keys))
 pub live reader = Proofreader(@current.assignment, @setting_at_work)
 
 // Both machines may want the same letter from one place.
@@ -55,9 +55,10 @@ pub fn choose_setting(chosen: Setting) { @saved_setting.set(chosen) }
 
 pub fn open_round(week: WeekNumber, number: RoundNumber) {
   catch_up()
+  is_open = @week_number == week and @current.number == number
   @week_number = week
   @saved.change(it => (it.week, it.round) = (week, number))
-  if workday_key(week, number) != @current.key { open(workday(week, number)) }
+  if not is_open { open(workday(week, number)) }
 }
 
 // Overtime belongs to no week, so the time card can show any.
@@ -123,16 +124,16 @@ pub fn take_back() {
 
 pub fn ask_for_hint() {
   catch_up()
-  (name, latest) = (copy @current.key, copy @attempt)
-  (@attempt, @hint) = @saved.change(it => it.give_hint(name, latest))
+  (keys, latest) = (copy @current.keys, copy @attempt)
+  (@attempt, @hint) = @saved.change(it => it.give_hint(keys, latest))
 }
 
 // It's the paper that goes, even if catching up then gives this tab another wording.
 pub fn send(paper: Memo) {
   catch_up()
-  name = copy @current.key
+  keys = copy @current.keys
   faxed = Attempt.resumed(@attempt.assignment, paper.picks, @attempt.has_had_hint)
-  @sent = Sent { attempt: faxed, report: @saved.change(it => it.send(name, faxed)) }
+  @sent = Sent { attempt: faxed, report: @saved.change(it => it.send(keys, faxed)) }
   sound.play_handshake()
 }
 
@@ -141,6 +142,6 @@ pub fn put_replies_away() { (@sent, @is_clocked_out) = (none, false) }
 pub fn clock_out() { (@sent, @is_clocked_out) = (none, true) }
 
 fn save() {
-  (name, latest) = (copy @current.key, copy @attempt)
-  @saved.change(it => it.keep(name, latest))
+  (keys, latest) = (copy @current.keys, copy @attempt)
+  @saved.change(it => it.keep(keys, latest))
 }

@@ -25,13 +25,17 @@ fn written_out(places: [Place]) -> Text {
   places.map(place => place.phrases.map(phrase => phrase.text()).join("|")).join("\n")
 }
 
-// This covers all that a player is given. It leaves out the solution, since any at par will do.
+// This covers all that a player is given, and the key that this round or link saves under. It
+// leaves out the solution, since any at par will do.
 fn fingerprint_of(job: Job) -> Text {
+  words = job.round.deliveries.map(delivery => delivery.secret).join(" ")
+  start = if job.number is none { words } else { "week" }
+  key = job.keys.first_where(key => key.starts_with(start)) else panic("it has lost its own key")
   made = job.assignment
   orders = made.orders.map(order => "{order.secret} at {order.width}").join(", ")
   picks = made.draft.picks.map(pick => "{pick}").join(" ")
   fingerprint(
-    "{job.key}\n{made.subject}\n{orders}\n{made.par()}\n{picks}\n{written_out(made.draft.places)}"
+    "{key}\n{made.subject}\n{orders}\n{made.par()}\n{picks}\n{written_out(made.draft.places)}"
   )
 }
 
@@ -144,16 +148,16 @@ fn every_link(secrets: [Secret], seed: u32) -> List<Job> {
 fn expect_one_record_for_each_memo(jobs: [Job]) {
   for one in jobs {
     var progress = Progress()
-    (hinted, _) = progress.give_hint(one.key, progress.resume(one))
+    (hinted, _) = progress.give_hint(one.keys, progress.resume(one))
     solved = Attempt.resumed(one.assignment, one.assignment.solution.picks, hinted.has_had_hint)
-    progress.keep(one.key, solved)
-    _ = progress.send(one.key, solved)
+    progress.keep(one.keys, solved)
+    _ = progress.send(one.keys, solved)
     for other in jobs {
       is_same = is_same_memo(one, other)
       resumed = progress.resume(other)
       expect resumed.has_had_hint == is_same
       expect resumed.memo == if is_same { solved.memo } else { other.assignment.draft }
-      expect progress.stars(other.key) == if is_same { 2 } else { 0 }
+      expect progress.stars(other.keys) == if is_same { 2 } else { 0 }
     }
   }
 }

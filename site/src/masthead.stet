@@ -2,7 +2,7 @@
 import router
 import ./game
 import ./history
-import ./job { workday_key }
+import ./job { workday_keys }
 import ./own_secret
 import ./typing
 import ./week { RoundNumber, WeekNumber, round_count, weeks_in_year }
@@ -31,7 +31,7 @@ view WeekList() {
 
 view RoundButton(number: RoundNumber) {
   live round = week.round(number)
-  live stars = game.career.stars(workday_key(game.week_number, number))
+  live stars = game.career.stars(workday_keys(game.week_number, number))
 
   <button
     class="plain round"

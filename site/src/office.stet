@@ -26,3 +26,10 @@ pub fn Delivery.order(self) -> Order {
 
   Order { width: @to.width, secret: @secret }
 }
+
+// Whether each colleague gets the same secret from both. Their order makes no difference to the
+// memo that's composed.
+pub fn are_alike(these: [Delivery], those: [Delivery]) -> Bool {
+  these.size == those.size
+    and these.all(one => those.any(other => other.to == one.to and other.secret == one.secret))
+}

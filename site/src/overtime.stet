@@ -2,8 +2,8 @@
 import unicode
 import ./assignment { Assignment }
 import ./composer { compose }
-import ./job { Job }
-import ./office { Colleague, Delivery }
+import ./job { Job, keys_for }
+import ./office { Colleague, Delivery, are_alike }
 import ./order { Order, Secret }
 import ./week { Round }
 
@@ -81,33 +81,51 @@ pub fn overtime(secrets: [Secret], seed: u32, to: Colleague? = none) -> Job {
   }
 
   if to is not none and secrets.size > 1 { fail Problem.two_for_one_machine }
-  par = min(secrets[0].size + secrets.size - 1, highest_par)
+  par = par_for(secrets)
   tried = if to is some(named) { [[delivery_to(named, secrets[0])]] } else { routings(secrets) }
-  for deliveries in tried {
+  for turn, deliveries in tried {
     assignment = compose_for(deliveries, par, seed) else continue
     note = "After hours, a message is waiting to go out: {secrets.join(" and ")}."
     round = Round { day: "Overtime", time: "6:30", note, deliveries, par }
-    return Job(saved_key(secrets, par, seed, to), none, round, assignment)
+    return Job(keys_for(round, seed, failed: tried[..turn]), none, round, assignment)
   }
 
   if to is some(named) { fail Problem.too_hard_for(named) }
   fail Problem.too_hard
 }
 
+fn par_for(secrets: [Secret]) -> Int { min(secrets[0].size + secrets.size - 1, highest_par) }
+
 fn compose_for(deliveries: [Delivery], par: Int, seed: u32) -> Assignment? {
   compose(deliveries.map(delivery => delivery.order()), par, seed)
 }
 
-// A memo has one record, whichever link leads to it, or a second link would shake off its hint. So
-// the name is left out for the colleague who gets this memo anyway: the one who's tried after all
-// the machines that can't hide the secret.
-fn saved_key(secrets: [Secret], par: Int, seed: u32, to: Colleague?) -> Text {
-  unaddressed = "{secrets.join(" ")} {seed}"
-  named = to else return unaddressed
+// The keys of the links that lead to this round's memo, with their words in either order. A name is
+// left out for the colleague who gets the memo anyway.
+pub fn link_keys(round: Round, seed: u32, failed: [List<Delivery>]) -> List<Text> {
+  secrets = round.deliveries.map(delivery => delivery.secret).sorted()
+  var keys = List<Text>()
+  for words in Set.of([secrets, secrets.reversed()]) {
+    if par_for(words) != round.par { continue }
+    unaddressed = "{words.join(" ")} {seed}"
+    if is_routed_as(round, words, seed, failed) {
+      keys.push(unaddressed)
+    } else if round.deliveries is [only] {
+      keys.push("{unaddressed} to {only.to.name}")
+    }
+  }
+
+  keys
+}
+
+// Whether a link with no name comes to this round's machines, since all that it tries first fail.
+fn is_routed_as(round: Round, secrets: [Secret], seed: u32, failed: [List<Delivery>]) -> Bool {
   tried = routings(secrets)
-  gets_it_anyway = tried.find_where(deliveries => deliveries[0].to == named) is some(turn)
-    and tried[..turn].all(deliveries => compose_for(deliveries, par, seed) is none)
-  if gets_it_anyway { unaddressed } else { "{unaddressed} to {named.name}" }
+  turn = tried.find_where(deliveries => are_alike(deliveries, round.deliveries)) else return false
+  tried[..turn].all(deliveries => {
+    failed.any(known => are_alike(known, deliveries))
+      or compose_for(deliveries, round.par, seed) is none
+  })
 }
 
 // The ways to give each secret a machine of its own, with the likeliest first.

@@ -65,7 +65,7 @@ test "naming the colleague whom Anyone would pick gives the same job, saved unde
   (secret, picked): (Secret, Colleague) =
     each(("HELP", :priya), ("ILBXP", :dale), ("BIRTHDAY", :otis))
   named = overtime([secret], 0, to: picked)
-  expect named == overtime([secret], 0) and named.key == "{secret} 0"
+  expect named == overtime([secret], 0) and named.keys == ["{secret} 0"]
 }
 
 test "two links share a saved record exactly when they open the same memo" (seed: u32) {
@@ -73,12 +73,12 @@ test "two links share a saved record exactly when they open the same memo" (seed
   jobs = [overtime([secret], seed)] + Colleague.all.map(to => overtime([secret], seed, to: to))
   for one in jobs {
     for other in jobs {
-      expect (one.key == other.key) == (one.assignment == other.assignment)
+      expect (one.keys == other.keys) == (one.assignment == other.assignment)
     }
   }
 }
 
 test "any other colleague's memo is saved under that colleague's name" {
   (secret, to): (Secret, Colleague) = each(("HELP", :dale), ("HELP", :otis), ("ILBXP", :marge))
-  expect overtime([secret], 0, to: to).key == "{secret} 0 to {to.name}"
+  expect overtime([secret], 0, to: to).keys == ["{secret} 0 to {to.name}"]
 }

@@ -46,5 +46,8 @@ pub fn scroll_down(tab: BrowserTab, distance: Int) {
 
 pub fn is_in_window(tab: BrowserTab, target: Str, width: Int, height: Int) -> Bool {
   box = tab.bounding_box(target)
-  box.x >= 0.0 and box.x + box.width <= F64(width) and box.y >= 0.0 and box.y + box.height <= F64(height)
+  box.x >= 0.0
+    and box.x + box.width <= F64(width)
+    and box.y >= 0.0
+    and box.y + box.height <= F64(height)
 }

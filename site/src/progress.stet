@@ -1,7 +1,7 @@
 // What the browser remembers between visits.
 import json { Json }
 import ./attempt { Attempt, Hint }
-import ./job { Job, workday_key }
+import ./job { Job, Keys, workday_keys }
 import ./memo { are_listed }
 import ./report { Report, Stars }
 import ./week { RoundNumber, WeekNumber, round_count }
@@ -49,42 +49,68 @@ pub fn Progress.salvage(text: Str) -> Progress? {
   for member in saved.at("records").as_object() else json.no_members {
     record = json.try_decode<Record>(member.value.json()) else continue
 
-    // A damaged key may have become another memo's, and mustn't take that one's stars.
-    if record.stars >= progress.stars(member.name) { progress.records[member.name] = record }
+    // A damaged key may have become another memo's, and mustn't take that one's stars or its hint.
+    earlier = copy progress.record(member.name)
+    progress.records[member.name] = Record {
+      ..if record.stars >= earlier.stars { record } else { earlier },
+      has_had_hint: record.has_had_hint or earlier.has_had_hint,
+    }
   }
 
   progress
 }
 
-pub fn Progress.stars(self, key: Str) -> Stars {
-  claim result == if @records.has(key) { @records[key].stars } else { 0 }
+fn Progress.record(self, key: Str) -> Record { @records.get(key) else Record {} }
 
-  @records.get(key)?.stars else 0
+// Stars come first, and then having a wording.
+fn Progress.rank(self, key: Str) -> Int {
+  2 * @record(key).stars + Int(not @record(key).picks.is_empty())
 }
 
-fn Progress.has_had_hint(self, key: Str) -> Bool {
-  claim result == (@records.has(key) and @records[key].has_had_hint)
-
-  @records.get(key)?.has_had_hint else false
-}
-
-spec fn Progress.wording(self, key: Str) -> [Int] {
-  if @records.has(key) { @records[key].picks } else { [] }
-}
-
-// Saves the wording, and any hint that the attempt has had. Only sending earns stars.
-pub fn Progress.keep(edit self, key: Str, attempt: Attempt) {
-  claim @records.get(key)?.picks == attempt.memo.picks
-  claim @has_had_hint(key) == ((old self).has_had_hint(key) or attempt.has_had_hint)
-  claim @stars(key) == (old self).stars(key)
-  claim every other: Text {
-    other == key or @records.get(other) == (old @records).get(other)
+// An older save may have a record under each of a memo's keys. The first of the best is the one
+// that's read and written, and writing never lowers its rank. The others count only for a hint.
+fn Progress.key_in_use(self, keys: Keys) -> Text {
+  claim any best, chosen in keys {
+    result == chosen and every i, key in keys { @rank(key) + Int(i < best) <= @rank(chosen) }
   }
 
+  var best = 0
+  for i, key in keys {
+    if @rank(key) > @rank(keys[best]) { best = i }
+  }
+
+  keys[best]
+}
+
+pub fn Progress.stars(self, keys: Keys) -> Stars {
+  claim every key in keys { result >= @record(key).stars }
+  claim any key in keys { result == @record(key).stars }
+
+  @record(@key_in_use(keys)).stars
+}
+
+fn Progress.has_had_hint(self, keys: Keys) -> Bool {
+  claim result == any key in keys { @records.has(key) and @records[key].has_had_hint }
+
+  keys.any(key => @record(key).has_had_hint)
+}
+
+spec fn Progress.wording(self, keys: Keys) -> [Int] { @record(@key_in_use(keys)).picks }
+
+// Saves the wording, and any hint that the attempt has had. Only sending earns stars.
+pub fn Progress.keep(edit self, keys: Keys, attempt: Attempt) {
+  claim @wording(keys) == attempt.memo.picks
+  claim @has_had_hint(keys) == ((old self).has_had_hint(keys) or attempt.has_had_hint)
+  claim @stars(keys) == (old self).stars(keys)
+  claim every other: Text {
+    keys.has(other) or @records.get(other) == (old @records).get(other)
+  }
+
+  key = @key_in_use(keys)
   @records[key] = Record {
     picks: attempt.memo.picks,
-    has_had_hint: @has_had_hint(key) or attempt.has_had_hint,
-    stars: @stars(key),
+    has_had_hint: @has_had_hint(keys) or attempt.has_had_hint,
+    stars: @stars(keys),
   }
 }
 
@@ -95,57 +121,55 @@ fn Progress.note_hint(edit self, key: Str, attempt: Attempt) {
 }
 
 // A hint is recorded as it's given, so a reload can't shake it off.
-pub fn Progress.give_hint(edit self, key: Str, attempt: Attempt) -> (Attempt, Hint?) {
+pub fn Progress.give_hint(edit self, keys: Keys, attempt: Attempt) -> (Attempt, Hint?) {
   claim if result.1 is some(hint) { attempt.is_helped_by(hint) } else { attempt.is_solved() }
   claim result.0.assignment == attempt.assignment and result.0.memo == attempt.memo
   claim result.0.has_had_hint == (attempt.has_had_hint or result.1 is not none)
-  claim @has_had_hint(key) == ((old self).has_had_hint(key) or result.0.has_had_hint)
-  claim @stars(key) == (old self).stars(key) and @wording(key) == (old self).wording(key)
+  claim @has_had_hint(keys) == ((old self).has_had_hint(keys) or result.0.has_had_hint)
+  claim @stars(keys) == (old self).stars(keys) and @wording(keys) == (old self).wording(keys)
   claim every other: Text {
-    other == key or @records.get(other) == (old @records).get(other)
+    keys.has(other) or @records.get(other) == (old @records).get(other)
   }
 
   var helped = copy attempt
   hint = helped.take_hint()
-  @note_hint(key, helped)
+  @note_hint(@key_in_use(keys), helped)
   (helped, hint)
 }
 
 // The attempt may not know of a hint that was taken in another tab, so it's judged here, together
 // with what's saved.
-pub fn Progress.send(edit self, key: Str, attempt: Attempt) -> Report {
-  spec has_had_hint = (old self).has_had_hint(key) or attempt.has_had_hint
+pub fn Progress.send(edit self, keys: Keys, attempt: Attempt) -> Report {
+  spec has_had_hint = (old self).has_had_hint(keys) or attempt.has_had_hint
   claim result == Report { ..Report.of(attempt), is_unaided: not has_had_hint }
-  claim @wording(key) == (old self).wording(key) and @has_had_hint(key) == has_had_hint
+  claim @wording(keys) == (old self).wording(keys) and @has_had_hint(keys) == has_had_hint
 
   // A replay never takes away a star, from this job or any other.
-  claim @stars(key) == max((old self).stars(key), result.stars())
+  claim @stars(keys) == max((old self).stars(keys), result.stars())
   claim every other: Text {
-    other == key or @records.get(other) == (old @records).get(other)
+    keys.has(other) or @records.get(other) == (old @records).get(other)
   }
 
+  key = @key_in_use(keys)
   @note_hint(key, attempt)
-  report = Report.of(Attempt.resumed(attempt.assignment, attempt.memo.picks, @has_had_hint(key)))
-  @records[key].stars = max(@stars(key), report.stars())
+  report = Report.of(Attempt.resumed(attempt.assignment, attempt.memo.picks, @has_had_hint(keys)))
+  @records[key].stars = max(@records[key].stars, report.stars())
   report
 }
 
 pub fn Progress.resume(self, job: Job) -> Attempt {
   spec draft = job.assignment.draft
-  claim result.assignment == job.assignment and result.has_had_hint == @has_had_hint(job.key)
-  claim if @records.get(job.key) is some(record) and are_listed(draft.places, record.picks) {
-    result.memo.picks == record.picks
-  } else {
-    result.memo.picks == draft.picks
-  }
+  spec saved = @wording(job.keys)
+  claim result.assignment == job.assignment and result.has_had_hint == @has_had_hint(job.keys)
+  claim result.memo.picks == if are_listed(draft.places, saved) { saved } else { draft.picks }
 
-  record = @records.get(job.key) else Record {}
-  Attempt.resumed(job.assignment, record.picks, record.has_had_hint)
+  record = @record(@key_in_use(job.keys))
+  Attempt.resumed(job.assignment, record.picks, @has_had_hint(job.keys))
 }
 
 pub fn Progress.stars_in(self, week: WeekNumber) -> Int {
   var total = 0
-  for number in 1..=round_count { total += @stars(workday_key(week, number)) }
+  for number in 1..=round_count { total += @stars(workday_keys(week, number)) }
   total
 }
 
@@ -153,7 +177,7 @@ pub fn Progress.stars_in(self, week: WeekNumber) -> Int {
 pub fn Progress.next_round(self, week: WeekNumber, after: RoundNumber) -> RoundNumber? {
   for step in 0..round_count {
     number = (after + step) % round_count + 1
-    if @stars(workday_key(week, number)) == 0 { return number }
+    if @stars(workday_keys(week, number)) == 0 { return number }
   }
 
   none

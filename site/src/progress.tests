@@ -1,4 +1,4 @@
-import ./job { workday }
+import ./job { workday, workday_key }
 
 fn with_delivered(numbers: [RoundNumber]) -> Progress {
   var progress = Progress {}
@@ -23,7 +23,10 @@ test "a saved wording that doesn't fit the memo is dropped" {
   first = workday(1, 1)
   var progress = Progress {}
   too_large = first.assignment.draft.picks.map(_ => 99)
-  progress.records[first.key] = Record { picks: if each(true, false) { too_large } else { [0] } }
+  progress.records[workday_key(1, 1)] = Record {
+    picks: if each(true, false) { too_large } else { [0] },
+  }
+
   expect progress.resume(first).memo == first.assignment.draft
 }
 
@@ -34,11 +37,35 @@ test "a game that was saved by the first release is read back" {
   saved = `{"week": 3, "round": 7, "records": {"week 1 memo 1": {` + record + "}}}"
   progress = json.decode<Progress>(saved)
   expect Progress.salvage(saved) == progress
-  expect progress.week == 3 and progress.round == 7 and progress.stars(first.key) == 2
+  expect progress.week == 3 and progress.round == 7 and progress.stars(first.keys) == 2
   expect progress.resume(first).memo.picks == picks and progress.resume(first).has_had_hint
 }
 
 test "progress is read back as it was saved" (progress: Progress) {
   expect json.decode<Progress>(json.encode(progress)) == progress
   expect Progress.salvage(json.encode(progress)) == progress
+}
+
+test "two records for one memo lose no star and no hint, and its wording can still be changed" (
+  first: (Stars, Bool),
+  second: (Stars, Bool),
+  is_first_worded: Bool,
+) {
+  job = workday(1, 4)
+  (draft, solution) = (job.assignment.draft, job.assignment.solution)
+  var progress = Progress {}
+  for i, (stars, has_had_hint) in [first, second] {
+    picks = if (i == 0) == is_first_worded { solution.picks } else { List<Int>() }
+    progress.records[job.keys[i]] = Record { picks, has_had_hint, stars }
+  }
+
+  // If they have the same stars, it's the one with a wording that's kept.
+  (worded, bare) = if is_first_worded { (first, second) } else { (second, first) }
+  var attempt = progress.resume(job)
+  expect attempt.memo == if worded.0 >= bare.0 { solution } else { draft }
+  attempt.substitute(0, (solution.picks[0] + 1) % draft.places[0].phrases.size)
+  progress.keep(job.keys, attempt)
+  expect progress.resume(job).memo == attempt.memo
+  expect progress.resume(job).has_had_hint == (first.1 or second.1)
+  expect progress.stars_in(1) == max(first.0, second.0)
 }

@@ -18,8 +18,21 @@ pub fn round(number: RoundNumber) -> read Round { rounds[number - 1] }
 
 pub fn assignment_for(week: WeekNumber, number: RoundNumber) -> Assignment {
   orders = round(number).deliveries.map(delivery => delivery.order())
-  seed = u32(week * round_count + number)
+  seed = seed_for(week, number)
   compose(orders, round(number).par, seed) else panic("a test composes every round of the year")
+}
+
+pub fn seed_for(week: WeekNumber, number: RoundNumber) -> u32 { u32(week * round_count + number) }
+
+pub fn round_with_seed(seed: u32) -> (WeekNumber, RoundNumber)? {
+  claim every week: WeekNumber {
+    every number: RoundNumber {
+      (result == (week, number)) == (seed_for(week, number) == seed)
+    }
+  }
+
+  week = try WeekNumber.of((Int(seed) - 1) / round_count)
+  (week, Int(seed) - week * round_count)
 }
 
 pub fn week_after(week: WeekNumber) -> WeekNumber { week % weeks_in_year + 1 }
