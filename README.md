@@ -76,11 +76,15 @@ Where the brief was silent:
 - Wordings and stars are saved in the browser. Tabs that have the same memo open share one wording,
   and only the tab that changed it last can undo. A tab that was frozen and missed a change sends
   the paper that it was showing, and then takes up the shared wording.
-- Damage to one memo's record never costs another memo anything. Only that memo starts afresh, and a
-  saved week or round that can't be read becomes 1. If the whole text can't be read as a JSON
-  object, everything starts afresh.
+- If a save is still a JSON object, a record that can't be read costs only its own memo, which starts
+  afresh, and a week or round that can't be read becomes 1. If it isn't, everything starts afresh,
+  and one stray character in any record is enough for that. A key that's damaged into another memo's
+  counts as a second record for that memo, so it can pass on its hint.
 - After any such damage, the page says "Some saved progress couldn't be read." until the next
   change is saved, and the old text is put aside under "progress.unread".
+- Damage that leaves the save readable gets no notice. A wording that doesn't fit its memo goes back
+  to the draft. What's under a misspelled name is lost, which for `records` is all progress. The old
+  text of a save with a misspelled field is kept under "progress.replaced".
 
 ## Sending to a colleague
 
@@ -98,8 +102,8 @@ message, as typing does.
   form or of a link, says that another try may work.
 - **The link** carries the name, as in `?secret=HELP&seed=4821&to=Marge`. Capitals don't matter, and
   once the memo opens, the address has the name as the list does. A `to` that isn't one of the four
-  names, even an empty one, makes a damaged link. A link that has lost its `to` altogether can't be
-  told from a good one, and opens Anyone's memo.
+  names, even an empty one, makes a damaged link. A link that has lost its `to`, or has it cut short
+  or misspelled, as in `&t` or `&To=Marge`, opens Anyone's memo with no warning.
 - Opening a link sets the list to its name, or else to Anyone, even if the link is then refused.
 - If several things are wrong, a secret that isn't allowed is reported first, then a damaged link,
   and then two words with a name.
@@ -224,6 +228,7 @@ Within those limits, these hold for every input:
 - The advice, the replies, the carets, and which place a word on the paper opens.
 - All that the page shows and does: drawing each word at its line and column, showing a phrase
   that's being tried, the figures, the keys, Undo, touch, links, Back, two tabs and narrow screens.
+- That the book stays put, and that a hint is in view, in windows from 320 to 1920 px wide.
 
 Nothing checks that a wording is good English, or how the noises sound.
 
@@ -241,7 +246,7 @@ It's all in site/src, with each file's tests and styles beside it.
 | goals, proofreader | Which lead-ins can be finished, and the marks, pink and advice that follow |
 | proofs/ | The lemmas for wrap, search, goals and proofreader |
 | pinned/ | The fingerprints of the memos |
-| game, typing, sound | The page's state |
+| game, typing, history, sound | The page's state |
 | The rest | The views |
 
 The page uses Stet's look, dialogs, toasts, icons, extra/undo and the combobox's keys. It leaves out

@@ -111,3 +111,8 @@ Each starts in a new browser. The sizes are of the window's inside.
   high, where the other six get 40.
 - **Typing does nothing after a click on Undo or Start over,** and nor does Ctrl+Z, until a place or
   the field is clicked. Hint does return the focus to the field.
+
+## Since these reviews
+
+The first review's bugs 1 and 3 are fixed, as are the second's two, and a refusal now suggests another
+try. The rest stands, and README.md gives the limits that it shows.
