@@ -61,6 +61,13 @@ test "if the whole text is unreadable, everything starts afresh, and the page sa
   expect not tab.is_visible(notice) and tab.stored(:local, "progress.unread") == saved
 }
 
+test "a reload saves nothing, so the notice is still there" {
+  tab = open_with(one_bad_record)
+  tab.reload()
+  expect tab.is_visible(notice) and tab.stored(:local, "progress") == one_bad_record
+  expect tab.stored_keys(:local) == ["progress"]
+}
+
 test "a first visit and a good save show no notice" {
   tab = open_tab("/")
   expect not tab.is_visible(notice)

@@ -38,10 +38,11 @@ task note_again_on_leaving {
 // What this step was showing when it was left. It's none for a new step.
 pub fn last_visit() -> Visit? { state().visit }
 
-// The same as the page loads. Back and Forward can load it, and a reload starts as a new tab does.
+// The same as the page loads, if that isn't open already. Back and Forward can load the page, and a
+// reload starts as a new tab does.
 pub fn last_visit_at_load() -> Visit? {
   visit = try last_visit()
-  if visit == current_visit() { return visit }
+  if visit == current_visit() { return none }
   load = window.performance.get_entries_by_type("navigation").first()
   if load?.as<PerformanceNavigationTiming>()?.type == :reload { none } else { visit }
 }
