@@ -228,7 +228,7 @@ Within those limits, these hold for every input:
 - The advice, the replies, the carets, and which place a word on the paper opens.
 - All that the page shows and does: drawing each word at its line and column, showing a phrase
   that's being tried, the figures, the keys, Undo, touch, links, Back, two tabs and narrow screens.
-- That the book stays put, and that a hint is in view, in windows from 320 to 1920 px wide.
+- That the book stays put, and that a hint is in view, in several sizes of window.
 
 Nothing checks that a wording is good English, or how the noises sound.
 

@@ -168,7 +168,7 @@ test "links share their progress exactly when they open the same memo" (seed: u3
 }
 
 // With these, one order or both often go on to a second or a third pair of machines.
-test "so do the links for secrets that are hard to hide" {
+test "links for secrets that are hard to hide share their progress in the same way" {
   set_time_limit(120s)
   secrets = read_secrets(each("pizza party", "strike sunday", "holiday hours", "puzzle"))
   expect_one_record_for_each_memo(every_link(secrets, u32(each(3..=5))))

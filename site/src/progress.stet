@@ -9,6 +9,9 @@ import ./week { RoundNumber, WeekNumber, round_count }
 pub data Record { picks: List<Int> = [], has_had_hint: Bool = false, stars: Stars = 0 }
 pub Record is Json
 
+// Of two records for one memo, the higher is kept. Stars come first, and then having a wording.
+fn Record.rank(self) -> Int { 2 * @stars + Int(not @picks.is_empty()) }
+
 // Other files can't write the records, so they can break these rules only by replacing it all.
 pub type Progress {
   pub week: WeekNumber = 1,
@@ -52,7 +55,7 @@ pub fn Progress.salvage(text: Str) -> Progress? {
     // A damaged key may have become another memo's, and mustn't take that one's stars or its hint.
     earlier = copy progress.record(member.name)
     progress.records[member.name] = Record {
-      ..if record.stars >= earlier.stars { record } else { earlier },
+      ..if record.rank() >= earlier.rank() { record } else { earlier },
       has_had_hint: record.has_had_hint or earlier.has_had_hint,
     }
   }
@@ -60,23 +63,24 @@ pub fn Progress.salvage(text: Str) -> Progress? {
   progress
 }
 
-fn Progress.record(self, key: Str) -> Record { @records.get(key) else Record {} }
+fn Progress.record(self, key: Str) -> Record {
+  claim result == if @records.has(key) { @records[key] } else { Record {} }
 
-// Stars come first, and then having a wording.
-fn Progress.rank(self, key: Str) -> Int {
-  2 * @record(key).stars + Int(not @record(key).picks.is_empty())
+  @records.get(key) else Record {}
 }
 
 // An older save may have a record under each of a memo's keys. The first of the best is the one
 // that's read and written, and writing never lowers its rank. The others count only for a hint.
 fn Progress.key_in_use(self, keys: Keys) -> Text {
   claim any best, chosen in keys {
-    result == chosen and every i, key in keys { @rank(key) + Int(i < best) <= @rank(chosen) }
+    result == chosen and every i, key in keys {
+      @record(key).rank() + Int(i < best) <= @record(chosen).rank()
+    }
   }
 
   var best = 0
   for i, key in keys {
-    if @rank(key) > @rank(keys[best]) { best = i }
+    if @record(key).rank() > @record(keys[best]).rank() { best = i }
   }
 
   keys[best]
