@@ -154,6 +154,18 @@ These must always hold:
 2. With it on, every pink place can really begin the line that it's marked for.
 3. It never changes a wording, the stars, or whether a memo has had a hint.
 
+## Known limits
+
+- A phone on its side leaves little room for the paper. At 844 × 340, the phrase book always covers
+  about 180 px, the first screen has none of the memo, and scrolling can't show one whole machine.
+- A screen reader isn't told what's pink. It gets the dead ends and the next letter, but a pink
+  place's name is the same as any other's.
+- A seventh phrase is hard to tap on a phone. At a width of 320 px, its row in the book is 17 px
+  high, where the other six get 40.
+- A click on Undo or Start over doesn't return the focus to the phrase field, as Hint does. So typing
+  and Ctrl+Z do nothing until a place or the field is clicked.
+- Ctrl+Z doesn't undo if the key comes as a capital Z, as it can with Caps Lock.
+
 ## What's proved
 
 The proofs are about the functions that hold the rules, and have three gaps in common:
