@@ -2,11 +2,12 @@
 import test_tabs { BrowserTab, css, open_tab, wait }
 import ./office { Colleague }
 import ./overtime { Problem }
-import ./playing { complaints, margins, solve_by_hints, wording }
+import ./playing {
+  complaints, damaged_link, draft, draft_in_open_form, heading, margins, solve_by_hints, wording,
+}
 
 with test_tabs
 
-const damaged = "This link is damaged. Ask for it again, or draft a new memo."
 const two_machines = "Two secrets need two machines. Choose Anyone."
 
 fn refusal_for(name: Str) -> Text {
@@ -31,16 +32,8 @@ fn chosen(tab: BrowserTab) -> Text {
   shown
 }
 
-// Fills in the form, which has to be open, and waits for the answer.
-fn draft(tab: BrowserTab, secret: Str, to: Str) {
-  tab.type(css("dialog input"), secret)
-  tab.type("Send to", to)
-  tab.click("Draft a memo")
-  wait(1s)
-}
-
 fn is_at_monday(tab: BrowserTab) -> Bool {
-  margins(tab) == ["FAI"] and tab.texts(css(".note h2")) == ["Monday, 9:10"]
+  margins(tab) == ["FAI"] and heading(tab) == "Monday, 9:10"
 }
 
 test "the list has Anyone and each colleague, and starts as Anyone" {
@@ -52,8 +45,7 @@ test "the list has Anyone and each colleague, and starts as Anyone" {
 
 test "a secret for Marge goes to her machine, and she replies" {
   tab = open_tab("/")
-  tab.click("Your own secret")
-  draft(tab, "help", "Marge")
+  draft(tab, "help", to: "Marge")
   expect paper(tab) == "Marge 44" and tab.texts(css(".score b")) == ["0", "4"]
   expect tab.address().ends_with("&to=Marge")
   solve_by_hints(tab)
@@ -65,10 +57,8 @@ test "a secret for Marge goes to her machine, and she replies" {
 test "the copied link gives a friend the same memo, whatever the list has been changed to since" {
   to = each(Colleague.all)
   tab = open_tab("/")
-  tab.click("Your own secret")
-  draft(tab, "help", to.first_name)
-  tab.click("Your own secret")
-  draft(tab, "pizza party", if to == :otis { "Dale" } else { "Otis" })
+  draft(tab, "help", to: to.first_name)
+  draft(tab, "pizza party", to: if to == :otis { "Dale" } else { "Otis" })
   tab.click("Cancel")
   tab.click("Copy a link to this memo")
   link = tab.copied() else panic("nothing was copied")
@@ -80,16 +70,15 @@ test "the copied link gives a friend the same memo, whatever the list has been c
 
 test "two words need Anyone, and the list keeps its choice while the form is closed" {
   tab = open_tab("/")
-  tab.click("Your own secret")
-  draft(tab, "pizza party", "Dale")
+  draft(tab, "pizza party", to: "Dale")
   expect complaints(tab) == [two_machines]
-  draft(tab, "tea cake", "Dale")
+  draft_in_open_form(tab, "tea cake", to: "Dale")
   expect complaints(tab) == [Problem.different_initials.message()]
   tab.click("Cancel")
   expect is_at_monday(tab)
   tab.click("Your own secret")
   expect chosen(tab) == "Dale"
-  draft(tab, "pizza party", "Anyone")
+  draft_in_open_form(tab, "pizza party", to: "Anyone")
   expect tab.texts(css(".letters.wanted")) == ["PIZZA", "PARTY"]
   expect tab.address().starts_with("/?secret=PIZZA") and not tab.address().contains("to=")
 }
@@ -97,8 +86,7 @@ test "two words need Anyone, and the list keeps its choice while the form is clo
 test "Back and Forward return to each colleague's memo, and set the list" {
   tab = open_tab("/?secret=HELP&seed=4821&to=Otis")
   expect margins(tab) == ["GHMCG"]
-  tab.click("Your own secret")
-  draft(tab, "tea", "Marge")
+  draft(tab, "tea", to: "Marge")
   for_marge = wording(tab)
   tab.back()
   expect paper(tab) == "Otis 28" and margins(tab) == ["GHMCG"] and chosen(tab) == "Otis"
@@ -108,8 +96,7 @@ test "Back and Forward return to each colleague's memo, and set the list" {
 
 test "going back to a link with no name opens Anyone's memo, whatever the list had" {
   tab = open_tab("/?secret=HELP&seed=4821")
-  tab.click("Your own secret")
-  draft(tab, "help", "Marge")
+  draft(tab, "help", to: "Marge")
   tab.back()
   expect paper(tab) == "Priya 32" and margins(tab) == ["GDMU"] and chosen(tab) == "Anyone"
   expect tab.address() == "/?secret=HELP&seed=4821"
@@ -150,8 +137,7 @@ test "a link that its colleague's machine can't hide says so, and opens no other
 
 test "the form stays open, and names the colleague whose machine can't hide the secret" {
   tab = open_tab("/")
-  tab.click("Your own secret")
-  draft(tab, "xxxxxxxx", "Marge")
+  draft(tab, "xxxxxxxx", to: "Marge")
   expect complaints(tab) == [refusal_for("Marge")]
   expect is_at_monday(tab) and tab.address() == "/"
 }
@@ -159,16 +145,16 @@ test "the form stays open, and names the colleague whose machine can't hide the 
 test "a link whose name isn't a colleague's is damaged, and opens no memo" {
   name = each("=Grimsby", "=Marg", "=Anyone", "=", "", "=Marge.", "=Marge%", "=Marge+", "=%FF")
   tab = open_tab("/?secret=HELP&seed=4821&to{name}")
-  expect complaints(tab) == [damaged] and is_at_monday(tab) and chosen(tab) == "Anyone"
+  expect complaints(tab) == [damaged_link] and is_at_monday(tab) and chosen(tab) == "Anyone"
 }
 
 test "a link's bad secret is reported first, then damage, and then two words with a name" {
   (query, why, listed): (Str, Text, Str) = each(
     ("secret=R2D2&seed=4&to=Grimsby", Problem.not_words.message(), "Anyone"),
     ("secret=TEA%20CAKE&seed=x&to=Marge", Problem.different_initials.message(), "Marge"),
-    ("to=Marge", damaged, "Marge"),
-    ("secret=PIZZA%20PARTY&seed=x&to=Marge", damaged, "Marge"),
-    ("secret=PIZZA%20PARTY&seed=4&to=Grimsby", damaged, "Anyone"),
+    ("to=Marge", damaged_link, "Marge"),
+    ("secret=PIZZA%20PARTY&seed=x&to=Marge", damaged_link, "Marge"),
+    ("secret=PIZZA%20PARTY&seed=4&to=Grimsby", damaged_link, "Anyone"),
     ("secret=PIZZA%20PARTY&seed=4&to=Marge", two_machines, "Marge"),
   )
   tab = open_tab("/?{query}")

@@ -1,34 +1,27 @@
 // What the page makes of saved progress that it can't wholly read.
 import json
-import test_tabs { BrowserTab, css, open_blank_tab, open_tab }
+import test_tabs { BrowserTab, css, open_tab }
 import ./job { workday, workday_key }
-import ./playing { margins, reword, solve_first_memo, stars }
+import ./playing { heading, margins, open_with, reword, save_notice, solve_first_memo, stars }
 import ./progress { Progress, Record }
 
 with test_tabs
-
-const notice = "Some saved progress couldn't be read."
 
 const one_bad_record = `{"week":1,"round":1,"records":{`
   + `"week 1 memo 1":{"picks":[3,0,0,0,5,0,3,1,4,0,1],"has_had_hint":false,"stars":3},`
   + `"week 1 memo 2":{"picks":[],"has_had_hint":false,"stars":7},`
   + `"week 1 memo 3":{"picks":[],"has_had_hint":true,"stars":2}}}`
 
-fn open_with(saved: Str) -> BrowserTab {
-  tab = open_blank_tab()
-  tab.store(:local, "progress", saved)
-  tab.visit("/")
-  tab
-}
-
-fn open_round(tab: BrowserTab) -> Text { "{tab.value("Week")} {tab.texts(css(".note h2"))[0]}" }
+fn open_round(tab: BrowserTab) -> Text { "{tab.value("Week")} {heading(tab)}" }
 
 test "only the memo with a bad record starts afresh, and the notice goes once that's saved" {
   tab = open_with(one_bad_record)
-  expect stars(tab)[..3] == [3, 0, 2] and margins(tab) == ["TEA"] and tab.is_visible(notice)
+  expect stars(tab)[..3] == [3, 0, 2] and margins(tab) == ["TEA"] and tab.is_visible(save_notice)
   tab.click("Start over")
   tab.reload()
-  expect stars(tab)[..3] == [3, 0, 2] and margins(tab) == ["FAI"] and not tab.is_visible(notice)
+  expect stars(tab)[..3] == [3, 0, 2]
+    and margins(tab) == ["FAI"]
+    and not tab.is_visible(save_notice)
   expect tab.stored(:local, "progress.unread") == one_bad_record
 }
 
@@ -49,31 +42,33 @@ test "a week that can't be read becomes 1, and costs nothing else" {
   tab = open_with(
     `{"week":99,"round":2,"records":{"week 1 memo 1":{"picks":[],"has_had_hint":false,"stars":3}}}`
   )
-  expect open_round(tab) == "1 Monday, 12:25" and stars(tab)[0] == 3 and tab.is_visible(notice)
+  expect open_round(tab) == "1 Monday, 12:25" and stars(tab)[0] == 3 and tab.is_visible(save_notice)
 }
 
 test "if the whole text is unreadable, everything starts afresh, and the page says so" {
   saved = each("nonsense", "[]", one_bad_record[..120])
   tab = open_with(saved)
-  expect open_round(tab) == "1 Monday, 9:10" and stars(tab).sum() == 0 and tab.is_visible(notice)
+  expect open_round(tab) == "1 Monday, 9:10"
+    and stars(tab).sum() == 0
+    and tab.is_visible(save_notice)
   reword(tab, "For the record,", "team")
   tab.reload()
-  expect not tab.is_visible(notice) and tab.stored(:local, "progress.unread") == saved
+  expect not tab.is_visible(save_notice) and tab.stored(:local, "progress.unread") == saved
 }
 
 test "a reload saves nothing, so the notice is still there" {
   tab = open_with(one_bad_record)
   tab.reload()
-  expect tab.is_visible(notice) and tab.stored(:local, "progress") == one_bad_record
+  expect tab.is_visible(save_notice) and tab.stored(:local, "progress") == one_bad_record
   expect tab.stored_keys(:local) == ["progress"]
 }
 
 test "a first visit and a good save show no notice" {
   tab = open_tab("/")
-  expect not tab.is_visible(notice)
+  expect not tab.is_visible(save_notice)
   solve_first_memo(tab)
   tab.reload()
-  expect not tab.is_visible(notice) and tab.stored(:local, "progress.unread") is none
+  expect not tab.is_visible(save_notice) and tab.stored(:local, "progress.unread") is none
 }
 
 // None of these is a week, a round or a record.
@@ -119,7 +114,7 @@ test "damage costs only the part that it's in, at once and after a save" (
     tab.store(:local, "progress", saved, is_heard: arrival == :heard)
   }
 
-  if arrival != :missed { expect tab.is_visible(notice) == is_damaged }
+  if arrival != :missed { expect tab.is_visible(save_notice) == is_damaged }
   if arrival == :at_load {
     expect stars(tab).sum() == good.values().sum(record => record.stars)
   }
@@ -137,7 +132,7 @@ test "a key that's damaged into another memo's doesn't cost that one its stars" 
   (first, second) = each((3, 1), (1, 3))
   record = `"week 1 memo 1":{"stars":`
   tab = open_with(`{"records":{` + "{record}{first}},{record}{second}}}}")
-  expect stars(tab)[0] == 3 and tab.is_visible(notice)
+  expect stars(tab)[0] == 3 and tab.is_visible(save_notice)
 }
 
 test "of two records under one key, either's hint is kept" {
@@ -153,16 +148,16 @@ test "of two records under one key, either's hint is kept" {
 
 test "if the records aren't there to read, the week and the round still are" {
   tab = open_with(`{"week":3,"round":2,"records":7}`)
-  expect open_round(tab) == "3 Monday, 12:25" and tab.is_visible(notice)
+  expect open_round(tab) == "3 Monday, 12:25" and tab.is_visible(save_notice)
 }
 
 test "an open tab takes the good wording from a damaged save, and loses it if that's cleared" {
   tab = open_tab("/")
   reword(tab, "rumors", "jokes")
   tab.store(:local, "progress", one_bad_record)
-  expect margins(tab) == ["TEA"] and stars(tab)[..3] == [3, 0, 2] and tab.is_visible(notice)
+  expect margins(tab) == ["TEA"] and stars(tab)[..3] == [3, 0, 2] and tab.is_visible(save_notice)
   tab.store(:local, "progress", none)
-  expect margins(tab) == ["FAI"] and stars(tab).sum() == 0 and not tab.is_visible(notice)
+  expect margins(tab) == ["FAI"] and stars(tab).sum() == 0 and not tab.is_visible(save_notice)
 }
 
 test "a tab that missed a damaged save keeps its good records, whichever move comes first" {

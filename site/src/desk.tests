@@ -1,5 +1,5 @@
 import test_tabs { css, open_tab, role }
-import ./playing { margins, phrase_in_use, reword }
+import ./playing { fax, margins, phrase_in_use, reword }
 
 with test_tabs
 
@@ -130,7 +130,7 @@ test "Enter takes the phrase that the paper shows, when the pointer follows the 
 test "an optional phrase can be typed in and left out again" {
   tab = open_tab("/")
   tab.click("Friday, 9:00")
-  tab.click(css(".fax:last-child .word:has(.caret)"))
+  tab.click(css("{fax(1)} .word:has(.caret)"))
   tab.type("Type a phrase", "quite")
   tab.press("enter")
   expect phrase_in_use(tab) == "quite" and tab.count(css(".caret")) == 0

@@ -1,6 +1,6 @@
 import test_tabs { css, open_tab }
 import ./job { workday }
-import ./playing { reword, solve_first_memo }
+import ./playing { fax, reword, solve_first_memo }
 import ./wrap { Width }
 
 with test_tabs
@@ -28,24 +28,22 @@ test "a caret follows the same word on each machine" {
 
   // "relabeled eventually. It has become" is Marge's second line as far as the gap, and
   // "eventually. It has become" is Otis's third.
-  expect tab.attribute(css(".fax:nth-last-child(2) .word:has(.caret)"), "style")
-    == "translate: 350px 27px;"
-  expect tab.attribute(css(".fax:last-child .word:has(.caret)"), "style")
-    == "translate: 250px 54px;"
+  expect tab.attribute(css("{fax(0)} .word:has(.caret)"), "style") == "translate: 350px 27px;"
+  expect tab.attribute(css("{fax(1)} .word:has(.caret)"), "style") == "translate: 250px 54px;"
 }
 
 test "each machine draws every word where it comes in its own printed lines" {
   tab = open_tab("/")
   tab.click("Friday, 9:00")
   words = workday(1, 9).assignment.draft.words()
-  (fax, width): (Str, Width) = each((".fax:nth-last-child(2)", 44), (".fax:last-child", 28))
-  expect tab.count(css("{fax} .word text")) == words.size
+  (machine, width): (Int, Width) = each((0, 44), (1, 28))
+  expect tab.count(css("{fax(machine)} .word text")) == words.size
   for number, line in printed_lines(words, width) {
     var column = 0
     for word in line.words() {
       // A browser leaves out the second distance when it's zero.
       offset = if number == 0 { "{column * 10}px" } else { "{column * 10}px {number * 27}px" }
-      expect tab.texts(css("{fax} .word[style='translate: {offset};'] text")) == [word]
+      expect tab.texts(css("{fax(machine)} .word[style='translate: {offset};'] text")) == [word]
       column += word.size + 1
     }
   }

@@ -1,5 +1,5 @@
 import test_tabs { BrowserTab, css, open_tab }
-import ./playing { wording }
+import ./playing { reword, send_and_return, wording }
 
 with test_tabs
 
@@ -51,10 +51,7 @@ test "two tabs share one wording, which changes only as the player asks" (moves:
         if work.can_undo(side) { work.wording = work.earlier.pop() else panic("it can undo") }
       }
       :hint => if tab.is_enabled("Hint") { tab.click("Hint") }
-      :send => {
-        tab.click("Send fax")
-        tab.click("Back to the memo")
-      }
+      :send => send_and_return(tab)
       :reopen => tab.click("Monday, 9:10")
       :reload => {
         tab.reload()

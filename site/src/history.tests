@@ -1,17 +1,8 @@
 // Back and Forward, among the weeks' memos and secrets of one's own.
-import test_tabs { BrowserTab, css, open_tab, wait }
-import ./playing { complaints, margins, reword, wording }
+import test_tabs { BrowserTab, css, open_tab }
+import ./playing { complaints, draft, heading, margins, reword, wording }
 
 with test_tabs
-
-fn draft(tab: BrowserTab, secret: Str) {
-  tab.click("Your own secret")
-  tab.type(css("dialog input"), secret)
-  tab.click("Draft a memo")
-  wait(1s)
-}
-
-fn heading(tab: BrowserTab) -> Text { tab.texts(css(".note h2"))[0] }
 
 test "Back and Forward return to two different memos of the week, each as it was left" {
   tab = open_tab("/")

@@ -1,6 +1,7 @@
 import test_tabs { css, open_tab }
 import ./playing {
-  margins, phrase_in_use, reword, solve_by_hints, solve_first_memo, stars, wording,
+  heading, margins, phrase_in_use, reword, send_and_return, solve_by_hints, solve_first_memo, stars,
+  wording,
 }
 
 with test_tabs
@@ -21,8 +22,7 @@ test "a delivery stamps the time card, and leads to the next memo" {
 test "a worse replay keeps the best stars" {
   tab = open_tab("/")
   solve_first_memo(tab)
-  tab.click("Send fax")
-  tab.click("Back to the memo")
+  send_and_return(tab)
   tab.click("Start over")
   tab.click("Send fax")
   expect tab.is_visible("Not understood") and stars(tab)[0] == 3
@@ -68,13 +68,12 @@ test "one wording goes to two machines, and both have to be right" {
 test "another week has other memos, and its own stars" {
   tab = open_tab("/")
   solve_first_memo(tab)
-  tab.click("Send fax")
-  tab.click("Back to the memo")
-  first = tab.texts(css(".place"))
+  send_and_return(tab)
+  first = wording(tab)
   tab.type("Week", "Week 2")
-  expect tab.texts(css(".place")) != first and stars(tab)[0] == 0
+  expect wording(tab) != first and stars(tab)[0] == 0
   tab.type("Week", "Week 1")
-  expect tab.texts(css(".place")) == first and stars(tab)[0] == 3
+  expect wording(tab) == first and stars(tab)[0] == 3
 }
 
 test "the arrow keys go through the weeks, and the time card moves the focus to the phrase field" {
@@ -93,7 +92,7 @@ test "choosing a week opens its first memo and keeps the focus, from wherever it
   for week in [each(2, 52), 1] {
     tab.type("Week", "Week {week}")
     expect tab.is_focused("Week") and tab.value("Week") == "{week}" and tab.address() == "/"
-    expect tab.texts(css(".note h2")) == ["Monday, 9:10"] and phrase_in_use(tab) == wording(tab)[0]
+    expect heading(tab) == "Monday, 9:10" and phrase_in_use(tab) == wording(tab)[0]
   }
 }
 
@@ -158,9 +157,9 @@ test "the week outlasts a reload, with its own wording" {
   tab = open_tab("/")
   tab.type("Week", "Week 2")
   solve_by_hints(tab)
-  wording = tab.texts(css(".place"))
+  solved = wording(tab)
   tab.reload()
-  expect tab.texts(css(".place")) == wording and margins(tab) == ["TEA"]
+  expect wording(tab) == solved and margins(tab) == ["TEA"]
 }
 
 test "if two tabs edit one memo, the changes from both are kept" {

@@ -1,19 +1,15 @@
 import test_tabs { BrowserTab, css, open_tab, wait }
-import ./playing { complaints, margins, solve_by_hints, stars, wording }
+import ./playing {
+  complaints, damaged_link, draft, draft_in_open_form, heading, margins, solve_by_hints, stars,
+  wording,
+}
 import ./wrap { printed_lines }
 
 with test_tabs
 
-fn ask_for(tab: BrowserTab, secret: Str) {
-  tab.click("Your own secret")
-  tab.type(css("dialog input"), secret)
-  tab.click("Draft a memo")
-}
-
 test "two secrets of one's own can be delivered, and leave the week as it was" {
   tab = open_tab("/")
-  ask_for(tab, "pizza party")
-  wait(1s)
+  draft(tab, "pizza party")
   solve_by_hints(tab)
   expect margins(tab) == ["PIZZA", "PARTY"]
   tab.click("Send fax")
@@ -26,15 +22,14 @@ test "two secrets of one's own can be delivered, and leave the week as it was" {
 
 test "a friend who opens the link gets the same draft" {
   tab = open_tab("/")
-  ask_for(tab, "tea toast")
-  wait(1s)
-  draft = tab.texts(css(".place"))
+  draft(tab, "tea toast")
+  drafted = wording(tab)
   solve_by_hints(tab)
   tab.click("Copy a link to this memo")
   link = tab.copied() else panic("nothing was copied")
   expect link.starts_with("http") and link.ends_with(tab.address())
   friend = open_tab(tab.address(), browser: "friend")
-  expect friend.texts(css(".place")) == draft
+  expect wording(friend) == drafted
   tab.reload()
   expect margins(tab) == ["TEA", "TOAST"]
 }
@@ -43,8 +38,7 @@ test "the form says what's wrong, until the secret is changed" {
   tab = open_tab("/")
   (secret, why) =
     each(("", Problem.not_words), ("tea cake", :different_initials), ("xxxxxxxx", :too_hard))
-  ask_for(tab, secret)
-  wait(1s)
+  draft(tab, secret)
   expect complaints(tab) == [why.message()]
   tab.type(css("dialog input"), "tea")
   expect tab.count(css("dialog .alert")) == 0
@@ -54,13 +48,13 @@ test "the form says what's wrong, until the secret is changed" {
 
 test "canceling while the memo is being drafted keeps the old one" {
   tab = open_tab("/")
-  ask_for(tab, "help")
+  tab.click("Your own secret")
+  tab.type(css("dialog input"), "help")
+  tab.click("Draft a memo")
   tab.press("escape")
   wait(1s)
   expect margins(tab) == ["FAI"]
 }
-
-const damaged = "This link is damaged. Ask for it again, or draft a new memo."
 
 test "a link with a bad secret says so, whatever its seed" {
   tab = open_tab("/?secret=R2D2{each("&seed=4", "&seed=x", "")}")
@@ -71,14 +65,14 @@ test "a link whose seed is missing or damaged says so, and opens no memo" {
   tab = open_tab(
     "/?secret=HELP{each("&seed=4821.", "", "&seed=-9", "&seed=4294967296", "&seed=x")}"
   )
-  expect complaints(tab) == [damaged] and tab.value(css("dialog input")) == "HELP"
+  expect complaints(tab) == [damaged_link] and tab.value(css("dialog input")) == "HELP"
   tab.click("Cancel")
   expect margins(tab) == ["FAI"] and not tab.is_visible("Copy a link to this memo")
 }
 
 test "a link that has lost its secret says so, until a round is chosen" {
   tab = open_tab("/?seed=4821")
-  expect complaints(tab) == [damaged] and tab.value(css("dialog input")) == ""
+  expect complaints(tab) == [damaged_link] and tab.value(css("dialog input")) == ""
   tab.click("Cancel")
   tab.click("Monday, 12:25")
   tab.reload()
@@ -132,14 +126,13 @@ test "a link opens the memo that it names, or says why it can't" (seed: u32, dam
     lines = printed_lines(job.assignment.draft.words(), job.assignment.orders[0].width)
     expect tab.name_of(css(".fax")).ends_with(lines.join(" / ")) and complaints(tab) == []
   } else {
-    expect complaints(tab) == [damaged] and tab.texts(css(".note h2")) == ["Monday, 9:10"]
+    expect complaints(tab) == [damaged_link] and heading(tab) == "Monday, 9:10"
   }
 }
 
 test "Back returns to a secret of one's own that was left for the time card" {
   tab = open_tab("/")
-  ask_for(tab, "help")
-  wait(1s)
+  draft(tab, "help")
   solve_by_hints(tab)
   tab.click("Monday, 9:10")
   tab.back()
@@ -189,9 +182,7 @@ test "Back and Forward lead through every memo that was opened, each as it was l
 
 test "going back to a damaged link leaves no memo open whose link would be copied wrong" {
   tab = open_tab(each("/?secret=R2D2&seed=4", "/?secret=HELP&seed=4."))
-  tab.type(css("dialog input"), "help")
-  tab.click("Draft a memo")
-  wait(1s)
+  draft_in_open_form(tab, "help")
   expect tab.is_visible("Copy a link to this memo")
   tab.back()
   tab.click("Cancel")

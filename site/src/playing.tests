@@ -1,5 +1,34 @@
 // What the page tests do and read, as a player would.
-import test_tabs { BrowserTab, css }
+import test_tabs { BrowserTab, css, open_blank_tab, wait }
+
+pub const damaged_link = "This link is damaged. Ask for it again, or draft a new memo."
+pub const save_notice = "Some saved progress couldn't be read."
+
+// Opens the page in a browser that has this text as its saved progress.
+pub fn open_with(saved: Str, address: Str = "/") -> BrowserTab {
+  tab = open_blank_tab()
+  tab.store(:local, "progress", saved)
+  tab.visit(address)
+  tab
+}
+
+// The day and the time on the note, as in "Monday, 9:10".
+pub fn heading(tab: BrowserTab) -> Text { tab.texts(css(".note h2")).join(" and ") }
+
+// The selector for a machine, counting from 0. CSS counts from 1, and the first drawing among the
+// machines is their shading.
+pub fn fax(machine: Int) -> Text { ".fax:nth-of-type({machine + 2})" }
+
+// What a screen reader is told of each paper: whose it is, its margin and all of its lines.
+pub fn papers(tab: BrowserTab) -> List<Text> {
+  List.filled_by(margins(tab).size, machine => tab.name_of(css(fax(machine))))
+}
+
+// Whom each paper is for, and its margin, as in "Otis PIZZA".
+pub fn readings(tab: BrowserTab) -> List<Text> {
+  described = papers(tab)
+  List.filled_by(described.size, i => "{described[i].cut_text("'s").0} {margins(tab)[i]}")
+}
 
 // Selects the place that has this phrase in it now, and types another.
 pub fn reword(tab: BrowserTab, from: Str, to: Str) {
@@ -31,8 +60,27 @@ pub fn solve_by_hints(tab: BrowserTab) {
   }
 }
 
+pub fn send_and_return(tab: BrowserTab) {
+  tab.click("Send fax")
+  tab.click("Back to the memo")
+}
+
 pub fn stars(tab: BrowserTab) -> List<Int> {
   tab.texts(css(".stars")).map(text => text.split_text("★").list().size - 1)
+}
+
+// Opens the form for one's own secret, and drafts a memo there.
+pub fn draft(tab: BrowserTab, secret: Str, to: Str? = none) {
+  tab.click("Your own secret")
+  draft_in_open_form(tab, secret, to: to)
+}
+
+// Fills in the form, and waits for the answer. Without `to`, the list is left as it is.
+pub fn draft_in_open_form(tab: BrowserTab, secret: Str, to: Str? = none) {
+  tab.type(css("dialog input"), secret)
+  if to is some(name) { tab.type("Send to", name) }
+  tab.click("Draft a memo")
+  wait(1s)
 }
 
 // What the form for one's own secret says is wrong.

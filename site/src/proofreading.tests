@@ -1,11 +1,11 @@
 // What the page shows of the proofreader.
-import test_tabs { BrowserTab, css, open_blank_tab, open_tab }
-import ./playing { margins, reword, solve_by_hints, solve_first_memo, stars, wording }
+import test_tabs { BrowserTab, css, open_tab }
+import ./playing {
+  fax, margins, open_with, reword, send_and_return, solve_by_hints, solve_first_memo, stars,
+  wording,
+}
 
 with test_tabs
-
-// The first drawing among the machines is their shading.
-fn fax(machine: Int) -> Text { ".fax:nth-of-type({machine + 2})" }
 
 fn marks(tab: BrowserTab, machine: Int = 0) -> Text {
   guides = "{fax(machine)} .guide"
@@ -172,11 +172,6 @@ test "the setting still works when nothing can be saved" {
 
 const not_earned = "Deliver this memo first to proofread for par."
 
-fn send_and_return(tab: BrowserTab) {
-  tab.click("Send fax")
-  tab.click("Back to the memo")
-}
-
 test "Par acts as Dead ends until the memo is delivered, and then works at once, in every tab" {
   (other, tab) = (open_tab("/"), open_tab("/"))
   expect not tab.is_visible(not_earned)
@@ -227,10 +222,8 @@ test "with Par, the last line can still be over par, and only places at par are 
 }
 
 test "an older save opens with Dead ends, and its hint still counts after Par" {
-  tab = open_blank_tab()
   record = `{"picks":[3,3,0,0,5,0,3,1,4,0,1],"has_had_hint":true,"stars":1}`
-  tab.store(:local, "progress", `{"week":1,"round":1,"records":{"week 1 memo 1":` + record + "}}")
-  tab.visit("/")
+  tab = open_with(`{"week":1,"round":1,"records":{"week 1 memo 1":` + record + "}}")
   expect tab.value("Proofreader") == "dead_ends" and tab.count(css(".alert")) == 0
   expect marks(tab) == "safe safe safe"
   tab.type("Proofreader", "Par")

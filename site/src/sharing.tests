@@ -1,42 +1,25 @@
 // A memo can be reached in several ways, and has one wording, one set of stars and any hint.
-import test_tabs { BrowserTab, css, open_blank_tab, open_tab }
-import ./playing { margins, solve_by_hints, stars }
+import test_tabs { BrowserTab, css, open_tab }
+import ./playing { heading, margins, open_with, readings, save_notice, solve_by_hints, stars }
 
 with test_tabs
 
 const pizza_party = "/?secret=PIZZA%20PARTY&seed=5"
 const party_pizza = "/?secret=PARTY%20PIZZA&seed=5"
 
-// What each paper reads, as in "Otis PIZZA", in the order of the names.
-fn readings(tab: BrowserTab) -> List<Text> {
-  List
-    .filled_by(margins(tab).size, i => {
-      label = tab.name_of(css(".fax:nth-of-type({i + 2})"))
-      "{label.cut_text("'s").0} {margins(tab)[i]}"
-    })
-    .sorted()
-}
-
-fn earns_two_with_hints(tab: BrowserTab) -> Bool {
+fn send_expecting_two_stars_with_hints(tab: BrowserTab) {
   tab.click("Send fax")
-  is_so = tab.count(css(".earned")) == 2 and tab.is_visible("With hints")
+  expect tab.count(css(".earned")) == 2 and tab.is_visible("With hints")
   tab.click("Back to the memo")
-  is_so
-}
-
-fn open_with(saved: Str, address: Str) -> BrowserTab {
-  tab = open_blank_tab()
-  tab.store(:local, "progress", saved)
-  tab.visit(address)
-  tab
 }
 
 test "a link with its words exchanged keeps the wording and the hint, and another seed doesn't" {
   tab = open_tab(pizza_party)
   solve_by_hints(tab)
-  expect earns_two_with_hints(tab)
+  send_expecting_two_stars_with_hints(tab)
   tab.visit(party_pizza)
-  expect readings(tab) == ["Otis PIZZA", "Priya PARTY"] and earns_two_with_hints(tab)
+  expect readings(tab).sorted() == ["Otis PIZZA", "Priya PARTY"]
+  send_expecting_two_stars_with_hints(tab)
   tab.visit("/?secret=PIZZA%20PARTY&seed=6")
   expect margins(tab) == ["UOBABE", "UTRAG"]
 }
@@ -44,10 +27,12 @@ test "a link with its words exchanged keeps the wording and the hint, and anothe
 test "a link to one of the weeks' memos counts on the time card, in that week alone" {
   tab = open_tab("/?secret=AUDIT&seed=14&to=Marge")
   solve_by_hints(tab)
-  expect earns_two_with_hints(tab) and stars(tab) == [0, 0, 0, 2, 0, 0, 0, 0, 0, 0]
+  send_expecting_two_stars_with_hints(tab)
+  expect stars(tab) == [0, 0, 0, 2, 0, 0, 0, 0, 0, 0]
   tab.click("Tuesday, 4:40")
-  expect tab.texts(css(".note h2")) == ["Tuesday, 4:40"] and margins(tab) == ["AUDIT"]
-  expect earns_two_with_hints(tab) and stars(tab)[3] == 2
+  expect heading(tab) == "Tuesday, 4:40" and margins(tab) == ["AUDIT"]
+  send_expecting_two_stars_with_hints(tab)
+  expect stars(tab)[3] == 2
   tab.type("Week", "Week 2")
   tab.click("Tuesday, 4:40")
   expect stars(tab).sum() == 0 and margins(tab) == ["WMKL"]
@@ -61,16 +46,16 @@ test "of a save's two records for one memo, the one with more stars is kept, and
     + `":{"picks":[],"has_had_hint":true,"stars":0},"`
     + solved
     + `":{"picks":[2,3,0,4,3,0,5,3,1,0,0,1,3,2,0,2,3],"has_had_hint":false,"stars":2}}}`
-  tab = open_with(saved, each(pizza_party, party_pizza))
-  expect not tab.is_visible("Some saved progress couldn't be read.")
-  expect readings(tab) == ["Otis PIZZA", "Priya PARTY"] and earns_two_with_hints(tab)
+  tab = open_with(saved, address: each(pizza_party, party_pizza))
+  expect not tab.is_visible(save_notice)
+  expect readings(tab).sorted() == ["Otis PIZZA", "Priya PARTY"]
+  send_expecting_two_stars_with_hints(tab)
 }
 
 test "the time card has the stars that an older save kept under a link, before that's opened" {
   tab = open_with(
     `{"records":{"AUDIT 14 to marge":{"picks":[],"has_had_hint":true,"stars":2},`
-      + `"week 1 memo 4":{"picks":[],"has_had_hint":false,"stars":0}}}`,
-    "/",
+      + `"week 1 memo 4":{"picks":[],"has_had_hint":false,"stars":0}}}`
   )
   expect stars(tab) == [0, 0, 0, 2, 0, 0, 0, 0, 0, 0]
 
@@ -79,7 +64,7 @@ test "the time card has the stars that an older save kept under a link, before t
   solve_by_hints(tab)
   tab.click("Send fax")
   tab.click("Next memo")
-  expect tab.texts(css(".note h2")) == ["Wednesday, 9:30"]
+  expect heading(tab) == "Wednesday, 9:30"
 }
 
 test "two tabs that came to one memo in different ways follow each other" {
@@ -87,9 +72,10 @@ test "two tabs that came to one memo in different ways follow each other" {
   for tab in [first, second, first] {
     tab.click("Hint")
     tab.click(css("li:has(.hint)"))
-    expect readings(first) == readings(second)
+    expect readings(first).sorted() == readings(second).sorted()
   }
 
   solve_by_hints(second)
-  expect readings(first) == ["Otis PIZZA", "Priya PARTY"] and earns_two_with_hints(first)
+  expect readings(first).sorted() == ["Otis PIZZA", "Priya PARTY"]
+  send_expecting_two_stars_with_hints(first)
 }

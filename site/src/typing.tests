@@ -1,5 +1,5 @@
 import test_tabs { BrowserTab, css, open_tab }
-import ./playing { margins, received, reword }
+import ./playing { margins, papers, received, reword }
 
 with test_tabs
 
@@ -33,11 +33,6 @@ fn perform(tab: BrowserTab, step: Step) {
     :take_phrase(phrase) => tab.click(css(".phrase", text: listed(tab, phrase)))
     :escape => tab.press_in("Type a phrase", "escape")
   }
-}
-
-// Every line on every machine.
-fn papers(tab: BrowserTab) -> List<Text> {
-  List.filled_by(margins(tab).size, i => tab.name_of(css(".fax:nth-of-type({i + 2})")))
 }
 
 // Saves another wording of the first memo, which the tab doesn't hear of.
