@@ -1,9 +1,10 @@
 import test_tabs { BrowserTab, css, open_tab, wait }
-import ./playing {
+import ../overtime { Problem }
+import ../wrap { printed_lines }
+import ./helpers {
   complaints, damaged_link, draft, draft_in_open_form, heading, margins, solve_by_hints, stars,
   wording,
 }
-import ./wrap { printed_lines }
 
 with test_tabs
 

@@ -1,5 +1,5 @@
 import test_tabs { css, open_blank_tab, open_tab }
-import ./playing { margins, phrase_in_use, received, solve_first_memo }
+import ./helpers { margins, phrase_in_use, received, solve_first_memo }
 
 with test_tabs
 

@@ -1,5 +1,5 @@
 import test_tabs { BrowserTab, css, open_tab }
-import ./playing { margins, papers, received, reword }
+import ./helpers { margins, papers, received, reword }
 
 with test_tabs
 

@@ -1,7 +1,7 @@
 import test_tabs { css, open_tab }
-import ./job { workday }
-import ./playing { fax, reword, solve_first_memo }
-import ./wrap { Width }
+import ../job { workday }
+import ../wrap { Width, printed_lines }
+import ./helpers { fax, reword, solve_first_memo }
 
 with test_tabs
 

@@ -1,5 +1,5 @@
 import test_tabs { BrowserTab, css, open_tab }
-import ./playing { margins, phrase_in_use, reword, solve_first_memo }
+import ./helpers { margins, phrase_in_use, reword, solve_first_memo }
 
 with test_tabs
 

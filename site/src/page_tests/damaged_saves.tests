@@ -1,9 +1,9 @@
 // What the page makes of saved progress that it can't wholly read.
 import json
 import test_tabs { BrowserTab, css, open_tab }
-import ./job { workday, workday_key }
-import ./playing { heading, margins, open_with, reword, save_notice, solve_first_memo, stars }
-import ./progress { Progress, Record }
+import ../job { workday, workday_key }
+import ../progress { Progress, Record }
+import ./helpers { heading, margins, open_with, reword, save_notice, solve_first_memo, stars }
 
 with test_tabs
 

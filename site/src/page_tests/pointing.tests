@@ -1,8 +1,8 @@
 // Pointing at the phrase book's phrases, in real windows. These tests run in Chromium.
 import test_tabs { BrowserTab, css, open_tab, wait }
-import ./job { Job, workday }
-import ./playing { is_in_window, margins, phrase_in_use, scroll_down }
-import ./wrap { margin }
+import ../job { Job, workday }
+import ../wrap { margin }
+import ./helpers { is_in_window, margins, phrase_in_use, scroll_down }
 
 with test_tabs
 

@@ -1,7 +1,7 @@
 // Whether a hint can be seen, in real windows. These tests run in Chromium.
 import test_tabs { BoundingBox, BrowserTab, css, open_tab }
-import ./playing { is_in_window, phrase_in_use, scroll_down }
-import ./week { round_count }
+import ../week { round_count }
+import ./helpers { is_in_window, phrase_in_use, scroll_down }
 
 with test_tabs
 

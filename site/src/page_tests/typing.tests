@@ -1,5 +1,5 @@
 import test_tabs { css, open_tab, role }
-import ./playing { fax, margins, phrase_in_use, reword }
+import ./helpers { fax, margins, phrase_in_use, reword }
 
 with test_tabs
 

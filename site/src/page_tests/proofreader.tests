@@ -1,6 +1,6 @@
 // What the page shows of the proofreader.
 import test_tabs { BrowserTab, css, open_tab }
-import ./playing {
+import ./helpers {
   fax, margins, open_with, reword, send_and_return, solve_by_hints, solve_first_memo, stars,
   wording,
 }

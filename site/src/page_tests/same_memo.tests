@@ -1,6 +1,6 @@
 // A memo can be reached in several ways, and has one wording, one set of stars and any hint.
 import test_tabs { BrowserTab, css, open_tab }
-import ./playing { heading, margins, open_with, readings, save_notice, solve_by_hints, stars }
+import ./helpers { heading, margins, open_with, readings, save_notice, solve_by_hints, stars }
 
 with test_tabs
 

@@ -1,6 +1,6 @@
 // Back and Forward, among the weeks' memos and secrets of one's own.
 import test_tabs { BrowserTab, css, open_tab }
-import ./playing { complaints, draft, heading, margins, reword, wording }
+import ./helpers { complaints, draft, heading, margins, reword, wording }
 
 with test_tabs
 

@@ -1,5 +1,5 @@
 import test_tabs { BrowserTab, css, open_tab }
-import ./playing { reword, send_and_return, wording }
+import ./helpers { reword, send_and_return, wording }
 
 with test_tabs
 

@@ -1,8 +1,8 @@
 // Sending a secret of one's own to a chosen colleague, as the page does it.
 import test_tabs { BrowserTab, css, open_tab, wait }
-import ./office { Colleague }
-import ./overtime { Problem }
-import ./playing {
+import ../office { Colleague }
+import ../overtime { Problem }
+import ./helpers {
   complaints, damaged_link, draft, draft_in_open_form, heading, margins, solve_by_hints, wording,
 }
 

@@ -1,5 +1,5 @@
 import test_tabs { css, open_tab }
-import ./playing {
+import ./helpers {
   heading, margins, phrase_in_use, reword, send_and_return, solve_by_hints, solve_first_memo, stars,
   wording,
 }

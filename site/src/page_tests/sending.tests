@@ -1,5 +1,5 @@
 import test_tabs { css, open_tab }
-import ./playing { margins, received, reword, solve_first_memo, stars }
+import ./helpers { margins, received, reword, solve_first_memo, stars }
 
 with test_tabs
 

@@ -1,5 +1,5 @@
 import test_tabs { css, open_tab }
-import ./playing { solve_by_hints, solve_first_memo, stars }
+import ./helpers { solve_by_hints, solve_first_memo, stars }
 
 with test_tabs
 
