@@ -1,6 +1,9 @@
 // Back and Forward, among the weeks' memos and secrets of one's own.
-import test_tabs { BrowserTab, css, open_tab }
-import ./helpers { complaints, draft, heading, margins, reword, wording }
+import test_tabs { BrowserTab, css, open_tab, wait }
+import ./helpers {
+  chosen_colleague, complaints, draft, draft_in_open_form, heading, margins, paper_for, reword,
+  solve_by_hints, wording,
+}
 
 with test_tabs
 
@@ -117,4 +120,88 @@ test "a reload opens the round that any tab opened last, and Back then returns t
   other.click("Monday, 12:25")
   tab.back()
   expect heading(tab) == "Friday, 9:00"
+}
+
+test "Back returns to a secret of one's own that was left for the time card" {
+  tab = open_tab("/")
+  draft(tab, "help")
+  solve_by_hints(tab)
+  tab.click("Monday, 9:10")
+  tab.back()
+  expect margins(tab) == ["HELP"]
+}
+
+test "going back to a damaged link leaves no memo open whose link would be copied wrong" {
+  tab = open_tab(each("/?secret=R2D2&seed=4", "/?secret=HELP&seed=4."))
+  draft_in_open_form(tab, "help")
+  expect tab.is_visible("Copy a link to this memo")
+  tab.back()
+  tab.click("Cancel")
+  expect margins(tab) == ["FAI"] and not tab.is_visible("Copy a link to this memo")
+}
+
+test "Back and Forward return to each colleague's memo, and set the list" {
+  tab = open_tab("/?secret=HELP&seed=4821&to=Otis")
+  expect margins(tab) == ["GHMCG"]
+  draft(tab, "tea", to: "Marge")
+  for_marge = wording(tab)
+  tab.back()
+  expect paper_for(tab) == "Otis 28"
+    and margins(tab) == ["GHMCG"]
+    and chosen_colleague(tab) == "Otis"
+  tab.forward()
+  expect paper_for(tab) == "Marge 44"
+    and wording(tab) == for_marge
+    and chosen_colleague(tab) == "Marge"
+}
+
+test "going back to a link with no name opens Anyone's memo, whatever the list had" {
+  tab = open_tab("/?secret=HELP&seed=4821")
+  draft(tab, "help", to: "Marge")
+  tab.back()
+  expect paper_for(tab) == "Priya 32"
+    and margins(tab) == ["GDMU"]
+    and chosen_colleague(tab) == "Anyone"
+  expect tab.address() == "/?secret=HELP&seed=4821"
+}
+
+type Errand = tea | help | week
+
+// Opens a memo from wherever the player is, and changes its first place. It uses only the keyboard.
+fn work_at(tab: BrowserTab, errand: Errand) {
+  if errand == :week {
+    tab.press_in("Monday, 12:25", "enter")
+  } else {
+    tab.press_in("Your own secret", "enter")
+    tab.type(css("dialog input"), errand.name)
+    tab.press("enter")
+    wait(1s)
+  }
+
+  expect tab.is_focused("Type a phrase")
+  tab.press("down")
+  tab.press("enter")
+}
+
+// The week's memos share one step in the history, and each of one's own has a step to itself.
+test "Back and Forward lead through every memo that was opened, each as it was left" {
+  tab = open_tab(each("/", "/?secret=QUIT&seed=7"))
+  if tab.address() == "/" { work_at(tab, :week) }
+  var visits = [(tab.address(), wording(tab))].list()
+  for _ in 0..3 {
+    errand = each(Errand.tea, :help, :week)
+    was_in_week = not tab.is_visible("Copy a link to this memo")
+    work_at(tab, errand)
+    if not (was_in_week and errand == :week) { visits.push((tab.address(), wording(tab))) }
+  }
+
+  for visit in reverse visits[..visits.size - 1] {
+    tab.back()
+    expect (tab.address(), wording(tab)) == visit
+  }
+
+  for visit in visits[1..] {
+    tab.forward()
+    expect (tab.address(), wording(tab)) == visit
+  }
 }

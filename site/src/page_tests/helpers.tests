@@ -83,6 +83,22 @@ pub fn draft_in_open_form(tab: BrowserTab, secret: Str, to: Str? = none) {
   wait(1s)
 }
 
+// Whom the one paper is for, and how many characters it's drawn to hold, as in "Dale 38".
+pub fn paper_for(tab: BrowserTab) -> Text {
+  (name, _) = tab.name_of(css(".fax")).cut_text("'s fax")
+  width = tab.attribute(css(".fax .paper"), "width")?.to_int() else panic("it has no width")
+  "{name} {(width - 56) / 10}"
+}
+
+// What the Send to list shows. This opens the form to look, if it isn't open already.
+pub fn chosen_colleague(tab: BrowserTab) -> Text {
+  was_open = tab.count(css("dialog form")) == 1
+  if not was_open { tab.click("Your own secret") }
+  shown = tab.texts(css("dialog option:checked")).join(" and ")
+  if not was_open { tab.click("Cancel") }
+  shown
+}
+
 // What the form for one's own secret says is wrong.
 pub fn complaints(tab: BrowserTab) -> List<Text> { tab.texts(css("dialog .alert")) }
 

@@ -1,6 +1,8 @@
 // A memo can be reached in several ways, and has one wording, one set of stars and any hint.
 import test_tabs { BrowserTab, css, open_tab }
-import ./helpers { heading, margins, open_with, readings, save_notice, solve_by_hints, stars }
+import ./helpers {
+  heading, margins, open_with, paper_for, readings, save_notice, solve_by_hints, stars,
+}
 
 with test_tabs
 
@@ -78,4 +80,19 @@ test "two tabs that came to one memo in different ways follow each other" {
   solve_by_hints(second)
   expect readings(first).sorted() == ["Otis PIZZA", "Priya PARTY"]
   send_expecting_two_stars_with_hints(first)
+}
+
+test "tabs share a wording and a hint if their links open the same memo, and only then" {
+  first = open_tab("/?secret=HELP&seed=4821")
+  same = open_tab("/?secret=HELP&seed=4821&to=Priya")
+  other = open_tab("/?secret=HELP&seed=4821&to=Marge")
+  solve_by_hints(first)
+  expect margins(same) == ["HELP"] and margins(other) == ["GIRE"]
+  same.click("Send fax")
+  expect same.is_visible("With hints")
+  solve_by_hints(other)
+  first.reload()
+  expect paper_for(first) == "Priya 32"
+    and margins(first) == ["HELP"]
+    and margins(other) == ["HELP"]
 }

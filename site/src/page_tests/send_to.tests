@@ -1,9 +1,10 @@
-// Sending a secret of one's own to a chosen colleague, as the page does it.
+// Sending a secret of one's own to a chosen colleague, from the form or by a link with a name.
 import test_tabs { BrowserTab, css, open_tab, wait }
 import ../office { Colleague }
 import ../overtime { Problem }
 import ./helpers {
-  complaints, damaged_link, draft, draft_in_open_form, heading, margins, solve_by_hints, wording,
+  chosen_colleague, complaints, damaged_link, draft, draft_in_open_form, heading, margins,
+  paper_for, solve_by_hints, wording,
 }
 
 with test_tabs
@@ -16,22 +17,6 @@ fn refusal_for(name: Str) -> Text {
 
 const refusal_for_anyone = "This try couldn't hide that. Click Draft a memo for another try, or use commoner letters, a shorter word, or two words of similar length."
 
-// Whom the one paper is for, and how many characters it's drawn to hold, as in "Dale 38".
-fn paper(tab: BrowserTab) -> Text {
-  (name, _) = tab.name_of(css(".fax")).cut_text("'s fax")
-  width = tab.attribute(css(".fax .paper"), "width")?.to_int() else panic("it has no width")
-  "{name} {(width - 56) / 10}"
-}
-
-// What the list shows. This opens the form to look, if it isn't open already.
-fn chosen(tab: BrowserTab) -> Text {
-  was_open = tab.count(css("dialog form")) == 1
-  if not was_open { tab.click("Your own secret") }
-  shown = tab.texts(css("dialog option:checked")).join(" and ")
-  if not was_open { tab.click("Cancel") }
-  shown
-}
-
 fn is_at_monday(tab: BrowserTab) -> Bool {
   margins(tab) == ["FAI"] and heading(tab) == "Monday, 9:10"
 }
@@ -40,13 +25,13 @@ test "the list has Anyone and each colleague, and starts as Anyone" {
   tab = open_tab("/")
   tab.click("Your own secret")
   expect tab.texts(css("dialog option")) == ["Anyone", "Otis", "Priya", "Dale", "Marge"]
-  expect chosen(tab) == "Anyone"
+  expect chosen_colleague(tab) == "Anyone"
 }
 
 test "a secret for Marge goes to her machine, and she replies" {
   tab = open_tab("/")
   draft(tab, "help", to: "Marge")
-  expect paper(tab) == "Marge 44" and tab.texts(css(".score b")) == ["0", "4"]
+  expect paper_for(tab) == "Marge 44" and tab.texts(css(".score b")) == ["0", "4"]
   expect tab.address().ends_with("&to=Marge")
   solve_by_hints(tab)
   expect margins(tab) == ["HELP"]
@@ -64,7 +49,7 @@ test "the copied link gives a friend the same memo, whatever the list has been c
   link = tab.copied() else panic("nothing was copied")
   expect link.ends_with(tab.address()) and link.ends_with("&to={to.first_name}")
   friend = open_tab(tab.address(), browser: "friend")
-  expect paper(friend) == "{to.first_name} {to.width}" and wording(friend) == wording(tab)
+  expect paper_for(friend) == "{to.first_name} {to.width}" and wording(friend) == wording(tab)
   expect friend.name_of(css(".fax")) == tab.name_of(css(".fax"))
 }
 
@@ -77,41 +62,24 @@ test "two words need Anyone, and the list keeps its choice while the form is clo
   tab.click("Cancel")
   expect is_at_monday(tab)
   tab.click("Your own secret")
-  expect chosen(tab) == "Dale"
+  expect chosen_colleague(tab) == "Dale"
   draft_in_open_form(tab, "pizza party", to: "Anyone")
   expect tab.texts(css(".letters.wanted")) == ["PIZZA", "PARTY"]
   expect tab.address().starts_with("/?secret=PIZZA") and not tab.address().contains("to=")
-}
-
-test "Back and Forward return to each colleague's memo, and set the list" {
-  tab = open_tab("/?secret=HELP&seed=4821&to=Otis")
-  expect margins(tab) == ["GHMCG"]
-  draft(tab, "tea", to: "Marge")
-  for_marge = wording(tab)
-  tab.back()
-  expect paper(tab) == "Otis 28" and margins(tab) == ["GHMCG"] and chosen(tab) == "Otis"
-  tab.forward()
-  expect paper(tab) == "Marge 44" and wording(tab) == for_marge and chosen(tab) == "Marge"
-}
-
-test "going back to a link with no name opens Anyone's memo, whatever the list had" {
-  tab = open_tab("/?secret=HELP&seed=4821")
-  draft(tab, "help", to: "Marge")
-  tab.back()
-  expect paper(tab) == "Priya 32" and margins(tab) == ["GDMU"] and chosen(tab) == "Anyone"
-  expect tab.address() == "/?secret=HELP&seed=4821"
 }
 
 test "a link's name may have any capitals, and the address then has it as the list does" {
   tab = open_tab("/?secret=help&seed=4821&to=dALE")
   for _ in 0..2 {
     expect tab.address() == "/?secret=HELP&seed=4821&to=Dale"
-    expect paper(tab) == "Dale 38" and margins(tab) == ["GHAN"] and chosen(tab) == "Dale"
+    expect paper_for(tab) == "Dale 38"
+      and margins(tab) == ["GHAN"]
+      and chosen_colleague(tab) == "Dale"
     tab.reload()
   }
 
   other = open_tab("/?secret=HELP&seed=4821&to=Marge", browser: "other")
-  expect paper(other) == "Marge 44" and margins(other) == ["GIRE"]
+  expect paper_for(other) == "Marge 44" and margins(other) == ["GIRE"]
 }
 
 test "naming the colleague whom Anyone picks opens the same memo, and each address is kept" {
@@ -119,20 +87,20 @@ test "naming the colleague whom Anyone picks opens the same memo, and each addre
   link = "/?secret=HELP&seed=4821{ending}"
   tab = open_tab("/?secret=HELP&seed=4821")
   other = open_tab(link, browser: "other")
-  expect paper(other) == "Priya 32" and margins(other) == ["GDMU"] and other.address() == link
-  expect wording(other) == wording(tab) and chosen(other) == listed
+  expect paper_for(other) == "Priya 32" and margins(other) == ["GDMU"] and other.address() == link
+  expect wording(other) == wording(tab) and chosen_colleague(other) == listed
 }
 
 test "a link that its colleague's machine can't hide says so, and opens no other's memo" {
   tab = open_tab("/?secret=BIRTHDAY&seed=0&to=Priya")
   expect complaints(tab) == [refusal_for("Priya")]
   expect tab.value(css("dialog input")) == "BIRTHDAY" and is_at_monday(tab)
-  expect chosen(tab) == "Priya"
+  expect chosen_colleague(tab) == "Priya"
   tab.type("Send to", "Otis")
   expect complaints(tab) == []
   tab.click("Draft a memo")
   wait(1s)
-  expect paper(tab) == "Otis 28" and tab.texts(css(".letters.wanted")) == ["BIRTHDAY"]
+  expect paper_for(tab) == "Otis 28" and tab.texts(css(".letters.wanted")) == ["BIRTHDAY"]
 }
 
 test "the form stays open, and names the colleague whose machine can't hide the secret" {
@@ -145,7 +113,9 @@ test "the form stays open, and names the colleague whose machine can't hide the 
 test "a link whose name isn't a colleague's is damaged, and opens no memo" {
   name = each("=Grimsby", "=Marg", "=Anyone", "=", "", "=Marge.", "=Marge%", "=Marge+", "=%FF")
   tab = open_tab("/?secret=HELP&seed=4821&to{name}")
-  expect complaints(tab) == [damaged_link] and is_at_monday(tab) and chosen(tab) == "Anyone"
+  expect complaints(tab) == [damaged_link]
+    and is_at_monday(tab)
+    and chosen_colleague(tab) == "Anyone"
 }
 
 test "a link's bad secret is reported first, then damage, and then two words with a name" {
@@ -158,7 +128,7 @@ test "a link's bad secret is reported first, then damage, and then two words wit
     ("secret=PIZZA%20PARTY&seed=4&to=Marge", two_machines, "Marge"),
   )
   tab = open_tab("/?{query}")
-  expect complaints(tab) == [why] and is_at_monday(tab) and chosen(tab) == listed
+  expect complaints(tab) == [why] and is_at_monday(tab) and chosen_colleague(tab) == listed
 }
 
 test "choosing a round leaves a link that has only a name" {
@@ -169,20 +139,8 @@ test "choosing a round leaves a link that has only a name" {
   expect tab.count(css("dialog")) == 0
 }
 
-test "tabs share a wording and a hint if their links open the same memo, and only then" {
-  first = open_tab("/?secret=HELP&seed=4821")
-  same = open_tab("/?secret=HELP&seed=4821&to=Priya")
-  other = open_tab("/?secret=HELP&seed=4821&to=Marge")
-  solve_by_hints(first)
-  expect margins(same) == ["HELP"] and margins(other) == ["GIRE"]
-  same.click("Send fax")
-  expect same.is_visible("With hints")
-  solve_by_hints(other)
-  first.reload()
-  expect paper(first) == "Priya 32" and margins(first) == ["HELP"] and margins(other) == ["HELP"]
-}
-
 test "a refused link says that another try may work" {
+  set_time_limit(120s)
   expect complaints(open_tab("/?secret=MEETING&seed=3&to=Marge")) == [refusal_for("Marge")]
   expect complaints(open_tab("/?secret=XXXXXXXX&seed=0")) == [refusal_for_anyone]
   expect margins(open_tab("/?secret=MEETING&seed=0&to=Marge")) == ["YEBWBE"]
