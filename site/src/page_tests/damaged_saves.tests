@@ -45,9 +45,10 @@ test "a week that can't be read becomes 1, and costs nothing else" {
   expect open_round(tab) == "1 Monday, 12:25" and stars(tab)[0] == 3 and tab.is_visible(save_notice)
 }
 
-test "if the whole text is unreadable, everything starts afresh, and the page says so" {
-  saved = each("nonsense", "[]", one_bad_record[..120])
+test "if nothing in the text can be read, everything starts afresh, and the page says so" {
+  saved = each("nonsense", "[]", one_bad_record[..120], `{"week": 99, "round": 0}`)
   tab = open_with(saved)
+  expect margins(tab) == ["FAI"]
   expect open_round(tab) == "1 Monday, 9:10"
     and stars(tab).sum() == 0
     and tab.is_visible(save_notice)

@@ -87,19 +87,6 @@ test "typed text that matches no phrase changes nothing, and the fax still goes"
   expect received(tab) == ["TEA"] and stars(tab)[0] == 3
 }
 
-test "a tab that was frozen sends its own paper, and then shows the wording that it missed" {
-  (frozen, busy) = (open_tab("/"), open_tab("/", browser: "other"))
-  solve_first_memo(frozen)
-  reword(busy, "For the record,", "team")
-  frozen.store(:local, "progress", busy.stored(:local, "progress"), is_heard: false)
-  expect margins(frozen) == ["TEA"]
-  frozen.click("Send fax")
-  expect received(frozen) == ["TEA"] and stars(frozen)[0] == 3
-  expect frozen.texts(css(".words")) == ["Kettle's on. Best memo I have had in years."]
-  expect frozen.texts(css(".earned")) == ["Past the boss", "2 changes, par 2", "No hints"]
-  expect margins(frozen) == ["TEF"]
-}
-
 test "Enter in the empty field sends a memo that's ready" {
   tab = open_tab("/")
   solve_first_memo(tab)

@@ -1,7 +1,106 @@
+// Several tabs of one browser, including one that was frozen and missed a save.
 import test_tabs { BrowserTab, css, open_tab }
-import ./helpers { reword, send_and_return, wording }
+import ./helpers {
+  margins, received, reword, send_and_return, solve_by_hints, solve_first_memo, stars, wording,
+}
 
 with test_tabs
+
+test "two tabs play their own memos, and keep each other's stars" {
+  (first, second) = (open_tab("/"), open_tab("/"))
+  second.click("Monday, 12:25")
+  solve_first_memo(first)
+  solve_by_hints(second)
+  first.click("Send fax")
+  second.click("Send fax")
+  expect margins(first) == ["TEA"] and margins(second) == ["LUNCH"]
+  first.reload()
+  expect stars(first)[..2] == [3, 2]
+}
+
+test "if two tabs edit one memo, the changes from both are kept" {
+  (first, second) = (open_tab("/"), open_tab("/"))
+  reword(first, "a family,", "an enterprise")
+  reword(second, "For the record,", "team")
+  first.reload()
+  expect margins(first) == ["TEA"]
+}
+
+test "a hint and the replies are put away when another tab rewords the memo" {
+  (first, second) = (open_tab("/"), open_tab("/"))
+  first.click("Hint")
+  first.click("Send fax")
+  expect first.count(css(".hint")) == 1 and first.count(css("dialog")) == 1
+  reword(second, "rumors", "jokes")
+  expect first.count(css(".hint")) == 0 and first.count(css("dialog")) == 0
+}
+
+test "work on another memo leaves a tab's Undo alone" {
+  (first, second) = (open_tab("/"), open_tab("/"))
+  solve_first_memo(first)
+  second.click("Monday, 12:25")
+  solve_by_hints(second)
+  first.click("Undo")
+  expect margins(first) == ["TEF"]
+}
+
+test "a wording that couldn't be saved isn't replaced by another tab's" {
+  (first, second) = (open_tab("/"), open_tab("/"))
+  first.set_storage_full(true)
+  solve_first_memo(first)
+  first.set_storage_full(false)
+  reword(second, "rumors", "jokes")
+  expect margins(first) == ["TEA"]
+}
+
+test "a tab that was left open doesn't erase the wording from another" {
+  idle = open_tab("/")
+  reword(idle, "rumors", "jokes")
+  busy = open_tab("/")
+  reword(busy, "jokes", "rumors")
+  solve_first_memo(busy)
+  reword(busy, "not", "rather than")
+  if each(true, false) {
+    idle.click(each("Hint", "Send fax"))
+  } else {
+    idle.press_in("Type a phrase", "ctrl+z")
+  }
+
+  busy.reload()
+  expect margins(busy) == ["TEAC"]
+}
+
+test "a tab that was frozen goes on from the wording that it missed" {
+  frozen = open_tab("/")
+  reword(frozen, "rumors", "jokes")
+  busy = open_tab("/", browser: "other")
+  solve_first_memo(busy)
+  reword(busy, "not", "rather than")
+  frozen.store(:local, "progress", busy.stored(:local, "progress"), is_heard: false)
+  move = each("Hint", "Send fax", "Undo", "a phrase")
+  if move == "a phrase" {
+    for tab in [frozen, busy] { reword(tab, "desist.", "stop") }
+  } else {
+    frozen.click(move)
+  }
+
+  expect wording(frozen) == wording(busy)
+  frozen.reload()
+  expect wording(frozen) == wording(busy)
+}
+
+test "a tab that was frozen sends its own paper, and then shows the wording that it missed" {
+  (frozen, busy) = (open_tab("/"), open_tab("/", browser: "other"))
+  solve_first_memo(frozen)
+  reword(busy, "For the record,", "team")
+  frozen.store(:local, "progress", busy.stored(:local, "progress"), is_heard: false)
+  expect margins(frozen) == ["TEA"]
+  frozen.click("Send fax")
+  expect received(frozen) == ["TEA"] and stars(frozen)[0] == 3
+  expect frozen.texts(css(".words")) == ["Kettle's on. Best memo I have had in years."]
+  expect frozen.texts(css(".earned")) == ["Past the boss", "2 changes, par 2", "No hints"]
+  expect margins(frozen) == ["TEF"]
+}
 
 type Side = left | right
 type Move = reword(place: u8, phrase: u8) | start_over | undo | hint | send | reopen | reload
@@ -66,13 +165,4 @@ test "two tabs share one wording, which changes only as the player asks" (moves:
   }
 
   expect wording(open_tab("/")) == work.wording
-}
-
-test "Z undoes exactly when Ctrl or Cmd is held by itself" {
-  held = "{each("", "alt+")}{each("", "ctrl+", "meta+")}{each("", "shift+")}"
-  tab = open_tab("/")
-  draft = wording(tab)
-  _ = choose(tab, 0, 0)
-  tab.press_in("Type a phrase", "{held}z")
-  expect (wording(tab) == draft) == (held == "ctrl+" or held == "meta+")
 }

@@ -1,5 +1,5 @@
 import test_tabs { BrowserTab, css, open_tab }
-import ./helpers { margins, phrase_in_use, reword, solve_first_memo }
+import ./helpers { margins, phrase_in_use, reword, solve_first_memo, wording }
 
 with test_tabs
 
@@ -97,4 +97,13 @@ test "the usual keys for Redo don't undo anything" {
   solve_first_memo(tab)
   tab.press(each("meta+shift+z", "ctrl+shift+z"))
   expect margins(tab) == ["TEA"]
+}
+
+test "Z undoes exactly when Ctrl or Cmd is held by itself" {
+  held = "{each("", "alt+")}{each("", "ctrl+", "meta+")}{each("", "shift+")}"
+  tab = open_tab("/")
+  draft = wording(tab)
+  tab.click(css(".phrase", text: "Team,"))
+  tab.press_in("Type a phrase", "{held}z")
+  expect (wording(tab) == draft) == (held == "ctrl+" or held == "meta+")
 }

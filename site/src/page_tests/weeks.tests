@@ -1,7 +1,66 @@
+// The time card, the Week list, and the end of a week.
 import test_tabs { css, open_tab }
-import ./helpers { solve_by_hints, solve_first_memo, stars }
+import ./helpers {
+  heading, margins, phrase_in_use, reword, send_and_return, solve_by_hints, solve_first_memo, stars,
+  wording,
+}
 
 with test_tabs
+
+test "a delivery stamps the time card, and leads to the next memo" {
+  tab = open_tab("/")
+  solve_first_memo(tab)
+  expect stars(tab)[0] == 0
+  tab.click("Send fax")
+  tab.click("Next memo")
+  expect stars(tab) == [3, 0, 0, 0, 0, 0, 0, 0, 0, 0]
+
+  // The draft runs to a sixth line, which is crossed out.
+  expect tab.texts(css(".guide .wanted")) == ["L", "U", "N", "C", "H", "×"]
+  expect tab.is_disabled("Undo") and tab.is_focused("Type a phrase")
+}
+
+test "leaving a long memo from its last place, with a phrase half typed, starts the next one cleanly" {
+  tab = open_tab("/")
+  reword(tab, "For the record,", "team")
+  tab.click("Friday, 4:55")
+  tab.click("Previous place")
+  tab.type("Type a phrase", "o")
+  tab.click("Monday, 9:10")
+  expect phrase_in_use(tab) == "Team," and margins(tab) == ["TEF"]
+  expect tab.value("Type a phrase") == ""
+}
+
+test "another week has other memos, and its own stars" {
+  tab = open_tab("/")
+  solve_first_memo(tab)
+  send_and_return(tab)
+  first = wording(tab)
+  tab.type("Week", "Week 2")
+  expect wording(tab) != first and stars(tab)[0] == 0
+  tab.type("Week", "Week 1")
+  expect wording(tab) == first and stars(tab)[0] == 3
+}
+
+test "the arrow keys go through the weeks, and the time card moves the focus to the phrase field" {
+  tab = open_tab("/")
+  tab.focus("Week")
+  for _ in 0..3 { tab.press("down") }
+  expect tab.value("Week") == "4" and tab.is_focused("Week")
+  tab.click("Monday, 12:25")
+  expect tab.is_focused("Type a phrase")
+}
+
+test "choosing a week opens its first memo and keeps the focus, from wherever it's done" {
+  tab = open_tab(each("/", "/?secret=HELP&seed=0"))
+  tab.click("Previous place")
+  tab.focus("Week")
+  for week in [each(2, 52), 1] {
+    tab.type("Week", "Week {week}")
+    expect tab.is_focused("Week") and tab.value("Week") == "{week}" and tab.address() == "/"
+    expect heading(tab) == "Monday, 9:10" and phrase_in_use(tab) == wording(tab)[0]
+  }
+}
 
 test "a whole week ends with Grimsby's own acrostic, and leads to the next week" {
   set_time_limit(120s)
