@@ -65,6 +65,8 @@ pub fn send_and_return(tab: BrowserTab) {
   tab.click("Back to the memo")
 }
 
+pub fn score(tab: BrowserTab) -> List<Text> { tab.texts(css(".score span")) }
+
 pub fn stars(tab: BrowserTab) -> List<Int> {
   tab.texts(css(".stars")).map(text => text.split_text("★").list().size - 1)
 }

@@ -1,9 +1,79 @@
-// Whether a hint can be seen, in real windows. These tests run in Chromium.
+// What a hint shows, what it costs, and whether it can be seen. The last of those needs Chromium.
 import test_tabs { BoundingBox, BrowserTab, css, open_tab }
 import ../week { round_count }
-import ./helpers { is_in_window, phrase_in_use, scroll_down }
+import ./helpers {
+  is_in_window, margins, phrase_in_use, reword, scroll_down, solve_first_memo, stars,
+}
 
 with test_tabs
+
+test "a hint opens a place and marks a phrase, until the wording changes" {
+  tab = open_tab("/")
+  reword(tab, "For the record,", "team")
+  tab.click("Hint")
+  expect tab.texts(css("li:has(.hint) .phrase")) == ["an enterprise,"]
+  tab.click("Next place")
+  expect tab.count(css(".hint")) == 0
+  tab.click("Hint")
+  tab.click(css("li:has(.hint)"))
+  expect margins(tab) == ["TEA"] and tab.count(css(".hint")) == 0 and tab.is_disabled("Hint")
+}
+
+test "a hint is put away by Undo, since it was for another wording" {
+  tab = open_tab("/")
+  reword(tab, "For the record,", "team")
+  tab.click("Hint")
+  expect tab.count(css(".hint")) == 1
+  tab.click("Undo")
+  expect tab.count(css(".hint")) == 0
+}
+
+test "a hint is put away when a memo is opened" {
+  tab = open_tab("/")
+  tab.click("Hint")
+  expect tab.count(css(".hint")) == 1
+  tab.click("Monday, 12:25")
+  expect tab.count(css(".hint")) == 0
+}
+
+test "a hint costs a star, even after starting over" {
+  tab = open_tab("/")
+  reword(tab, "rumors", "jokes")
+  tab.click("Hint")
+  tab.click("Start over")
+  solve_first_memo(tab)
+  tab.click("Send fax")
+  expect tab.texts(css(".earned")) == ["Past the boss", "2 changes, par 2"]
+}
+
+test "a hint that's only looked at outlasts a reload" {
+  tab = open_tab("/")
+  tab.click("Hint")
+  tab.reload()
+  solve_first_memo(tab)
+  tab.click("Send fax")
+  expect stars(tab)[0] == 2
+}
+
+test "a hint still counts after a visit to another memo, even when nothing can be saved" {
+  tab = open_tab("/")
+  tab.set_storage_full(each(false, true))
+  tab.click("Hint")
+  tab.click("Monday, 12:25")
+  tab.click("Monday, 9:10")
+  solve_first_memo(tab)
+  tab.click("Send fax")
+  expect tab.texts(css(".earned")) == ["Past the boss", "2 changes, par 2"]
+}
+
+test "a hint in one tab counts against the same memo in another" {
+  (first, second) = (open_tab("/"), open_tab("/"))
+  first.click("Hint")
+  solve_first_memo(second)
+  second.click("Send fax")
+  expect second.texts(css(".earned")) == ["Past the boss", "2 changes, par 2"]
+  expect stars(second)[0] == 2
+}
 
 fn is_hint_in_window(tab: BrowserTab, width: Int, height: Int) -> Bool {
   is_in_window(tab, css(".hint"), width, height)

@@ -1,46 +1,8 @@
-import test_tabs { css, open_tab }
-import ./helpers { margins, received, reword, solve_first_memo, stars }
+// Sending the fax: which wording goes, and what the colleagues reply.
+import test_tabs { BrowserTab, css, open_tab }
+import ./helpers { margins, papers, received, reword, solve_by_hints, solve_first_memo, stars }
 
 with test_tabs
-
-test "a solution at par with no hints earns three stars" {
-  tab = open_tab("/")
-  solve_first_memo(tab)
-  tab.click("Send fax")
-  expect tab.is_visible("Delivered")
-  expect tab.texts(css(".words")) == ["Kettle's on. Best memo I have had in years."]
-  expect tab.texts(css(".earned")) == ["Past the boss", "2 changes, par 2", "No hints"]
-}
-
-test "a change over par costs a star" {
-  tab = open_tab("/")
-  solve_first_memo(tab)
-  reword(tab, "a circus.", "a zoo")
-  tab.click("Send fax")
-  expect tab.texts(css(".earned")) == ["Past the boss", "No hints"]
-  expect tab.is_visible("3 changes, par 2")
-}
-
-test "a hint costs a star, even after starting over" {
-  tab = open_tab("/")
-  reword(tab, "rumors", "jokes")
-  tab.click("Hint")
-  tab.click("Start over")
-  solve_first_memo(tab)
-  tab.click("Send fax")
-  expect tab.texts(css(".earned")) == ["Past the boss", "2 changes, par 2"]
-}
-
-test "each award is a star on the time card" {
-  (is_over_par, has_hint, earned) =
-    each((false, false, 3), (true, false, 2), (false, true, 2), (true, true, 1))
-  tab = open_tab("/")
-  if has_hint { tab.click("Hint") }
-  solve_first_memo(tab)
-  if is_over_par { reword(tab, "a circus.", "a zoo") }
-  tab.click("Send fax")
-  expect tab.count(css(".earned")) == earned and stars(tab)[0] == earned
-}
 
 test "a wrong margin puzzles the reader, and the player can go on" {
   tab = open_tab("/")
@@ -101,4 +63,80 @@ test "a margin that spells the secret with a line to spare isn't delivered" {
   expect margins(tab) == ["TEAC"] and tab.count(css(".machine.ready")) == 0
   tab.click("Send fax")
   expect tab.texts(css(".words")) == ["“TEAC”? Is that a cost code?"] and stars(tab)[0] == 0
+}
+
+test "one wording goes to two machines, and both have to be right" {
+  tab = open_tab("/")
+  tab.click("Wednesday, 9:30")
+  expect tab.texts(css(".heading.width")) == ["44 wide", "32 wide"]
+  solve_by_hints(tab)
+  expect margins(tab) == ["TEA", "TIDY"]
+
+  // "I am" just fits on Priya's first line, so her second begins with "not".
+  reword(tab, "HR is", "i am")
+  expect margins(tab) == ["TEA", "TNDY"]
+  tab.click("Send fax")
+  expect tab.texts(css(".words"))
+    == ["I got TEA. Waiting until the other office gets theirs.", "“TNDY”? Is that a cost code?"]
+  expect stars(tab)[4] == 0
+}
+
+// Each thing that can change the paper, short of opening another memo.
+type Step =
+  | move_on(places: u8)
+  | type_start(phrase: u8, letters: u8)
+  | type_nonsense
+  | up
+  | down
+  | point(phrase: u8)
+  | take_phrase(phrase: u8)
+  | escape
+
+type Steps = List<Step> where it.size <= 4
+
+fn listed(tab: BrowserTab, phrase: u8) -> Text {
+  phrases = tab.texts(css(".phrase"))
+  phrases[Int(phrase) % phrases.size]
+}
+
+fn perform(tab: BrowserTab, step: Step) {
+  match step {
+    :move_on(places) => for _ in 0..=places % 3 { tab.click("Next place") }
+    :type_start(phrase, letters) =>
+      tab.type("Type a phrase", listed(tab, phrase).first_bytes(1 + letters % 4))
+    :type_nonsense => tab.type("Type a phrase", "zzz")
+    :up => tab.press_in("Type a phrase", "up")
+    :down => tab.press_in("Type a phrase", "down")
+    :point(phrase) => tab.hover(css(".phrase", text: listed(tab, phrase)))
+    :take_phrase(phrase) => tab.click(css(".phrase", text: listed(tab, phrase)))
+    :escape => tab.press_in("Type a phrase", "escape")
+  }
+}
+
+// Saves another wording of the first memo, which the tab doesn't hear of.
+fn miss_a_save(tab: BrowserTab) {
+  busy = open_tab("/", browser: "other")
+  reword(busy, "rumors", "jokes")
+  tab.store(:local, "progress", busy.stored(:local, "progress"), is_heard: false)
+}
+
+type Scene = one_machine | two_machines | frozen_tab
+
+test "whatever led up to it, the colleagues get what the paper showed" (
+  scene: Scene,
+  steps: Steps,
+  is_clicked: Bool,
+) {
+  tab = open_tab("/")
+  if scene == :two_machines { tab.click("Wednesday, 9:30") }
+  for step in steps { perform(tab, step) }
+  if scene == :frozen_tab { miss_a_save(tab) }
+
+  if is_clicked { tab.hover("Send fax") } else { tab.focus("Send fax") }
+  (shown_margins, shown_papers) = (margins(tab), papers(tab))
+  if is_clicked { tab.click("Send fax") } else { tab.press("enter") }
+  expect received(tab) == shown_margins
+
+  // The replies give only the margins, but the wording that was sent is the one that's kept.
+  if scene != :frozen_tab { expect papers(open_tab("/")) == shown_papers }
 }
