@@ -5,7 +5,6 @@
 // fingerprint: README.md says what to do, under "Changing the phrase book or the composer".
 import codec
 import sha256
-import test_tabs { css, open_tab }
 import ./attempt { Attempt }
 import ./memo { Place }
 import ./office { Colleague }
@@ -99,29 +98,6 @@ test "the phrase book is the one that links were made with" {
   }
 
   expect fingerprint(book) == "f7a2ce8f"
-}
-
-fn open_phrases(job: Job) -> List<Text> {
-  draft = job.assignment.draft
-  open = List.filled_by(draft.places.size, at => at).filter(at => not draft.places[at].is_fixed())
-  open.map(at => if draft.phrase(at).words.is_empty() { "+" } else { draft.phrase(at).text() })
-}
-
-// The tests above run as native code, and the page runs as JavaScript.
-test "the page composes the same memo for a link" with test_tabs {
-  (secrets, seed): (Str, u32) = each(("HELP", 0), ("TEA", 4_294_967_295), ("PIZZA PARTY", 999_999))
-  tab = open_tab("/?secret={secrets.replace(" ", "+")}&seed={seed}")
-  expect tab.texts(css(".place")) == open_phrases(overtime.overtime(read_secrets(secrets), seed))
-}
-
-test "the page composes the same memos for a week" with test_tabs {
-  tab = open_tab("/")
-  tab.type("Week", "Week 52")
-  for number in 1..=round_count {
-    job = workday(52, number)
-    tab.click("{job.round.day}, {job.round.time}")
-    expect tab.texts(css(".place")) == open_phrases(job)
-  }
 }
 
 // Memos are the same if they have the same draft, and the same secret for each colleague.

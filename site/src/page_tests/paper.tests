@@ -1,9 +1,30 @@
+// What the machines draw: the words, the carets, the paper's length and the lamps.
 import test_tabs { css, open_tab }
 import ../job { workday }
 import ../wrap { Width, printed_lines }
-import ./helpers { fax, reword, solve_first_memo }
+import ./helpers { fax, margins, reword, solve_first_memo }
 
 with test_tabs
+
+// The first memo is printed 32 wide:
+//
+//     For the record, rumors about the
+//     AV equipment must desist. This
+//     is a family, not a circus.
+
+test "the first memo is printed, with the secret penciled beside it" {
+  tab = open_tab("/")
+  expect tab.texts(css(".guide .wanted")) == ["T", "E", "A"]
+  expect margins(tab) == ["FAI"]
+  expect tab.count(css(".guide.right")) == 0
+  expect tab.count(css(".free")) == 0 + 2 + 6
+}
+
+test "each word is drawn in its own columns" {
+  tab = open_tab("/")
+  reword(tab, "For the record,", "team")
+  expect tab.attribute(css(".word", text: "desist."), "style") == "translate: 150px 27px;"
+}
 
 test "the lamp is lit only while the margin is the secret" {
   tab = open_tab("/")

@@ -1,4 +1,4 @@
-// What the page shows of the proofreader.
+// What the page shows of the proofreader: its marks, its pink, its advice and its setting.
 import test_tabs { BrowserTab, css, open_tab }
 import ./helpers {
   fax, margins, open_with, reword, send_and_return, solve_by_hints, solve_first_memo, stars,
@@ -267,4 +267,23 @@ test "the hints, the wording and what's saved are the same at every setting" {
 test "a screen reader hears of a dead end before the memo, and not as its last sentence" {
   expect open_tab("/?secret=TEA&seed=0").name_of(css(".fax"))
     == "Priya's fax reads PUA, and line 3 is a dead end: People, each floor's photocopier / utters a hum. Head office / appears ill at ease."
+}
+
+test "with the proofreader off, pink tags follow the first letter that's still wrong" {
+  tab = open_tab("/")
+  tab.type("Proofreader", "Off")
+  expect tab.texts(css(".place:has([data-letters=T])")) == ["For the record,"]
+  expect tab.texts(css("mark")) == ["T", "T"]
+  reword(tab, "For the record,", "team")
+  expect tab.count(css("[data-letters=T]")) == 0
+  expect tab.texts(css(".word.lead")).join(" ") == "AV equipment must This is a family, a circus."
+  expect tab.texts(css(".place:has([data-letters=A])"))
+    == ["AV equipment", "must", "This is", "a family,", "a circus."]
+}
+
+test "the screen says what the margin needs next" {
+  tab = open_tab("/")
+  expect tab.texts(css(".screen footer p")) == ["Priya's line 1 must begin with T."]
+  reword(tab, "For the record,", "team")
+  expect tab.texts(css(".screen footer p")) == ["Priya's line 3 must begin with A."]
 }

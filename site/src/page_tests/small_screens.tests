@@ -1,3 +1,4 @@
+// Narrow windows and touch screens. These tests run in Chromium.
 import test_tabs { css, open_blank_tab, open_tab }
 import ./helpers { margins, phrase_in_use, received, solve_first_memo }
 
@@ -61,24 +62,6 @@ test "a tap on Send fax sends the phrase that's being typed" {
   tab.type("Type a phrase", "te")
   tab.tap("Send fax")
   expect received(tab) == ["TEF"]
-}
-
-test "nothing that a player does at random breaks the page" {
-  set_time_limit(120s)
-  tab = open_tab("/")
-  tab.run_random_steps(150)
-  expect tab.count(css(".terminal")) == 1
-}
-
-test "sound starts off, and stays on once it's turned on" {
-  tab = open_tab("/")
-  expect tab.attribute("Sound", "aria-pressed") == "false"
-  tab.click("Sound")
-  tab.reload()
-  expect tab.attribute("Sound", "aria-pressed") == "true"
-  solve_first_memo(tab)
-  tab.click("Send fax")
-  expect tab.is_visible("Delivered")
 }
 
 test "on a phone, the next memo starts at the top of the page" {

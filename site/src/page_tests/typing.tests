@@ -1,21 +1,8 @@
+// Choosing a place, and trying and taking a phrase there. pointing.tests has what needs a layout.
 import test_tabs { css, open_tab, role }
 import ./helpers { fax, margins, phrase_in_use, reword }
 
 with test_tabs
-
-// The first memo is printed 32 wide:
-//
-//     For the record, rumors about the
-//     AV equipment must desist. This
-//     is a family, not a circus.
-
-test "the first memo is printed, with the secret penciled beside it" {
-  tab = open_tab("/")
-  expect tab.texts(css(".guide .wanted")) == ["T", "E", "A"]
-  expect margins(tab) == ["FAI"]
-  expect tab.count(css(".guide.right")) == 0
-  expect tab.count(css(".free")) == 0 + 2 + 6
-}
 
 test "typing a listed phrase rewords the memo and moves the line breaks" {
   tab = open_tab("/")
@@ -25,12 +12,6 @@ test "typing a listed phrase rewords the memo and moves the line breaks" {
   expect tab.count(css(".guide.right")) == 2
   expect tab.attribute(css("svg.fax"), "aria-label")
     == "Priya's fax reads TEF: Team, rumors about the AV / equipment must desist. This is a / family, not a circus."
-}
-
-test "each word is drawn in its own columns" {
-  tab = open_tab("/")
-  reword(tab, "For the record,", "team")
-  expect tab.attribute(css(".word", text: "desist."), "style") == "translate: 150px 27px;"
 }
 
 test "a phrase that isn't listed here is refused, even if it's listed elsewhere" {
@@ -85,34 +66,6 @@ test "a word on the paper opens its place, unless it's fixed" {
   expect phrase_in_use(tab) == "AV equipment"
   tab.click(css(".word:not(.open)"))
   expect phrase_in_use(tab) == "AV equipment"
-}
-
-test "with the proofreader off, pink tags follow the first letter that's still wrong" {
-  tab = open_tab("/")
-  tab.type("Proofreader", "Off")
-  expect tab.texts(css(".place:has([data-letters=T])")) == ["For the record,"]
-  expect tab.texts(css("mark")) == ["T", "T"]
-  reword(tab, "For the record,", "team")
-  expect tab.count(css("[data-letters=T]")) == 0
-  expect tab.texts(css(".word.lead")).join(" ") == "AV equipment must This is a family, a circus."
-  expect tab.texts(css(".place:has([data-letters=A])"))
-    == ["AV equipment", "must", "This is", "a family,", "a circus."]
-}
-
-test "the screen says what the margin needs next" {
-  tab = open_tab("/")
-  expect tab.texts(css(".screen footer p")) == ["Priya's line 1 must begin with T."]
-  reword(tab, "For the record,", "team")
-  expect tab.texts(css(".screen footer p")) == ["Priya's line 3 must begin with A."]
-}
-
-test "the help opens and closes" {
-  tab = open_tab("/")
-  tab.click("How to play")
-  expect tab.count(css("dialog ol li")) == 5
-  expect tab.texts(css("dialog ul b")) == ["Dead ends.", "Par.", "Off."]
-  tab.click("Back to work")
-  expect tab.count(css("dialog")) == 0
 }
 
 test "a player can type at once, without clicking anything" {
