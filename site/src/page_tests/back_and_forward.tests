@@ -1,8 +1,8 @@
 // Back and Forward, among the weeks' memos and secrets of one's own.
 import test_tabs { BrowserTab, css, open_tab, wait }
 import ./helpers {
-  chosen_colleague, complaints, draft, draft_in_open_form, heading, margins, paper_for, reword,
-  solve_by_hints, wording,
+  chosen_colleague, complaints, draft, draft_in_open_form, heading, margins, paper_for,
+  phrase_in_use, reword, solve_by_hints, wording,
 }
 
 with test_tabs
@@ -31,6 +31,32 @@ test "Back returns to this tab's memo and week, whatever another tab has opened"
   tab.back()
   expect heading(tab) == "Monday, 9:10" and margins(tab) == ["FAI"] and tab.value("Week") == "1"
   expect heading(other) == "Friday, 9:00" and margins(other) == shown and other.value("Week") == "2"
+}
+
+test "the form stays open through Back, with what was typed in it" {
+  tab = open_tab("/")
+  tab.type("Week", "Week 3")
+  tab.click("Tuesday, 10:05")
+  expect margins(tab) == ["YOAIRI"]
+  draft(tab, "help")
+  tab.click("Your own secret")
+  tab.type(css("dialog input"), "tea")
+  tab.back()
+  expect tab.is_visible(css("dialog form")) and tab.value(css("dialog input")) == "tea"
+  expect heading(tab) == "Tuesday, 10:05" and margins(tab) == ["YOAIRI"]
+}
+
+test "Back and Forward start at the opener, with the focus in an empty phrase field" {
+  tab = open_tab("/")
+  draft(tab, "birthday")
+  for is_back in [true, false] {
+    tab.click("Previous place")
+    tab.type("Type a phrase", "o")
+    if each(true, false) { tab.focus("Week") }
+    if is_back { tab.back() } else { tab.forward() }
+    expect phrase_in_use(tab) == wording(tab)[0]
+    expect tab.is_focused("Type a phrase") and tab.value("Type a phrase") == ""
+  }
 }
 
 // The address, the week in the list, and the memo.

@@ -72,6 +72,24 @@ test "a first visit and a good save show no notice" {
   expect not tab.is_visible(save_notice) and tab.stored(:local, "progress.unread") is none
 }
 
+test "a wording that doesn't fit its memo goes back to the draft, with its stars and no notice" {
+  tab = open_with(
+    `{"week":1,"round":1,"records":{"week 1 memo 1":`
+      + `{"picks":[9,0,0,0,5,0,3,1,4,0,1],"has_had_hint":false,"stars":3}}}`
+  )
+  expect margins(tab) == ["FAI"] and stars(tab)[0] == 3 and not tab.is_visible(save_notice)
+}
+
+test "a misspelled field is lost with no notice, and the text that had it is kept" {
+  saved = `{"week":1,"round":1,"records":{"week 1 memo 1":`
+    + `{"picks":[3,0,0,0,5,0,3,1,4,0,1],"has_had_hint":false,"stbrs":3}}}`
+  tab = open_with(saved)
+  expect margins(tab) == ["TEA"] and stars(tab).sum() == 0 and not tab.is_visible(save_notice)
+  tab.click("Monday, 12:25")
+  expect tab.stored(:local, "progress.replaced") == saved
+  expect tab.stored(:local, "progress.unread") is none
+}
+
 // None of these is a week, a round or a record.
 const junk: List<Text> = [
   "0", "-1", "99", "1.5", "1e999", "null", "true", `"2"`, `"\ud800"`, "[]", `{"stars":7}`,

@@ -44,6 +44,8 @@ pub fn received(tab: BrowserTab) -> List<Text> {
   tab.texts(css(".reply .letters")).map(letters => letters.replace(" ", ""))
 }
 
+pub fn replies(tab: BrowserTab) -> List<Text> { tab.texts(css(".reply .words")) }
+
 pub fn wording(tab: BrowserTab) -> List<Text> { tab.texts(css(".place")) }
 
 pub fn phrase_in_use(tab: BrowserTab) -> Text { tab.texts(css(".place[aria-current]")).join("") }

@@ -1,7 +1,9 @@
 // A memo can be reached in several ways, and has one wording, one set of stars and any hint.
+import json
 import test_tabs { BrowserTab, css, open_tab }
+import ../progress { Progress }
 import ./helpers {
-  heading, margins, open_with, paper_for, readings, save_notice, solve_by_hints, stars,
+  heading, margins, open_with, paper_for, readings, save_notice, score, solve_by_hints, stars,
 }
 
 with test_tabs
@@ -13,6 +15,41 @@ fn send_expecting_two_stars_with_hints(tab: BrowserTab) {
   tab.click("Send fax")
   expect tab.count(css(".earned")) == 2 and tab.is_visible("With hints")
   tab.click("Back to the memo")
+}
+
+test "each order of a link's words has its own note, order of papers and address" {
+  (link, secrets, shown): (Str, Str, List<Text>) = each(
+    (pizza_party, "PIZZA and PARTY", ["Otis HYZUCA", "Priya HACAT"]),
+    (party_pizza, "PARTY and PIZZA", ["Priya HACAT", "Otis HYZUCA"]),
+  )
+  tab = open_tab(link)
+  expect heading(tab) == "Overtime, 6:30" and readings(tab) == shown and tab.address() == link
+  expect tab.texts(css(".note p")) == ["After hours, a message is waiting to go out: {secrets}."]
+}
+
+fn saved_keys(tab: BrowserTab) -> List<Text> {
+  saved = tab.stored(:local, "progress") else panic("nothing was saved")
+  json.decode<Progress>(saved).records.keys()
+}
+
+test "a link's memo is saved once, under the first of its keys" {
+  (link, key): (Str, Text) = each(
+    (pizza_party, "PARTY PIZZA 5"),
+    (party_pizza, "PARTY PIZZA 5"),
+    ("/?secret=AUDIT&seed=14&to=Marge", "week 1 memo 4"),
+    ("/?secret=HELP&seed=4821&to=Priya", "HELP 4821"),
+    ("/?secret=HELP&seed=4821&to=Marge", "HELP 4821 to marge"),
+  )
+  tab = open_tab(link)
+  tab.click("Hint")
+  expect saved_keys(tab) == [key]
+}
+
+test "a link with a round's seed, secret and colleague is another memo if its par differs" {
+  tab = open_tab("/?secret=TEA&seed=11")
+  expect readings(tab) == ["Priya FAFO"] and score(tab) == ["Changes 0", "Par 3"]
+  tab.click("Hint")
+  expect saved_keys(tab) == ["TEA 11"]
 }
 
 test "a link with its words exchanged keeps the wording and the hint, and another seed doesn't" {

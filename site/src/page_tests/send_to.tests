@@ -4,7 +4,7 @@ import ../office { Colleague }
 import ../overtime { Problem }
 import ./helpers {
   chosen_colleague, complaints, damaged_link, draft, draft_in_open_form, heading, margins,
-  paper_for, solve_by_hints, wording,
+  paper_for, readings, replies, solve_by_hints, wording,
 }
 
 with test_tabs
@@ -36,7 +36,7 @@ test "a secret for Marge goes to her machine, and she replies" {
   solve_by_hints(tab)
   expect margins(tab) == ["HELP"]
   tab.click("Send fax")
-  expect tab.texts(css(".reply .words")) == ["HELP, is it? Mum's the word, dear."]
+  expect replies(tab) == ["HELP, is it? Mum's the word, dear."]
 }
 
 test "the copied link gives a friend the same memo, whatever the list has been changed to since" {
@@ -116,6 +116,12 @@ test "a link whose name isn't a colleague's is damaged, and opens no memo" {
   expect complaints(tab) == [damaged_link]
     and is_at_monday(tab)
     and chosen_colleague(tab) == "Anyone"
+}
+
+test "a link whose `to` is cut short or misspelled opens Anyone's memo, with no warning" {
+  tab = open_tab("/?secret=HELP&seed=4821{each("&t", "&To=Marge")}")
+  expect readings(tab) == ["Priya GDMU"] and tab.count(css("dialog")) == 0
+  expect tab.address() == "/?secret=HELP&seed=4821"
 }
 
 test "a link's bad secret is reported first, then damage, and then two words with a name" {

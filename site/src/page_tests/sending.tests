@@ -1,6 +1,8 @@
 // Sending the fax: which wording goes, and what the colleagues reply.
 import test_tabs { BrowserTab, css, open_tab }
-import ./helpers { margins, papers, received, reword, solve_by_hints, solve_first_memo, stars }
+import ./helpers {
+  margins, papers, received, replies, reword, solve_by_hints, solve_first_memo, stars,
+}
 
 with test_tabs
 
@@ -9,7 +11,7 @@ test "a wrong margin puzzles the reader, and the player can go on" {
   reword(tab, "For the record,", "team")
   tab.click("Send fax")
   expect tab.is_visible("Not understood") and tab.count(css(".awards")) == 0
-  expect tab.texts(css(".words")) == ["“TEF”? Is that a cost code?"]
+  expect replies(tab) == ["“TEF”? Is that a cost code?"]
   expect tab.texts(css(".reply .right")) == ["T", "E"]
   tab.click("Back to the memo")
   expect margins(tab) == ["TEF"] and tab.count(css("dialog")) == 0
@@ -62,7 +64,7 @@ test "a margin that spells the secret with a line to spare isn't delivered" {
   reword(tab, "not", "rather than")
   expect margins(tab) == ["TEAC"] and tab.count(css(".machine.ready")) == 0
   tab.click("Send fax")
-  expect tab.texts(css(".words")) == ["“TEAC”? Is that a cost code?"] and stars(tab)[0] == 0
+  expect replies(tab) == ["“TEAC”? Is that a cost code?"] and stars(tab)[0] == 0
 }
 
 test "one wording goes to two machines, and both have to be right" {
@@ -76,7 +78,7 @@ test "one wording goes to two machines, and both have to be right" {
   reword(tab, "HR is", "i am")
   expect margins(tab) == ["TEA", "TNDY"]
   tab.click("Send fax")
-  expect tab.texts(css(".words"))
+  expect replies(tab)
     == ["I got TEA. Waiting until the other office gets theirs.", "“TNDY”? Is that a cost code?"]
   expect stars(tab)[4] == 0
 }
@@ -139,4 +141,27 @@ test "whatever led up to it, the colleagues get what the paper showed" (
 
   // The replies give only the margins, but the wording that was sent is the one that's kept.
   if scene != :frozen_tab { expect papers(open_tab("/")) == shown_papers }
+}
+
+test "each colleague is puzzled by a wrong margin in their own words" {
+  (to, reply): (Str, Text) = each(
+    ("Otis", "“GHMCG” has no meaning in law. Please resubmit."),
+    ("Dale", "We don't stock any “GHAN”."),
+    ("Marge", "Nobody called “GIRE” works here, dear."),
+  )
+  tab = open_tab("/?secret=HELP&seed=4821&to={to}")
+  tab.click("Send fax")
+  expect replies(tab) == [reply] and tab.texts(css("dialog button")) == ["Back to the memo"]
+}
+
+test "each colleague answers a secret of one's own, and there's no next memo to go to" {
+  (to, reply): (Str, Text) = each(
+    ("Otis", "HELP. Noted, without prejudice."),
+    ("Dale", "HELP. Copy that."),
+    ("Priya", "HELP! That all adds up."),
+  )
+  tab = open_tab("/?secret=HELP&seed=4821&to={to}")
+  solve_by_hints(tab)
+  tab.click("Send fax")
+  expect replies(tab) == [reply] and tab.texts(css("dialog button")) == ["Back to the memo"]
 }

@@ -1,7 +1,8 @@
 // Several tabs of one browser, including one that was frozen and missed a save.
 import test_tabs { BrowserTab, css, open_tab }
 import ./helpers {
-  margins, received, reword, send_and_return, solve_by_hints, solve_first_memo, stars, wording,
+  margins, received, replies, reword, send_and_return, solve_by_hints, solve_first_memo, stars,
+  wording,
 }
 
 with test_tabs
@@ -97,7 +98,7 @@ test "a tab that was frozen sends its own paper, and then shows the wording that
   expect margins(frozen) == ["TEA"]
   frozen.click("Send fax")
   expect received(frozen) == ["TEA"] and stars(frozen)[0] == 3
-  expect frozen.texts(css(".words")) == ["Kettle's on. Best memo I have had in years."]
+  expect replies(frozen) == ["Kettle's on. Best memo I have had in years."]
   expect frozen.texts(css(".earned")) == ["Past the boss", "2 changes, par 2", "No hints"]
   expect margins(frozen) == ["TEF"]
 }

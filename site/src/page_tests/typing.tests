@@ -1,6 +1,6 @@
 // Choosing a place, and trying and taking a phrase there. pointing.tests has what needs a layout.
 import test_tabs { css, open_tab, role }
-import ./helpers { fax, margins, phrase_in_use, reword }
+import ./helpers { fax, margins, phrase_in_use, reword, score }
 
 with test_tabs
 
@@ -58,6 +58,16 @@ test "the arrow keys move between places and phrases" {
   tab.press("left")
   tab.press("left")
   expect phrase_in_use(tab) == "a circus."
+}
+
+test "Enter in the empty field moves on to the next place that isn't fixed" {
+  tab = open_tab("/")
+  for next in ["rumors", "about", "AV equipment"] {
+    tab.press("enter")
+    expect phrase_in_use(tab) == next
+  }
+
+  expect margins(tab) == ["FAI"] and score(tab)[0] == "Changes 0" and tab.count(css("dialog")) == 0
 }
 
 test "a word on the paper opens its place, unless it's fixed" {

@@ -82,3 +82,24 @@ test "a whole week ends with Grimsby's own acrostic, and leads to the next week"
   expect stars(tab).sum() == 0 and tab.count(css("dialog")) == 0
   expect tab.texts(css(".letters.wanted")) == ["TEA"]
 }
+
+test "after the year's last week, a player can stay late or start week 1" {
+  set_time_limit(120s)
+  tab = open_tab("/")
+  tab.type("Week", "Week 52")
+  for number in 1..=10 {
+    solve_by_hints(tab)
+    tab.click("Send fax")
+    tab.click(if number < 10 { "Next memo" } else { "Clock out" })
+  }
+
+  expect tab.is_visible("You earned 20 of 30 stars this week.")
+  expect tab.texts(css("dialog button")) == ["Stay late", "Start week 1"]
+  tab.click("Stay late")
+  expect heading(tab) == "Friday, 4:55" and margins(tab) == ["DISCO", "DRINKS"]
+  tab.click("Send fax")
+  tab.click("Clock out")
+  tab.click("Start week 1")
+  expect tab.value("Week") == "1" and heading(tab) == "Monday, 9:10"
+  expect margins(tab) == ["FAI"] and stars(tab).sum() == 0
+}
