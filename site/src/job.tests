@@ -6,10 +6,10 @@
 import codec
 import sha256
 import ./attempt { Attempt }
+import ./link { read_secrets }
 import ./memo { Place }
 import ./office { Colleague }
 import ./order { Secret }
-import ./overtime { read_secrets }
 import ./phrase_book { openers, sections_on, topics }
 import ./progress { Progress }
 import ./week { round_count, weeks_in_year }

@@ -1,68 +1,13 @@
 // Overtime is a job for one or two secrets of the player's own.
-import unicode
 import ./assignment { Assignment }
 import ./composer { compose }
 import ./job { Job, keys_for }
 import ./office { Colleague, Delivery, are_alike }
 import ./order { Order, Secret }
+import ./problem { Problem }
 import ./week { Round }
 
-pub type Problem =
-  | not_words
-  | different_initials
-  | too_hard
-  | too_hard_for(Colleague)
-  | two_for_one_machine
-  | damaged_link
-
-pub fn Problem.message(self) -> Text {
-  match self {
-    :not_words => "Type one or two words, each of 2 to 8 letters from A to Z."
-    :different_initials =>
-      "Both machines print the same first word, so the two secrets must begin with the same letter."
-    :too_hard => "This try couldn't hide that. Click Draft a memo for another try, or use commoner letters, a shorter word, or two words of similar length."
-    :too_hard_for(colleague) => "This try couldn't hide that on {colleague.first_name}'s machine. Click Draft a memo for another try, or choose another colleague, or Anyone."
-    :two_for_one_machine => "Two secrets need two machines. Choose Anyone."
-    :damaged_link => "This link is damaged. Ask for it again, or draft a new memo."
-  }
-}
-
 const highest_par = 6
-
-pub fn read_secrets(typed: Str) -> List<Secret> {
-  capitals = typed.upper_ascii().replace(",", " ")
-  words = unicode.words(capitals)
-  secrets = words.filter_map(word => Secret.of(word))
-  if secrets.size != words.size or not (1 <= secrets.size <= 2) { fail Problem.not_words }
-  if secrets.any(secret => secret[0] != secrets[0][0]) { fail Problem.different_initials }
-  secrets
-}
-
-// Returns a link's seed, and its colleague if it has one. There's nothing to fall back on for
-// either, since any other gives a different memo. A bad secret is reported first.
-pub fn read_link(secret: Str?, seed: Str?, to: Str?) -> (u32, Colleague?) {
-  // A link that has a name is never taken for another colleague's, or for Anyone's.
-  claim if succeeds {
-    if to is some(name) {
-      result.1 is some(named) and named.first_name.equals_no_case_ascii(name)
-    } else {
-      result.1 is none
-    }
-  }
-
-  _ = read_secrets(secret else fail Problem.damaged_link)
-  number = seed?.to_int() else fail Problem.damaged_link
-  whole_seed = u32.of(number) else fail Problem.damaged_link
-  name = to else return (whole_seed, none)
-  (whole_seed, Colleague.named(name) else fail Problem.damaged_link)
-}
-
-// The seed and the name that are written in a link are the ones that a friend reads from it.
-pub proof fn link_reads_back(secret: Str, seed: u32, to: Colleague) {
-  claim if read_secrets(secret) succeeds {
-    read_link(secret, "{seed}", to.first_name) == (seed, some(to))
-  }
-}
 
 // The same secrets, seed and colleague always give the same job, so a link to one can be shared.
 // With no colleague, it's for anyone.

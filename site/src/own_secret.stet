@@ -6,8 +6,10 @@ import widgets/dialog
 import widgets/toasts
 import ./game
 import ./history { Visit }
+import ./link { Link, read_link, read_secrets }
 import ./office { Colleague }
-import ./overtime { Problem, read_link, read_secrets }
+import ./overtime { overtime }
+import ./problem { Problem }
 import ./typing
 
 const seed_count = 1_000_000
@@ -46,8 +48,8 @@ fn follow_link() {
   (secret, name) = (router.query("secret"), router.query("to"))
   @typed = secret else ""
   @addressee = Colleague.named(name else "")
-  (seed, to) = read_link(secret, router.query("seed"), name) catch e { return refuse(e) }
-  if start(seed, to) is some(address) { router.replace(address) }
+  link = read_link(secret, router.query("seed"), name) catch e { return refuse(e) }
+  if start(link) { router.replace(link.address()) }
 }
 
 pub fn is_at_link() -> Bool {
@@ -56,19 +58,17 @@ pub fn is_at_link() -> Bool {
 
 fn refuse(why: Problem) { (@is_open, @problem) = (true, why) }
 
-// Returns the memo's address. If the secret can't be hidden, the form is left open to say why.
-fn start(seed: u32, to: Colleague?) -> Href? {
-  job = overtime.overtime(read_secrets(@typed), seed, to: to) catch e {
+// Returns false if the secret can't be hidden, and leaves the form open to say why.
+fn start(link: Link) -> Bool {
+  job = overtime(link.secrets, link.seed, to: link.to) catch e {
     refuse(e)
-    return none
+    return false
   }
 
   @is_open = false
   game.open(job)
   typing.select(0)
-  words = job.round.deliveries.map(delivery => delivery.secret).join(" ")
-  named = to else return "?secret={words}&seed={seed}"
-  "?secret={words}&seed={seed}&to={named.first_name}"
+  true
 }
 
 action submit() {
@@ -76,8 +76,11 @@ action submit() {
 
   // The search can take a moment, so the button gets a chance to say so first.
   await sleep(50ms)
-  if @is_open and start(u32(Random.below(seed_count)), @addressee) is some(address) {
-    router.step(address)
+  if not @is_open { return }
+  secrets = read_secrets(@typed) catch e { return refuse(e) }
+  link = Link { secrets, seed: u32(Random.below(seed_count)), to: @addressee }
+  if start(link) {
+    router.step(link.address())
     history.note_visit()
   }
 }

@@ -2,7 +2,8 @@
 // tests show that the two compose the same memos.
 import test_tabs { open_tab }
 import ../job { Job, workday }
-import ../overtime { read_secrets }
+import ../link { read_secrets }
+import ../overtime
 import ../week { round_count }
 import ./helpers { wording }
 

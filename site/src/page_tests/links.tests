@@ -1,6 +1,7 @@
 // Links to a secret of one's own: copying one, opening one, and what a damaged one says.
 import test_tabs { css, open_tab, wait }
-import ../overtime { Problem }
+import ../overtime
+import ../problem { Problem }
 import ../wrap { printed_lines }
 import ./helpers { complaints, damaged_link, draft, heading, margins, solve_by_hints, wording }
 

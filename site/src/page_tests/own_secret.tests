@@ -1,6 +1,6 @@
 // The form for hiding a secret of one's own. send_to.tests has its list of colleagues.
 import test_tabs { css, open_tab, wait }
-import ../overtime { Problem }
+import ../problem { Problem }
 import ./helpers { complaints, draft, margins, solve_by_hints, stars }
 
 with test_tabs

@@ -1,7 +1,7 @@
 // Sending a secret of one's own to a chosen colleague, from the form or by a link with a name.
 import test_tabs { BrowserTab, css, open_tab, wait }
 import ../office { Colleague }
-import ../overtime { Problem }
+import ../problem { Problem }
 import ./helpers {
   chosen_colleague, complaints, damaged_link, draft, draft_in_open_form, heading, margins,
   paper_for, readings, replies, solve_by_hints, wording,
