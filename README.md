@@ -272,10 +272,10 @@ markup or searching.
 ## Changing the phrase book or the composer
 
 A memo is composed afresh from its seed, so such a change can alter the memos behind old links and
-saved wordings. job.tests then fails. It has a fingerprint of the phrase book, of each memo of the
+saved wordings. pinned.tests then fails. It has a fingerprint of the phrase book, of each memo of the
 year, and of 192 links.
 
 So the change has to add an edition number to links and saves. Leave the present book and composer
 as they are for those without one, and keep their fingerprints. For the new edition's,
-`stet eval site/src/job.stet 'week_line(1)' 'link_line("TEA", 5)' 'named_links_line("TEA", 5)'`
+`stet eval site/src/pinned.tests 'week_line(1)' 'link_line("TEA", 5)' 'named_links_line("TEA", 5)'`
 prints lines for pinned/.

@@ -2,8 +2,8 @@
 import router
 import ./game
 import ./history
-import ./job { workday_keys }
 import ./own_secret
+import ./save_keys { workday_keys }
 import ./typing
 import ./week { RoundNumber, WeekNumber, round_count, weeks_in_year }
 

@@ -21,6 +21,18 @@ pub fn Colleague.named(name: Str) -> Colleague? {
 // The reply is what the colleague faxes back once the secret has arrived.
 pub data Delivery { to: Colleague, secret: Secret, reply: Text }
 
+// The weeks' rounds have replies of their own, and any other secret gets one of these.
+pub fn delivery_to(to: Colleague, secret: Secret) -> Delivery {
+  reply = match to {
+    :otis => "{secret}. Noted, without prejudice."
+    :priya => "{secret}! That all adds up."
+    :dale => "{secret}. Copy that."
+    :marge => "{secret}, is it? Mum's the word, dear."
+  }
+
+  Delivery { to, secret, reply }
+}
+
 pub fn Delivery.order(self) -> Order {
   claim result.width == @to.width and result.secret == @secret
 

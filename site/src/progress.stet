@@ -1,9 +1,10 @@
 // What the browser remembers between visits.
 import json { Json }
 import ./attempt { Attempt, Hint }
-import ./job { Job, Keys, workday_keys }
+import ./job { Job }
 import ./memo { are_listed }
 import ./report { Report, Stars }
+import ./save_keys { Keys, workday_keys }
 import ./week { RoundNumber, WeekNumber, round_count }
 
 pub data Record { picks: List<Int> = [], has_had_hint: Bool = false, stars: Stars = 0 }

@@ -1,4 +1,5 @@
-import ./job { workday, workday_key }
+import ./job { workday }
+import ./save_keys { workday_key }
 
 fn with_delivered(numbers: [RoundNumber]) -> Progress {
   var progress = Progress {}

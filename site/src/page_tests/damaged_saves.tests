@@ -1,8 +1,9 @@
 // What the page makes of saved progress that it can't wholly read.
 import json
 import test_tabs { BrowserTab, css, open_tab }
-import ../job { workday, workday_key }
+import ../job { workday }
 import ../progress { Progress, Record }
+import ../save_keys { workday_key }
 import ./helpers { heading, margins, open_with, reword, save_notice, solve_first_memo, stars }
 
 with test_tabs
