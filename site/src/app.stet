@@ -7,6 +7,7 @@ import ./desk { Desk }
 import ./game
 import ./help { Help }
 import ./masthead { Masthead }
+import ./navigation
 import ./own_secret { OwnSecretForm }
 import ./progress { Progress }
 import ./report { Report }
@@ -21,6 +22,10 @@ claim never uses nearest_solution except [Progress.give_hint, Assignment.checked
 
 // Every fax goes through the one function that reads the paper.
 claim never uses game.send except [typing.send]
+
+// Every move between memos goes through the one function that resets the typing.
+claim never uses game.open_round except [navigation.open]
+claim never uses game.open_overtime except [navigation.open]
 
 view Page() {
   var is_help_open = false
@@ -44,7 +49,7 @@ view Page() {
     </Masthead>
     <Desk key={game.current.keys}/>
     <Clutter/>
-    <OwnSecretForm/>
+    <OwnSecretForm on.draft={navigation.go_to_link(value)}/>
     if @is_help_open { <Help on.close={@is_help_open = false}/> }
     <toasts.ToastList/>
   </div>

@@ -1,8 +1,10 @@
 // The note that sets the round, and the buttons beside it.
+import browser
 import icons { Icon }
+import router
+import widgets/toasts
 import ./game
 import ./order { delivers }
-import ./own_secret
 import ./progress { Progress }
 import ./proofreader { Setting }
 import ./typing
@@ -11,10 +13,20 @@ pub view Note() {
   <aside class="note">
     <h2>"{game.current.round.day}, {game.current.round.time}"</h2>
     <p>{game.current.round.note}</p>
-    if game.current.number is none {
-      <button class="link" on.click={own_secret.copy_link()}>"Copy a link to this memo"</button>
+    if game.current.is_overtime() {
+      <button class="link" on.click={copy_link()}>"Copy a link to this memo"</button>
     }
   </aside>
+}
+
+action copy_link() {
+  skip if running
+
+  if await Clipboard.write("{window.origin}{router.url}") {
+    toasts.show("Link copied. Whoever opens it gets this same memo to reword.", kind: :success)
+  } else {
+    toasts.show("This browser wouldn't copy it. The link is in the address bar.", kind: :error)
+  }
 }
 
 pub view Controls() {

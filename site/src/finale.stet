@@ -1,7 +1,7 @@
 // The fax that arrives once the whole week has been delivered.
 import widgets/dialog
 import ./game
-import ./masthead { go_to_round }
+import ./navigation { go_to_round }
 import ./week { round_count, week_after }
 import ./wrap { printed_lines, words_of }
 

@@ -33,7 +33,7 @@ tested claim @attempt.assignment == @current.assignment
 
 // A hint shows until the wording changes.
 pub var hint: Hint? = none
-var history = undo.History<List<Int>>.new()
+var undo_steps = undo.History<List<Int>>.new()
 
 pub data Sent { attempt: Attempt, report: Report }
 
@@ -49,7 +49,7 @@ pub live reader = Proofreader(@current.assignment, @setting_at_work)
 
 // Both machines may want the same letter from one place.
 pub live leads = Set.of(@reader.mark_up(@attempt.memo).flat_map(markup => markup.clues))
-pub live can_undo = @history.can_undo()
+pub live can_undo = @undo_steps.can_undo()
 
 pub fn choose_setting(chosen: Setting) { @saved_setting.set(chosen) }
 
@@ -61,17 +61,18 @@ pub fn open_round(week: WeekNumber, number: RoundNumber) {
   if not is_open { open(workday(week, number)) }
 }
 
-// Overtime belongs to no week, so the time card can show any.
-pub fn show_week_in_overtime(week: WeekNumber) {
-  if @current.number is none { @week_number = week }
+// The week is only for the time card to show.
+pub fn open_overtime(week: WeekNumber, job: Job) {
+  @week_number = week
+  open(job)
 }
 
-pub fn open(next: Job) {
+fn open(next: Job) {
   @current = next
   @attempt = @career.resume(next)
   @hint = none
   put_replies_away()
-  @history.clear()
+  @undo_steps.clear()
 }
 
 // A hint, the replies and the steps to undo were all for the wording that has been replaced.
@@ -107,7 +108,7 @@ pub fn start_over() {
 
 fn note_change(before: [Int]) {
   if @attempt.memo.picks == before { return }
-  @history.record(before)
+  @undo_steps.record(before)
   sound.play_printing()
   @hint = none
   save()
@@ -116,7 +117,7 @@ fn note_change(before: [Int]) {
 pub fn take_back() {
   catch_up()
   var picks = copy @attempt.memo.picks
-  if not @history.undo(edit picks) { return }
+  if not @undo_steps.undo(edit picks) { return }
   @attempt.reword(picks)
   @hint = none
   save()

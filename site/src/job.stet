@@ -5,7 +5,7 @@ import ./week { Round, RoundNumber, WeekNumber }
 
 pub type Job {
   pub readonly keys: Keys,
-  pub readonly number: RoundNumber?,
+  pub readonly number: RoundNumber?,  // It's none for overtime.
   pub readonly round: Round,
   pub readonly assignment: Assignment,
 }
@@ -22,6 +22,9 @@ pub fn Job.new(
 
   Job { keys, number, round, assignment }
 }
+
+// Whether it's for a secret of the player's own, and not one of the weeks' rounds.
+pub fn Job.is_overtime(self) -> Bool { @number is none }
 
 pub fn workday(week_number: WeekNumber, number: RoundNumber) -> Job {
   Job {

@@ -1,11 +1,8 @@
 // The bar along the top, with a time card for choosing a round.
-import router
 import ./game
-import ./history
-import ./own_secret
+import ./navigation { go_to_round, go_to_week }
 import ./save_keys { workday_keys }
-import ./typing
-import ./week { RoundNumber, WeekNumber, round_count, weeks_in_year }
+import ./week { RoundNumber, round_count, weeks_in_year }
 
 pub view Masthead(children: view()) {
   <header id="masthead" class="masthead">
@@ -24,7 +21,7 @@ view WeekList() {
   // Each arrow key chooses a week, so the focus has to stay here for the next one.
   claim never uses Window.focus
 
-  <select aria-label="Week" value={game.week_number} on.change={show_round(value, 1)}>
+  <select aria-label="Week" value={game.week_number} on.change={go_to_week(value)}>
     for number in 1..=weeks_in_year { <option value={number}>"Week {number}"</option> }
   </select>
 }
@@ -43,17 +40,4 @@ view RoundButton(number: RoundNumber) {
     <span class="day">"{@round.day[..3]} {if number % 2 == 1 { "am" } else { "pm" }}"</span>
     <span class="stars"><b>{"★".repeat(@stars)}</b>{"·".repeat(3 - @stars)}</span>
   </button>
-}
-
-pub fn go_to_round(week_number: WeekNumber, number: RoundNumber) {
-  typing.focus_field()
-  show_round(week_number, number)
-}
-
-fn show_round(week_number: WeekNumber, number: RoundNumber) {
-  if own_secret.is_at_link() { router.step("?") }
-  game.open_round(week_number, number)
-  history.note_visit()
-  typing.return_to_start()
-  Window.scroll_into_view("masthead")
 }

@@ -27,7 +27,7 @@ fn written_out(places: [Place]) -> Text {
 // leaves out the solution, since any at par will do.
 fn fingerprint_of(job: Job) -> Text {
   words = job.round.deliveries.map(delivery => delivery.secret).join(" ")
-  start = if job.number is none { words } else { "week" }
+  start = if job.is_overtime() { words } else { "week" }
   key = job.keys.first_where(key => key.starts_with(start)) else panic("it has lost its own key")
   made = job.assignment
   orders = made.orders.map(order => "{order.secret} at {order.width}").join(", ")

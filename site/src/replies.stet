@@ -2,7 +2,7 @@
 import widgets/dialog
 import ./attempt { Attempt }
 import ./game
-import ./masthead { go_to_round }
+import ./navigation { go_to_round }
 import ./office { Delivery }
 import ./printout { Printout }
 import ./report { Report, reply_to }
@@ -30,6 +30,7 @@ pub view Replies(attempt: Attempt, report: Report) {
   </dialog.Dialog>
 }
 
+// Overtime has no number, and no next memo.
 view Onward() {
   number = game.current.number else return
 
