@@ -1,6 +1,6 @@
-// The help, the sound, and playing at random.
+// The page as a whole: its help, its sound, and playing at random. The rest is in page_tests/.
 import test_tabs { css, open_tab }
-import ./helpers { solve_first_memo }
+import ./page_tests/helpers { solve_first_memo }
 
 with test_tabs
 
