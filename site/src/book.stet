@@ -1,9 +1,9 @@
 // The phrase book, open at the selected place, with the field that phrases are typed in.
 import icons { Icon }
 import ./attempt { Hint }
-import ./clues { Clue }
 import ./game
 import ./memo { Phrase }
+import ./pink { PinkPlace }
 import ./typing
 import ./wrap { initial }
 
@@ -89,7 +89,7 @@ view Words(phrase: Phrase) {
     if i > 0 { " " }
     can_begin_line = typing.selected > 0 or i == 0
     if can_begin_line
-        and game.leads.has(Clue { place: typing.selected, letter: Char(initial(word)) }) {
+        and game.pink.has(PinkPlace { place: typing.selected, letter: Char(initial(word)) }) {
       <mark>{word[..1]}</mark>
       {word[1..]}
     } else {

@@ -34,9 +34,9 @@
 .free { fill: #9b937c; }
 .edge { stroke: #c2baa2; stroke-dasharray: 5 4; }
 
-.right .highlight { fill: #b6f09c; }
-.right .ring { fill: var(--green); stroke: var(--green); stroke-dasharray: none; }
-.right .wanted { fill: white; }
+.safe .highlight { fill: #b6f09c; }
+.safe .ring { fill: var(--green); stroke: var(--green); stroke-dasharray: none; }
+.safe .wanted { fill: white; }
 
 .sign { fill: var(--amber); stroke: var(--ink); stroke-width: 1.5; stroke-linejoin: round; }
 .dead-end .highlight { fill: var(--amber); }
@@ -50,7 +50,7 @@
 
 .open { cursor: pointer; }
 .open .underline { stroke: #a9b6d6; }
-.word.lead :is(.underline, .caret) { stroke: #f0679b; stroke-width: 2.5; }
+.word.pink :is(.underline, .caret) { stroke: #f0679b; stroke-width: 2.5; }
 .open:hover .marker { fill: rgb(255 214 51 / 0.25); }
 .open.selected .marker { fill: rgb(255 214 51 / 0.55); }
 

@@ -33,7 +33,7 @@ pub view Fax(
   live printout = Printout(memo, delivery.order())
   live length = heading_height + @printout.rows.size * line_height
   live width = drawing_width(@columns)
-  live leads = markup.clues.map(clue => clue.place)
+  live pink_places = markup.pink.map(marked => marked.place)
   live verdict = @printout.reading() + warnings(markup.marks)
   live description = printed_lines(memo.words(), @columns).join(" / ")
 
@@ -59,7 +59,7 @@ pub view Fax(
               <Ink
                 word={word}
                 class.open={not memo.places[word.place].is_fixed()}
-                class.lead={@leads.has(word.place)}
+                class.pink={@pink_places.has(word.place)}
                 class.selected={word.place == selected}
                 on.click={on.select(word.place)}
               />
@@ -67,7 +67,7 @@ pub view Fax(
             for gap in @printout.gaps {
               <Caret
                 gap={gap}
-                class.lead={@leads.has(gap.place)}
+                class.pink={@pink_places.has(gap.place)}
                 class.selected={gap.place == selected}
                 on.click={on.select(gap.place)}
               />
@@ -138,7 +138,7 @@ view Heading(title: Str, columns: Int) {
 view Guide(row: Row, mark: Mark, line: Int, columns: Int) {
   <g
     class="guide"
-    class.right={mark == :safe}
+    class.safe={mark == :safe}
     class.dead-end={mark == :dead_end}
     transform="translate(0 {line * line_height})"
   >
@@ -172,7 +172,7 @@ view Ink(word: PrintedWord, ...g) {
   </g>
 }
 
-// A proofreader's mark shows where a phrase could go in.
+// A caret shows where an optional phrase has been left out, and could go in.
 view Caret(gap: Gap, ...g) {
   <g
     class="word open"

@@ -48,7 +48,7 @@ pub live setting_at_work = at_work(@setting, @career.stars(@current.keys))
 pub live reader = Proofreader(@current.assignment, @setting_at_work)
 
 // Both machines may want the same letter from one place.
-pub live leads = Set.of(@reader.mark_up(@attempt.memo).flat_map(markup => markup.clues))
+pub live pink = Set.of(@reader.mark_up(@attempt.memo).flat_map(markup => markup.pink))
 pub live can_undo = @undo_steps.can_undo()
 
 pub fn choose_setting(chosen: Setting) { @saved_setting.set(chosen) }

@@ -1,11 +1,13 @@
-// Marks up each machine's paper: which lines are green or amber, and which places are pink.
+// Marks up each machine's paper: which lines are green or amber, and which places are pink. It also
+// words the advice that follows from that.
 import json { Json }
 import ./assignment { Assignment }
-import ./clues { Clue, advice_for, clues_for }
 import ./goals { Aim, Goals }
 import ./memo { Memo }
 import ./office { Delivery }
 import ./order { Order, margin_only_grows }
+import ./pink { PinkPlace, nearby_pink }
+import ./printout { Printout }
 import ./report { Stars }
 import ./wrap { margin, typed_out }
 
@@ -32,7 +34,7 @@ pub table at_work(chosen: Setting, stars: Stars) -> Setting {
 pub type Mark = wrong | safe | dead_end
 
 // There's a mark for each row of the printout.
-pub data Markup { marks: List<Mark>, clues: List<Clue> }
+pub data Markup { marks: List<Mark>, pink: List<PinkPlace> }
 
 spec fn has_right_letter(memo: Memo, order: Order, line: Int) -> Bool {
   letters = typed_out(memo.words_before(memo.places.size), order.width).margin
@@ -65,29 +67,29 @@ spec fn is_settled_size(aim: Aim, memo: Memo, size: Int) -> Bool {
     and every at in size..memo.places.size { not ends_safe_lead_in(aim, memo, at) }
 }
 
-// The clues are for the first letter whose line isn't safe, at just the places that can begin it.
+// The pink is for the first letter whose line isn't safe, at just the places that can begin it.
 spec fn has_exact_pink(
   aim: Aim,
   order: Order,
   marks: [Mark],
-  clues: [Clue],
+  pink: [PinkPlace],
   settled: [Int],
 ) -> Bool {
-  line = marks.find_where(mark => mark != :safe) else return clues.is_empty()
-  letter = order.secret.bytes.get(line) else return clues.is_empty()
-  is_sound = every clue in clues {
-    clue.letter == Char(letter) and aim.can_begin(order, line, clue.place, settled)
+  line = marks.find_where(mark => mark != :safe) else return pink.is_empty()
+  letter = order.secret.bytes.get(line) else return pink.is_empty()
+  is_sound = every marked in pink {
+    marked.letter == Char(letter) and aim.can_begin(order, line, marked.place, settled)
   }
 
   is_sound and every at in 0..aim.draft.places.size {
-    if aim.can_begin(order, line, at, settled) { clues.any(clue => clue.place == at) }
+    if aim.can_begin(order, line, at, settled) { pink.any(marked => marked.place == at) }
   }
 }
 
 spec fn is_marked_up(aim: Aim, memo: Memo, order: Order, markup: Markup, settled: Int) -> Bool {
   0 <= settled <= memo.places.size
     and markup.marks.size == max(order.lines_begun(memo, memo.places.size), order.secret.size)
-    and has_exact_pink(aim, order, markup.marks, markup.clues, memo.picks[..settled])
+    and has_exact_pink(aim, order, markup.marks, markup.pink, memo.picks[..settled])
     and every line, mark in markup.marks { mark == mark_due(aim, memo, order, line) }
 }
 
@@ -131,7 +133,7 @@ pub fn Proofreader.mark_up(self, memo: Memo) -> List<Markup> {
   // With nobody to doubt it, the whole memo passes as settled.
   @orders.map(order => Markup {
     marks: marks_for(memo, order, memo.places.size),
-    clues: clues_for(memo, [order]),
+    pink: nearby_pink(memo, order),
   })
 }
 
@@ -153,7 +155,7 @@ fn proofread(memo: Memo, goals: Goals) -> List<Markup> {
     }
 
     proof goals_begin_settled_lines(goals.aim, memo, machine, marks, settled)
-    markups.push(Markup { marks, clues: pink_for(goals, machine, marks, memo.picks[..settled]) })
+    markups.push(Markup { marks, pink: exact_pink(goals, machine, marks, memo.picks[..settled]) })
   }
 
   markups
@@ -197,14 +199,15 @@ fn marks_for(memo: Memo, order: Order, settled: Int) -> List<Mark> {
   })
 }
 
-fn pink_for(goals: Goals, machine: Int, marks: [Mark], settled: [Int]) -> List<Clue> {
+fn exact_pink(goals: Goals, machine: Int, marks: [Mark], settled: [Int]) -> List<PinkPlace> {
   proved require 0 <= machine < goals.aim.orders.size
   proved require only_safe_lines_begin_in(goals.aim, goals.aim.orders[machine], marks, settled)
   claim has_exact_pink(goals.aim, goals.aim.orders[machine], marks, result, settled)
 
   line = marks.find_where(mark => mark != :safe) else return []
   letter = goals.aim.orders[machine].secret.bytes.get(line) else return []
-  goals.places_to_begin(machine, line, settled).map(place => Clue { place, letter: Char(letter) })
+  goals.places_to_begin(machine, line, settled)
+    .map(place => PinkPlace { place, letter: Char(letter) })
 }
 
 // What to do next, in words: a sentence or two for each machine, and then any for the whole memo.
@@ -219,7 +222,7 @@ pub fn Proofreader.advice(self, memo: Memo, deliveries: [Delivery]) -> List<Text
       (name, letter) = (delivery.to.first_name, Char(delivery.secret[line]))
       advice.push("{name}'s line {line + 1} {verdict}. Find another way to {letter}.")
     } else {
-      advice.push(advice_for(memo, delivery))
+      advice.push(plain_advice(memo, delivery))
     }
   }
 
@@ -231,6 +234,16 @@ pub fn Proofreader.advice(self, memo: Memo, deliveries: [Delivery]) -> List<Text
   }
 
   advice
+}
+
+// The advice for a machine whose next line isn't a dead end, which goes by the margin alone.
+fn plain_advice(memo: Memo, delivery: Delivery) -> Text {
+  rows = Printout(memo, delivery.order()).rows
+  name = delivery.to.first_name
+  line =
+    rows.find_where(row => not row.is_right()) else return "{name} will read {delivery.secret}."
+  letter = rows[line].wanted else return "{name}'s fax is too long. End it on line {line}."
+  "{name}'s line {line + 1} must begin with {letter}."
 }
 
 // One goal keeps every green line's lead-in at once, on both papers, and none keeps an amber one's.
@@ -280,12 +293,12 @@ pub proof fn never_strands(aim: Aim, memo: Memo, markups: [Markup], machine: Int
   require 0 <= machine < aim.orders.size and 0 <= line < aim.orders[machine].secret.size
 
   spec markup = markups[machine]
-  claim markup.marks.get(line) == :safe or not markup.clues.is_empty()
+  claim markup.marks.get(line) == :safe or not markup.pink.is_empty()
 
   prove every settled in 0..=memo.places.size {
     if is_settled_size(aim, memo, settled)
         and is_marked_up(aim, memo, aim.orders[machine], markup, settled) {
-      markup.marks.get(line) == :safe or not markup.clues.is_empty()
+      markup.marks.get(line) == :safe or not markup.pink.is_empty()
     }
   } by {
     if markup.marks.find_where(mark => mark != :safe) is some(first) and first <= line {

@@ -1,8 +1,7 @@
 import random
 import ./job { workday }
 import ./memo { Place }
-import ./order { delivers }
-import ./printout { Printout }
+import ./order { Secret, delivers }
 import ./samples { every_wording, first_wording, order_met_by, random_memo }
 import ./search { nearest_solution }
 import ./week { round_count }
@@ -19,7 +18,7 @@ fn lead_in(memo: Memo, order: Order, line: Int) -> List<Int>? {
 
 // The rules as README.md gives them, over a list of every goal.
 fn model(memo: Memo, orders: [Order], goals: [Memo]) -> List<Markup> {
-  var markups = orders.map(_ => Markup { marks: [], clues: [] }), settled = List<Int>()
+  var markups = orders.map(_ => Markup { marks: [], pink: [] }), settled = List<Int>()
   for machine, order in orders {
     for line, row in Printout(memo, order).rows {
       var mark = Mark.wrong
@@ -39,7 +38,7 @@ fn model(memo: Memo, orders: [Order], goals: [Memo]) -> List<Markup> {
     holders = kept.filter_map(goal => holder(goal, order, line))
     for place in 0..memo.places.size {
       if holders.has(place) {
-        markup.clues.push(Clue { place, letter: Char(order.secret[line]) })
+        markup.pink.push(PinkPlace { place, letter: Char(order.secret[line]) })
       }
     }
   }
@@ -114,7 +113,7 @@ test "a real memo can be finished from each green line, and from no amber one" {
   expect seen.size == 3
 }
 
-test "Off makes every right letter green, with the nearby clues and the plain advice" {
+test "Off makes every right letter green, with the nearby pink and the plain advice" {
   var rng = random.new(2)
   job = workday(1, each(1..=round_count))
   reader = Proofreader(job.assignment, :off)
@@ -122,11 +121,11 @@ test "Off makes every right letter green, with the nearby clues and the plain ad
     memo = stray_from(job.assignment.solution, edit rng)
     expect reader.mark_up(memo) == job.assignment.orders.map(order => Markup {
       marks: Printout(memo, order).rows.map(row => if row.is_right() { Mark.safe } else { :wrong }),
-      clues: clues_for(memo, [order]),
+      pink: nearby_pink(memo, order),
     })
 
     expect reader.advice(memo, job.round.deliveries)
-      == job.round.deliveries.map(delivery => advice_for(memo, delivery))
+      == job.round.deliveries.map(delivery => plain_advice(memo, delivery))
   }
 }
 
@@ -148,4 +147,16 @@ test "two machines are told only once that the memo is over par" {
   expect memo.substitute(last, (memo.picks[last] + 1) % memo.places[last].phrases.size)
   expect reader.advice(memo, job.round.deliveries)
     == delivered + ["Over par. Look at the last line."]
+}
+
+test "the advice names the first line that's wrong, missing or left over" {
+  // At Otis's width the lines begin with "Please", "then" and "for".
+  memo = first_wording("Please wash your mug today, then dry it and put it away for good.")
+  (secret, advice): (Secret, Str) = each(
+    ("PTF", "Otis will read PTF."),
+    ("PAX", "Otis's line 2 must begin with A."),
+    ("PTFE", "Otis's line 4 must begin with E."),
+    ("PT", "Otis's fax is too long. End it on line 2."),
+  )
+  expect plain_advice(memo, Delivery { to: :otis, secret, reply: "" }) == advice
 }

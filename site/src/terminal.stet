@@ -42,7 +42,7 @@ view PlaceButton(at: Int) {
 
 // The letters that the margins need next, if this place is pink for them.
 view Tags(at: Int) {
-  live letters = game.leads.filter(clue => clue.place == at).map(clue => "{clue.letter}").join("")
+  live letters = game.pink.filter(pink => pink.place == at).map(pink => "{pink.letter}").join("")
 
   if not @letters.is_empty() { <span class="tag" data-letters={@letters}></span> }
 }

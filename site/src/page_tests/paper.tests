@@ -16,7 +16,7 @@ test "the first memo is printed, with the secret penciled beside it" {
   tab = open_tab("/")
   expect tab.texts(css(".guide .wanted")) == ["T", "E", "A"]
   expect margins(tab) == ["FAI"]
-  expect tab.count(css(".guide.right")) == 0
+  expect tab.count(css(".guide.safe")) == 0
   expect tab.count(css(".free")) == 0 + 2 + 6
 }
 

@@ -11,7 +11,7 @@ fn marks(tab: BrowserTab, machine: Int = 0) -> Text {
   guides = "{fax(machine)} .guide"
   names = List.filled_by(tab.count(css(guides)), line => {
     guide = "{guides}:nth-child({line + 1})"
-    if tab.count(css("{guide}.right .ring")) == 1 { return "safe" }
+    if tab.count(css("{guide}.safe .ring")) == 1 { return "safe" }
     if tab.count(css("{guide}.dead-end .sign")) == 1 { "dead" } else { "wrong" }
   })
 
@@ -19,7 +19,7 @@ fn marks(tab: BrowserTab, machine: Int = 0) -> Text {
 }
 
 fn pink_on_paper(tab: BrowserTab, machine: Int = 0) -> Text {
-  tab.texts(css("{fax(machine)} .word.lead")).join(" ")
+  tab.texts(css("{fax(machine)} .word.pink")).join(" ")
 }
 
 // Each place on the blue screen that has a pink tag, and then the tag's letters.
@@ -276,7 +276,7 @@ test "with the proofreader off, pink tags follow the first letter that's still w
   expect tab.texts(css("mark")) == ["T", "T"]
   reword(tab, "For the record,", "team")
   expect tab.count(css("[data-letters=T]")) == 0
-  expect tab.texts(css(".word.lead")).join(" ") == "AV equipment must This is a family, a circus."
+  expect tab.texts(css(".word.pink")).join(" ") == "AV equipment must This is a family, a circus."
   expect tab.texts(css(".place:has([data-letters=A])"))
     == ["AV equipment", "must", "This is", "a family,", "a circus."]
 }

@@ -9,7 +9,7 @@ test "typing a listed phrase rewords the memo and moves the line breaks" {
   reword(tab, "For the record,", "team")
   expect phrase_in_use(tab) == "Team,"
   expect margins(tab) == ["TEF"]
-  expect tab.count(css(".guide.right")) == 2
+  expect tab.count(css(".guide.safe")) == 2
   expect tab.attribute(css("svg.fax"), "aria-label")
     == "Priya's fax reads TEF: Team, rumors about the AV / equipment must desist. This is a / family, not a circus."
 }
