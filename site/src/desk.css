@@ -1,4 +1,6 @@
 .desk {
+  --top-padding: 20px;
+  --bottom-padding: 44px;
   display: grid;
   flex: 1;
   grid-template-columns: clamp(320px, 29vw, 460px) minmax(0, 1fr);
@@ -6,20 +8,26 @@
   width: 100%;
   max-width: 1680px;
   margin: 0 auto;
-  padding: 20px 24px 44px;
+  padding: var(--top-padding) 24px var(--bottom-padding);
 }
 
 /* A phrase that's being tried changes the page's length, and that mustn't move the book. So this
    column scrolls until its foot is in view, and sticks just where the page's end would leave it.
-   The screen takes up the slack, until the column is 900px high. */
+   The screen takes up the slack, until the column is at its tallest. */
 .writing {
+  /* This is what masthead.css comes to, when the masthead fits in one row. */
+  --masthead-height: 56px;
+  --room: calc(100dvh - var(--masthead-height) - var(--top-padding) - var(--bottom-padding));
+  --tallest: 900px;
   position: sticky;
-  bottom: 43px;
+
+  /* That's the middle of the 2px by which the rail reaches into the padding. */
+  bottom: calc(var(--bottom-padding) - 1px);
   display: flex;
   flex-direction: column;
   gap: 16px;
-  min-height: calc(100dvh - 120px);
-  padding-bottom: max(0px, 100dvh - 1020px);
+  min-height: var(--room);
+  padding-bottom: max(0px, var(--room) - var(--tallest));
 }
 
 /* It reaches a pixel past that spot on each side, since scrolling is rounded to whole pixels. */

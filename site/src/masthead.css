@@ -1,3 +1,4 @@
+/* If its height changes, so must --masthead-height in desk.css. */
 .masthead {
   display: flex;
   flex-wrap: wrap;

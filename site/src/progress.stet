@@ -74,9 +74,10 @@ fn Progress.record(self, key: Str) -> Record {
 // that's read and written, and writing never lowers its rank. The others count only for a hint.
 fn Progress.key_in_use(self, keys: Keys) -> Text {
   claim any best, chosen in keys {
-    result == chosen and every i, key in keys {
-      @record(key).rank() + Int(i < best) <= @record(chosen).rank()
-    }
+    // No record ranks higher, and a tie goes to the earlier key.
+    result == chosen
+      and keys.all(key => @record(key).rank() <= @record(chosen).rank())
+      and keys[..best].all(earlier => @record(earlier).rank() < @record(chosen).rank())
   }
 
   var best = 0
@@ -119,7 +120,8 @@ pub fn Progress.keep(edit self, keys: Keys, attempt: Attempt) {
   }
 }
 
-// The attempt's wording may be older than the saved one, so this leaves that alone.
+// This makes the record if there isn't one, even for an attempt that has had no hint. The attempt's
+// wording may be older than the saved one, so it leaves that alone.
 fn Progress.note_hint(edit self, key: Str, attempt: Attempt) {
   edit record = @records.get_or_insert(key, Record {})
   if attempt.has_had_hint { record.has_had_hint = true }
@@ -155,6 +157,7 @@ pub fn Progress.send(edit self, keys: Keys, attempt: Attempt) -> Report {
     keys.has(other) or @records.get(other) == (old @records).get(other)
   }
 
+  // Noting the hint also makes sure that there's a record to put the stars in.
   key = @key_in_use(keys)
   @note_hint(key, attempt)
   report = Report.of(Attempt.resumed(attempt.assignment, attempt.memo.picks, @has_had_hint(keys)))

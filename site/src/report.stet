@@ -15,10 +15,6 @@ pub fn Report.of(attempt: Attempt) -> Report {
     margin(attempt.memo.words(), order.width) == order.secret.bytes
   }
 
-  claim if result.stars() == 3 {
-    not attempt.has_had_hint and attempt.changes() <= attempt.assignment.par()
-  }
-
   // A delivery earns one star, par earns another, and so does using no hints.
   spec draft = attempt.assignment.draft.picks
   spec is_at_par =
