@@ -1,158 +1,201 @@
 # The Margin of the Fax
 
-A word puzzle. Reword a dull office memo until the first letters of its lines spell a secret, such
-as LUNCH, and fax it past the boss.
+This is a word puzzle that's played in a web page. You reword a dull office memo until the first
+letters of its lines spell a secret, such as LUNCH, and then fax it past the boss.
 
-    stet run --watch    # serves it at http://127.0.0.1:8080
-    stet test           # needs Node 22.15 or later, and Chromium
-    stet prove
-    stet release        # writes the site to site/dist
+It's written in Stet, whose pages are experimental, and it has only been tried in Chromium. Run
+these commands from this folder:
 
-It's written in Stet, whose pages are experimental. It has only been tried in Chromium.
+    stet run --watch    # Serves the game at http://127.0.0.1:8080.
+    stet test           # Runs the tests, which need Node 22.15 or later, and Chromium.
+    stet prove          # Proves the claims.
+    stet release        # Writes the site to site/dist.
 
-## How to play
+## Your first memo
 
-Choose a place in the memo, and type one of the phrases that the book lists for it, or click one.
-The paper shows each phrase as you try it. Pink shows where to look for the letter you need next, and
-an amber letter is a dead end (see The proofreader). When the margin is right, send the fax.
+In a new browser, the game opens at Monday, 9:10. The secret is TEA, and the fax goes to Priya, whose
+machine is 32 characters wide. The paper shows the draft, and its margin reads FAI:
 
-A week has ten memos, which can be played in any order. From Wednesday, each goes to two machines
-of different widths, with a secret for each. There are 52 weeks, with the same secrets in different
-memos. **Your own secret** looks for a memo that can hide a word or a pair of words, with a link
-that gives a friend the same memo. Its **Send to** list chooses who gets a single word (see Sending
-to a colleague). The browser's Back and Forward return to a memo that you've left.
+    For the record, rumors about the
+    AV equipment must desist. This
+    is a family, not a circus.
 
-## The rules that it keeps
+The blue screen shows the same memo as a row of *places*. Each place holds one phrase, and the phrase
+book lists the others that can go there. The first place is already chosen, so type `team` and press
+Enter. That phrase is shorter, which pulls later words up, and the margin now reads TEF:
 
-From the brief:
+    Team, rumors about the AV
+    equipment must desist. This is a
+    family, not a circus.
+
+Click "a family," on the blue screen, type `an enterprise`, and press Enter. Now it reads TEA:
+
+    Team, rumors about the AV
+    equipment must desist. This is
+    an enterprise, not a circus.
+
+Click **Send fax**, and Priya replies, "Kettle's on. Best memo I have had in years." You earn all
+three stars, since you delivered the secret, used no hint, and made the fewest changes that can do it.
+
+You can also click a phrase in the book, and the paper shows each one as you try it. Pink shows where
+to look for the letter that you need next, and an amber letter is a dead end. From Wednesday, each
+memo goes to two machines of different widths, with a secret for each.
+
+## The rules that must always hold
+
+The first three come from the brief, SPEC.md. The last three use words that are explained under
+[The proofreader](#the-proofreader).
 
 1. Lines wrap by exact character count, and each takes as many whole words as fit.
 2. Only a phrase that's listed for a place can go there.
 3. Every assignment is drawn from a wording that works at all of its widths.
+4. A memo that's addressed to a colleague goes to that colleague's machine, and never to another
+   instead.
+5. A link with a colleague's name gives a friend the same memo as yours.
+6. With the proofreader on, the memo can be finished without touching a green line's lead-in, and
+   never while keeping an amber one's. With Par at work, that means finishing at par.
+7. With the proofreader on, every pink place can really begin the line that it's marked for.
+8. The proofreader never changes a wording, the stars, or whether a memo has had a hint.
 
-Where the brief was silent:
+## The other rules
+
+### Rewording and sending
 
 - The whole margin has to be the secret, with no line left over. Capitals don't matter.
 - Punctuation takes up room, and so does the one space between two words. Typing ignores both, so
   a curly apostrophe is as good as a straight one.
-- Two secrets in one memo begin with the same letter, since both machines print the same first word.
-- A pair of your own secrets is tried on three of the twelve pairs of machines, and refused if none
-  of those can hide it. Trying all twelve rescued only one of 49 everyday pairs.
-- The colleagues get exactly the lines that were on the paper when the fax was sent. A phrase that's
-  being tried is first accepted, as Enter would accept it, even if it spoils the margin. Typed text
-  that matches no phrase changes nothing, and the fax still goes. Like the machines' lamps, Send fax
-  lights up by what the paper shows.
 - Trying a phrase never moves the book under the pointer, whatever the window's size or scrolling.
   So the arrow keys scroll to their phrase only when the pointer is off the book. A click takes the
   phrase under the pointer, and the paper shows that one by the time the button is down.
 - Undo lasts until a reload or a visit to another memo.
-- A delivery earns one star, using no hints earns another, and par earns the third. Par is the
+- The colleagues get exactly the lines that were on the paper when the fax was sent. A phrase that's
+  being tried is first accepted, as Enter would accept it, even if it spoils the margin. Typed text
+  that matches no phrase changes nothing, and the fax still goes.
+- Send fax and the machines' lamps light up by what the paper shows.
+
+### Stars and hints
+
+- A delivery earns one star, using no hints earns another, and par earns the third. *Par* is the
   fewest places that have to differ from the draft, so trying a phrase and changing back is free.
+- A replay never loses a star.
+- A hint counts against its memo for good, in every tab.
 - A hint is in view when it's given, in any window that's over 300 px high. The page scrolls only if
   the hint's row in the book isn't wholly in view already. Toasts and notices keep clear of the
   book, so in a narrow window they're at the top.
-- A hint counts against that memo for good, in every tab, and a replay never loses a star.
-- Memos are the same if they have the same draft, and the same secret for each colleague. They share
-  one wording, one set of stars and any hint, also on the time card, whichever link or round leads
-  to them. The limit is that only memos with one seed are matched, a round's being ten times its week
-  plus its number. If two seeds gave one memo by chance, it would be saved twice.
-- If a save has two records for one memo, the one with more stars is kept, with a hint from either.
-  If their stars are equal, one that has a wording comes first.
-- A link, or a round of a week, always gives the same memo.
-- Links and saves have no edition number. A later change to the phrase book or the composer has to
-  add one, and a link or save without one always means today's memo.
-- A link opens the memo that its secret and seed name, or says why it can't. If either is missing,
-  or the seed isn't a whole number from 0 to 4294967295, the form for your own secret says that the
-  link is damaged. A secret that isn't allowed gets its own message first. A seed that has only lost
-  some digits can't be told from a good one, and opens another memo.
-- Back and Forward return to the memo that this tab was showing when it left that step, in its own
-  week, whatever other tabs have opened. Drafting a secret of your own adds a step, and so does
-  leaving a link for the time card. Going straight from one of the weeks' memos to another adds none.
-  The form for your own secret stays open through Back and Forward, with any message that it had,
-  until a link opens a memo.
-- A reload opens the address's link, or else the round that any tab opened last, as a new tab does.
-- Choosing a week leaves the focus on the Week list. The time card's buttons move it to the phrase
-  field, except on a touch screen.
-- Wordings and stars are saved in the browser. Tabs that have the same memo open share one wording,
-  and only the tab that changed it last can undo. A tab that was frozen and missed a change sends
-  the paper that it was showing, and then takes up the shared wording.
-- If a save is still a JSON object, a record that can't be read costs only its own memo, which starts
-  afresh, and a week or round that can't be read becomes 1. If it isn't, everything starts afresh,
-  and one stray character in any record is enough for that. A key that's damaged into another memo's
-  counts as a second record for that memo, so it can pass on its hint.
-- After any such damage, the page says "Some saved progress couldn't be read." until the next
-  change is saved, and the old text is put aside under "progress.unread".
-- Damage that leaves the save readable gets no notice. A wording that doesn't fit its memo goes back
-  to the draft. What's under a misspelled name is lost, which for `records` is all progress. The old
-  text of a save with a misspelled field is kept under "progress.replaced".
 
-## Sending to a colleague
-
-The form for your own secret has a list, **Send to**, with Anyone, Otis, Priya, Dale and Marge. It
-starts as Anyone, and keeps your choice while the form is closed. Changing it puts away the form's
-message, as typing does.
-
-- **Anyone** gives one word to the first of Priya, Dale and Otis whose machine can hide it, and two
-  words to a pair of machines. Its links have no name, as in `?secret=HELP&seed=4821`.
-- **A name** has the memo drafted in the same way, for that colleague's machine alone. If the secret
-  can't be hidden there, the form stays open and says so. Two words with a name are refused.
-  Long words suit narrow machines: Dale's seldom hides eight letters, and Marge's often fails at
-  seven.
-- **Each click of Draft a memo tries one new seed,** with a name or without. So a refusal, of the
-  form or of a link, says that another try may work.
-- **The link** carries the name, as in `?secret=HELP&seed=4821&to=Marge`. Capitals don't matter, and
-  once the memo opens, the address has the name as the list does. A `to` that isn't one of the four
-  names, even an empty one, makes a damaged link. A link that has lost its `to`, or has it cut short
-  or misspelled, as in `&t` or `&To=Marge`, opens Anyone's memo with no warning.
-- Opening a link sets the list to its name, or else to Anyone, even if the link is then refused.
-- If several things are wrong, a secret that isn't allowed is reported first, then a damaged link,
-  and then two words with a name.
-- Naming the colleague whom Anyone would pick gives the same memo, for the same secret and seed. So
-  those two links share one wording, one set of stars and any hint. Each other colleague's memo is
-  saved by itself.
-
-These must always hold:
-
-1. A memo that's addressed to a colleague goes to that colleague's machine, and never to another
-   instead.
-2. A link with a name gives a friend the same memo as yours.
-
-## The proofreader
+### The proofreader
 
 A line can have the right letter when the memo can't be finished from there. The **Proofreader**
 warns of that. Its settings are Off, Dead ends and Par.
 
 A *goal* is any wording that delivers on all of the memo's machines. With Par, it must also be at
-par. A line's *lead-in* is the phrase at every place, optional ones included, from the opener through
-the place that holds the line's first word.
+par. A line's *lead-in* is the phrase at every place, optional ones included, from the first place
+through the one that holds the line's first word. The *settled part* is the longest lead-in of a safe
+line on either paper.
 
-- **Marks.** A line with the right letter is *safe*, with a green circle, if some goal has the same
-  lead-in. Otherwise it's a *dead end*, with an amber diamond, and the paper's description for a
-  screen reader names it.
-- **Pink.** The *settled part* is the longest lead-in of a safe line on either paper. For each
-  machine, take the first letter of its secret whose line isn't safe. Pink marks exactly the places,
-  near or far, that hold that line's first word in some goal that keeps the settled part.
-- **Advice** is about each machine's first line that isn't safe, and says so if that's a dead end.
+- A line with the right letter is *safe*, with a green circle, if some goal has the same lead-in.
+  Otherwise it's a *dead end*, with an amber diamond, and the paper's description for a screen reader
+  names it.
+- For each machine, pink is for the first letter of its secret whose line isn't safe. It marks
+  exactly the places, near or far, that hold that line's first word in some goal that keeps the
+  settled part.
+- The advice is about each machine's first line that isn't safe, and says so if that's a dead end.
   With Par, a memo whose lines are all safe, with none missing or spare, can still be over par. The
   advice then adds, once, "Over par. Look at the last line."
-- **Off** makes every right letter green. Pink then marks the nearby places that have a word with
-  the next letter, whether or not it can reach the margin.
-- **Par has to be earned.** Until a memo has a star, it acts as Dead ends there, and the page says so.
+- Off makes every right letter green. Pink then marks the nearby places that have a word with the
+  next letter, whether or not it can reach the margin.
+- Par has to be earned. Until a memo has a star, it acts as Dead ends there, and the page says so.
 - The paper's marks and pink follow a phrase that's being tried. The blue screen and the phrase book
   follow the accepted wording. At a pink place the book picks out every word with the letter, so it
   never says which phrase to take.
 - There's one setting for all memos and tabs. It's saved apart from the progress, and is Dead ends
   if it's missing or can't be read, with no notice. Changing it leaves the focus on the control,
   isn't a step of Undo, and doesn't put away the notice of a damaged save.
-- It's free, and isn't a hint. Hints take the shortest way, even through the settled part. The lamps,
-  Send fax, the replies and the stars go by the margins alone.
+- The proofreader is free, and isn't a hint. Hints take the shortest way, even through the settled
+  part. The lamps, Send fax, the replies and the stars go by the margins alone.
 
-These must always hold:
+### The weeks
 
-1. With the proofreader on, the memo can be finished without touching a green line's lead-in, and
-   never while keeping an amber one's. With Par at work, that means finishing at par.
-2. With it on, every pink place can really begin the line that it's marked for.
-3. It never changes a wording, the stars, or whether a memo has had a hint.
+- A week has ten memos, or *rounds*, which can be played in any order from the time card at the top.
+- There are 52 weeks, with the same secrets in different memos.
+- Choosing a week leaves the focus on the Week list. The time card's buttons move it to the phrase
+  field, except on a touch screen.
+
+### Your own secret
+
+**Your own secret** opens a form that looks for a memo which can hide a word, or a pair of words. The
+memo is composed from a number, its *seed*. The form's list, **Send to**, has Anyone, Otis, Priya,
+Dale and Marge.
+
+- The list starts as Anyone, and keeps your choice while the form is closed. Changing it puts away
+  the form's message, as typing does.
+- With Anyone, one word goes to the first of Priya, Dale and Otis whose machine can hide it.
+- With Anyone, two words go to a pair of machines. They're tried on three of the twelve pairs, and
+  refused if none of those can hide them. Trying all twelve rescued only one of 49 everyday pairs.
+- Two secrets in one memo begin with the same letter, since both machines print the same first word.
+- With a name, the memo is drafted in the same way, for that colleague's machine alone. If the secret
+  can't be hidden there, the form stays open and says so. Long words suit narrow machines: Dale's
+  seldom hides eight letters, and Marge's often fails at seven.
+- Two words with a name are refused.
+- Each click of Draft a memo tries one new seed, with a name or without. So when a secret couldn't be
+  hidden, by the form or by a link, the refusal says that another try may work.
+
+### Links
+
+A memo for your own secret has a link that gives a friend the same memo. A link for Anyone looks like
+`?secret=HELP&seed=4821`, and one with a name looks like `?secret=HELP&seed=4821&to=Marge`.
+
+- A link, or a round of a week, always gives the same memo. Links and saves have no edition number,
+  so a later change to the phrase book or the composer has to add one. A link or save without one
+  always means today's memo.
+- A link opens the memo that it names, or the form says why it can't.
+- A link is damaged if its secret or its seed is missing, if the seed isn't a whole number from 0 to
+  4294967295, or if it has a `to` that isn't one of the four names, even an empty one.
+- If several things are wrong, a secret that isn't allowed is reported first, then a damaged link,
+  and then two words with a name.
+- Capitals don't matter in the name. Once the memo opens, the address has the name as the list does.
+- Opening a link sets the form's list to its name, or else to Anyone, even if it's then refused.
+- Some damage goes unnoticed. A seed that has only lost some digits can't be told from a good one,
+  and opens another memo. A link that has lost its `to`, or has it cut short or misspelled, as in
+  `&t` or `&To=Marge`, opens Anyone's memo with no warning.
+
+### Back, Forward and reloading
+
+- The browser's Back and Forward return to the memo that this tab was showing when it left that
+  step, in its own week, whatever other tabs have opened.
+- Drafting a secret of your own adds a step, and so does leaving a link for the time card. Going
+  straight from one of the weeks' memos to another adds none.
+- The form for your own secret stays open through Back and Forward, with any message that it had,
+  until a link opens a memo.
+- A reload opens the address's link, or else the round that any tab opened last, as a new tab does.
+
+### Saving, and sharing a memo's progress
+
+- Wordings, stars and hints are saved in the browser.
+- Memos are the same if they have the same draft, and the same secret for each colleague. They share
+  one wording, one set of stars and any hint, also on the time card, whichever link or round leads
+  to them. For example, naming the colleague whom Anyone would pick gives the same memo, for the same
+  secret and seed, while each other colleague's memo is saved by itself.
+- Only memos with one seed are matched, and a round's seed is ten times its week plus its number. If
+  two seeds gave one memo by chance, it would be saved twice.
+- If a save has two records for one memo, the one with more stars is kept, with a hint from either.
+  If their stars are equal, one that has a wording comes first.
+- Tabs that have the same memo open share one wording, and only the tab that changed it last can
+  undo. A tab that was frozen and missed a change sends the paper that it was showing, and then takes
+  up the shared wording.
+
+### Damaged saves
+
+- If a save is still a JSON object, a record that can't be read costs only its own memo, which starts
+  afresh, and a week or round that can't be read becomes 1. A key that's damaged into another memo's
+  counts as a second record for that memo, so it can pass on its hint.
+- If a save isn't a JSON object, everything starts afresh. One stray character in any record is
+  enough for that.
+- After any such damage, the page says "Some saved progress couldn't be read." until the next
+  change is saved, and the old text is put aside under "progress.unread".
+- Damage that leaves the save readable gets no notice. A wording that doesn't fit its memo goes back
+  to the draft. What's under a misspelled name is lost, which for `records` is all progress. The old
+  text of a save with a misspelled field is kept under "progress.replaced".
 
 ## Known limits
 
@@ -225,41 +268,65 @@ Within those limits, these hold for every input:
 - All 520 memos of the year can be composed, each at its round's par, and so can everyday secrets.
 - A seed keeps its memo. That's pinned for the whole year, for 144 links with no name and for 48 with
   one, as is the phrase book. A change to the composer could still alter some other link alone.
-- Reading the phrase book, a typed secret and a link's damaged seed, which of several faults is
-  reported, and choosing machines for Anyone.
-- That naming the colleague whom Anyone would pick gives the same memo, and that the links and the
-  round with one seed share their progress exactly when they open the same memo.
-- That a memo's two machines have different widths.
-- Joining a phrase's words into the text that typing is compared with.
-- The week's total of stars, and which memo comes next.
-- That the page hands the rules the right memo and saved record, and saves what they give back, and
-  that it's read back as it was saved. If it's cleared or unreadable, stars and hints start again.
-- Salvaging a damaged save, putting its text aside, and the notice.
-- That the fax which is sent is the one on the paper.
-- The proofreader's setting: saving and sharing it, when Par is earned, and the marks and pink of Off.
-- The advice, the replies, the carets, and which place a word on the paper opens.
-- All that the page shows and does: drawing each word at its line and column, showing a phrase
-  that's being tried, the figures, the keys, Undo, touch, links, Back, two tabs and narrow screens.
-- That the book stays put, and that a hint is in view, in several sizes of window.
+- The phrase book, a typed secret and a link's damaged seed are read correctly, and the right one of
+  several faults is reported. Machines for Anyone are tried in the right order, and a memo's two
+  machines have different widths.
+- Naming the colleague whom Anyone would pick gives the same memo. The links and the round with one
+  seed share their progress exactly when they open the same memo.
+- A phrase's words are joined correctly into the text that typing is compared with.
+- The week's total of stars is right, and so is the memo that comes next.
+- The page hands the rules the right memo and saved record, and saves what they give back. That's
+  read back as it was saved. If it's cleared or unreadable, stars and hints start again.
+- A damaged save is salvaged, its text is put aside, and the notice is shown.
+- The fax that's sent is the one on the paper.
+- The proofreader's setting is saved and shared, Par works once it's earned, and Off has its own
+  marks and pink.
+- The advice, the replies and the carets are right, and a word on the paper opens its own place.
+- The book stays put, and a hint is in view, in several sizes of window.
+- All else that the page shows and does is only tested too. That includes drawing each word at its
+  line and column, showing a phrase that's being tried, the figures, the keys, Undo, touch, links,
+  Back, two tabs and narrow screens.
 
 Nothing checks that a wording is good English, or how the noises sound.
 
 ## The code
 
-It's all in site/src, with each file's tests and styles beside it.
+It's all in site/src. A view's styles are in the .css file of the same name.
 
 | Files | What they have |
 |-|-|
-| wrap, memo, order, assignment, attempt, report | The rules |
+| wrap, memo, order, assignment, attempt, report | The rules of wrapping, rewording, hints and stars |
 | book/, notation, phrase_book | The phrase book |
 | search, composer | Solving a memo, and writing one for given secrets |
-| office, week, overtime, job, progress | The rounds, and what's saved |
-| printout, clues | What goes on the paper |
-| goals, proofreader | Which lead-ins can be finished, and the marks, pink and advice that follow |
+| office, week, job | The colleagues, the weeks' rounds, and a round together with its memo |
+| overtime, routing, link, problem | A secret of your own: its job, its machines, its link and its refusals |
+| save_keys, progress | The names that a memo is saved under, and what's saved |
+| printout | What goes where on the paper |
+| goals, proofreader, pink | Which lead-ins can be finished, the marks, pink and advice that follow, and the pink of Off |
 | proofs/ | The lemmas for wrap, search, goals and proofreader |
-| pinned/ | The fingerprints of the memos |
-| game, typing, history, sound | The page's state |
-| The rest | The views |
+| game, typing, sound | The page's state |
+| navigation, history | Every way between memos, and what each step of the browser's history was showing |
+| app, masthead, desk, clutter | The views of the page, its top bar, its layout and its scenery |
+| terminal, book, controls, fax, machine | The views of the blue screen, the phrase book, the buttons, a paper and its machine |
+| replies, finale, help, own_secret | The dialogs |
+
+A .tests file beside a module tests that module, and samples.tests has small memos for those tests.
+pinned.tests checks the fingerprints in pinned/. app.tests plays the example above, and tries the help,
+the sound and random moves. The other tests that open the page are in page_tests/, where they share
+helpers.tests.
+
+| Subject | Files in page_tests/ |
+|-|-|
+| Rewording and sending | typing, pointing, paper, undo, sending |
+| Stars and hints | stars, hints |
+| The proofreader | proofreader |
+| The weeks | weeks |
+| Your own secret | own_secret, send_to |
+| Links | links, composing, and send_to for those with a name |
+| Back, Forward and reloading | back_and_forward |
+| Saving, and sharing a memo's progress | saving, same_memo, tabs |
+| Damaged saves | damaged_saves |
+| Phones and narrow windows | small_screens |
 
 The page uses Stet's look, dialogs, toasts, icons, extra/undo and the combobox's keys. It leaves out
 the combobox's own list, which either floats or starts with its first option active, and here that
