@@ -49,7 +49,7 @@ test "an assignment is refused if its solution isn't the nearest, or is of anoth
   expect orders[0].is_met_by(stranger) and Assignment.checked("", orders, draft, stranger) is none
 }
 
-// A small change to either gives another memo for a few links, which job.tests may not list.
+// A small change to either gives another memo for a few links, which pinned.tests may not list.
 test "the limits on the work are those that links were made with" {
   expect attempts_per_topic == 6 and sentences_per_attempt == 250
 }
