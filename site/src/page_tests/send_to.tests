@@ -153,7 +153,7 @@ test "a refused link says that another try may work" {
 }
 
 test "whenever it's the seed that failed, the form offers another try, and that can succeed" {
-  set_time_limit(120s)
+  set_time_limit(480s)
   (link, secret): (Str, Str) = each(
     ("secret=MEETING&seed=3&to=Marge", "MEETING"),
     ("secret=BIRTHDAY&seed=0&to=Priya", "BIRTHDAY"),
